@@ -1,0 +1,18 @@
+# Notes
+
+## Open questions
+- **Should a guarantee survive a retirement or a penalty in the last race?** The spec counts
+  "finishing orders", so here every listed boat finishes, in a place of her own. A disqualification,
+  redress, a dead heat or a boat that stays ashore isn't a counted finish. Every report says so.
+- **What if the tiebreaks leave two boats level?** They share the better medal and the next one isn't
+  awarded, as in gold, gold, bronze. A shared medal counts as won, in guarantees too.
+- **Is a weighted score judged before or after its weight?** After, both for choosing the worst score
+  to discard and for tiebreaks.
+
+## Rules that must always hold
+1. If I'm told that something guarantees me a medal, and I do it, no finishing order takes it away.
+2. If any finishing order puts me on the podium, I'm in the report, or there's no report at all.
+3. My counts of gold, silver, bronze and no medal are exact, and add up to all the finishing orders.
+4. I'm scored by the event's rules: only my worst scores are discarded, never one that has to count,
+   and a tiebreak never puts me behind a boat with more points.
+5. A share reads 100% only if it's certain, and 0% only if it's impossible.

@@ -1,0 +1,25 @@
+// A regatta as it stands before its last race, the finale.
+
+// The ranges are far beyond any real event's, and keep a series total from overflowing.
+pub type Tenths = Decimal(1)
+pub type RacePoints = Tenths where 0 <= it <= 100_000
+pub type Weight = Tenths where 0 < it <= 1_000
+
+// A boat's result in one race, before the race's weight is applied.
+pub data Score { points: RacePoints, is_discardable: Bool = true }
+
+// A boat has one score for each race sailed, in the order of the races.
+pub data Boat { name: Text, scores: List<Score> }
+
+pub data Race { weight: Weight = 1, is_discardable: Bool = true }
+
+// A8.1 and A8.2 are in Appendix A of the Racing Rules of Sailing.
+pub table Tiebreak | word: Str {
+  finale           | "finale"         // the better place in the finale
+  best_scores      | "best-scores"    // A8.1: the scores that count, from best to worst
+  latest_scores    | "latest-scores"  // A8.2: all scores, from the finale backward
+}
+
+pub data Rules { sailed: List<Race>, finale: Race, discards: Size, tiebreaks: List<Tiebreak> }
+
+pub data Regatta { rules: Rules, boats: List<Boat> }

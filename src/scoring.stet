@@ -1,0 +1,57 @@
+// Scores one boat's series: weights, discards and tiebreaks.
+import ./regatta { Boat, Race, RacePoints, Rules, Score, Tenths, Tiebreak }
+
+// Tenths of a point times tenths of a weight are hundredths, so nothing is ever rounded.
+pub type Points = Decimal(2)
+
+data Weighted { hundredths: Int, is_discardable: Bool }
+
+// Where a boat ends the series. The lower standing is ahead, and equal ones share a rank.
+pub data Standing { total: Int, tiebreak_scores: List<Int> }
+pub Standing is Ordered
+
+fn weigh(score: Score, race: Race) -> Weighted {
+  Weighted {
+    hundredths: score.points.units * race.weight.units,
+    is_discardable: score.is_discardable and race.is_discardable,
+  }
+}
+
+fn sailed_scores(rules: Rules, boat: Boat) -> List<Weighted> {
+  require boat.scores.size == rules.sailed.size
+
+  List.filled_by(boat.scores.size, race => weigh(boat.scores[race], rules.sailed[race]))
+}
+
+// Returns the scores that are left after the discards, from best to worst.
+fn counted_scores(scores: [Weighted], discards: Size) -> List<Int> {
+  protected = scores.filter(score => not score.is_discardable).map(score => score.hundredths)
+  var others = scores.filter(score => score.is_discardable).map(score => score.hundredths).sorted()
+  others.truncate(max(others.size - discards, 0))
+  (protected + others).sorted()
+}
+
+fn tiebreak_scores(tiebreak: Tiebreak, scores: [Weighted], counted: [Int]) -> List<Int> {
+  match tiebreak {
+    :finale => scores.last_items(1).map(score => score.hundredths)
+    :best_scores => counted
+    :latest_scores => scores.reversed().map(score => score.hundredths)
+  }
+}
+
+// Returns the boat's points before the finale, with all of the event's discards taken.
+pub fn points_so_far(rules: Rules, boat: Boat) -> Points {
+  Points.units(counted_scores(sailed_scores(rules, boat), rules.discards).sum())
+}
+
+// Returns the boat's standing if she finishes the finale in this place. It doesn't depend on where
+// anyone else finishes, which is what lets the other boats be counted in bulk.
+pub fn standing(rules: Rules, boat: Boat, place: Int) -> Standing {
+  points: RacePoints = Tenths.units(place * 10)
+  scores = sailed_scores(rules, boat) + [weigh(Score { points }, rules.finale)]
+  counted = counted_scores(scores, rules.discards)
+  Standing {
+    total: counted.sum(),
+    tiebreak_scores: rules.tiebreaks.flat_map(rule => tiebreak_scores(rule, scores, counted)),
+  }
+}

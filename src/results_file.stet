@@ -1,0 +1,175 @@
+// Reads a results file: a line for each of the event's rules, and one for each boat.
+import unicode
+import ./regatta { Boat, Race, RacePoints, Regatta, Rules, Score, Tenths, Tiebreak, Weight }
+
+pub data Mistake { line_number: Int? = none, message: Text }
+
+// A rule's name and its values, or a boat's name and her scores.
+data Line { number: Int, name: Text, words: List<Text> }
+data Lines { rules: Map<Text, Line>, boats: List<Line> }
+
+const rule_names: List<Text> = ["discards", "weights", "keep", "tiebreaks", "entries"]
+
+// Each scores one more than the number of entries (rule A5.2), unless the file gives its points.
+const penalty_codes: List<Text> = [
+  "DNC", "DNS", "OCS", "UFD", "BFD", "NSC", "DNF", "RET", "DSQ", "DNE", "DGM",
+]
+
+const codes_needing_points: List<Text> = ["RDG", "SCP", "ZFP", "DPI", "STP"]
+const undiscardable_codes: List<Text> = ["DNE", "DGM"]
+
+pub fn parse(text: Str) -> Regatta {
+  lines = split_lines(text)
+  first = lines.boats.first()
+    else fail Mistake { message: "there are no boats. List each as in 'Ann: 1 4 2'" }
+  rules = parse_rules(lines.rules, first.words.size)
+  penalty = parse_penalty(lines)
+
+  var boats = List<Boat>(), names = Set<Text>()
+  for line in lines.boats {
+    if line.name.is_empty() { fail line.mistake("the boat has no name") }
+    if line.name.chars.any(c => c.is_unsafe_to_print()) {
+      fail line.mistake("the name has a control character")
+    }
+
+    if not names.add(unicode.name_key(line.name)) {
+      fail line.mistake("{line.name} is listed twice")
+    }
+
+    if line.words.size != first.words.size {
+      scores = line.words.size.with_noun("score", "scores")
+      fail line.mistake("{line.name} has {scores}, but {first.name} has {first.words.size}")
+    }
+
+    boats.push(Boat {
+      name: line.name,
+      scores: line.words.map(word => parse_score(line, word, penalty)),
+    })
+  }
+
+  Regatta { rules, boats }
+}
+
+fn Line.mistake(self, message: Str) -> Mistake { Mistake { line_number: @number, message } }
+
+fn Line.only_number(self, low: Int, high: Int) -> Int {
+  if @words is [word] and word.to_int() is some(number) and low <= number <= high { return number }
+  fail @mistake("'{@name}' takes one number, from {low} to {high}")
+}
+
+fn split_lines(text: Str) -> Lines {
+  var lines = Lines { rules: Map(), boats: [] }
+  for index, content in text.lines() {
+    // A comment's # stands alone, so that a boat called "#12" isn't silently left out.
+    first_word = content.words().first() else continue
+    if first_word == "#" { continue }
+
+    number = index + 1
+    if content.cut_last(':') is (name, some(scores)) {
+      lines.boats.push(Line { number, name: unicode.trim(name), words: words_of(scores) })
+      continue
+    }
+
+    line = Line { number, name: first_word, words: words_of(content)[1..] }
+    if not rule_names.has(line.name) {
+      fail line.mistake("expected a boat, as in 'Ann: 1 4 2', or one of {rule_names.join(", ")}")
+    }
+
+    if lines.rules.has(line.name) { fail line.mistake("'{line.name}' is given twice") }
+    lines.rules[first_word] = line
+  }
+
+  if lines.boats.first_where(line => rule_names.has(line.name)) is some(line) {
+    fail line.mistake("write the rule '{line.name}' without a colon")
+  }
+
+  lines
+}
+
+fn words_of(text: Str) -> List<Text> { text.words().map(word => "{word}") }
+
+fn parse_rules(lines: Map<Text, Line>, sailed_count: Size) -> Rules {
+  var races = List.filled(sailed_count + 1, Race {})
+  if lines.get("weights") is some(line) { apply_weights(line, edit races) }
+  if lines.get("keep") is some(line) { apply_keep(line, edit races) }
+
+  // Events differ too much for a default to be safe.
+  discards = lines.get("discards")
+    else fail Mistake { message: "say how many scores are discarded, as in 'discards 1'" }
+
+  Rules {
+    sailed: races[..sailed_count],
+    finale: races[sailed_count],
+    discards: discards.only_number(0, sailed_count),
+    tiebreaks: if lines.get("tiebreaks") is some(line) {
+      parse_tiebreaks(line)
+    } else {
+      [:best_scores, :latest_scores]
+    },
+  }
+}
+
+fn apply_weights(line: Line, edit races: List<Race>) {
+  if line.words.size != races.size {
+    fail line.mistake(
+      "'weights' takes one number for each race and the finale, {races.size} in all"
+    )
+  }
+
+  for race, word in line.words {
+    races[race].weight = parse_weight(word)
+      else fail line.mistake("'{word}' isn't a weight from 0.1 to 1000, in tenths")
+  }
+}
+
+fn apply_keep(line: Line, edit races: List<Race>) {
+  mistake = line.mistake("'keep' takes 'finale' or race numbers from 1 to {races.size}")
+  if line.words.is_empty() { fail mistake }
+  for word in line.words {
+    number = if word == "finale" { races.size } else { word.to_int() else fail mistake }
+    if not (1 <= number <= races.size) { fail mistake }
+    races[number - 1].is_discardable = false
+  }
+}
+
+fn parse_tiebreaks(line: Line) -> List<Tiebreak> {
+  if line.words is ["none"] { return [] }
+  choices = Tiebreak.all.map(tiebreak => tiebreak.word).join(", ")
+  mistake = line.mistake("'tiebreaks' takes 'none', or any of {choices}, each at most once")
+  if line.words.is_empty() or Set.of(line.words).size < line.words.size { fail mistake }
+  line.words.map(
+    word => Tiebreak.all.first_where(tiebreak => tiebreak.word == word) else fail mistake
+  )
+}
+
+// Returns the points for a penalty code. They aren't guessed from the boats that are listed, since
+// a medal race is sailed by only some of the entries.
+fn parse_penalty(lines: Lines) -> RacePoints? {
+  line = try lines.rules.get("entries")
+  Tenths.units((line.only_number(lines.boats.size, 99_999) + 1) * 10)
+}
+
+// Reads a score such as 4, 2.5, DNF or RDG=3.4. Published results put a discard in parentheses,
+// which are ignored because the finale may change what's discarded.
+fn parse_score(line: Line, word: Str, penalty: RacePoints?) -> Score {
+  bare = word.strip_prefix("(")?.strip_suffix(")") else word
+  if parse_points(bare) is some(points) { return Score { points } }
+
+  upper = bare.upper_ascii()
+  (code, given) = upper.cut('=')
+  not_a_score = line.mistake("'{word}' isn't a score such as 4, 2.5, DNF or RDG=3.4")
+  if not penalty_codes.has(code) and not codes_needing_points.has(code) { fail not_a_score }
+
+  points = if given is some(digits) {
+    parse_points(digits) else fail not_a_score
+  } else if codes_needing_points.has(code) {
+    fail line.mistake("{code} needs its points, as in {code}=3.4")
+  } else {
+    penalty else fail line.mistake("{code} needs an 'entries' line, or its points, as in {code}=21")
+  }
+
+  Score { points, is_discardable: not undiscardable_codes.has(code) }
+}
+
+fn parse_points(word: Str) -> RacePoints? { RacePoints.of(try Tenths.read(word)) }
+fn parse_weight(word: Str) -> Weight? { Weight.of(try Tenths.read(word)) }

@@ -1,0 +1,74 @@
+fn mistake_in(text: Str) -> Text {
+  _ = parse(text) catch mistake { return "{mistake.line_number else 0}: {mistake.message}" }
+  "accepted"
+}
+
+test "reads every rule, wherever it stands" {
+  regatta = parse(
+    "# Day 2: windy\r\ndiscards 1\nAnn: 1 2\n\nweights 1 1.5 2\nkeep 1 finale\ntiebreaks finale"
+  )
+  expect regatta.rules == Rules {
+    sailed: [Race { is_discardable: false }, Race { weight: 1.5 }],
+    finale: Race { weight: 2, is_discardable: false },
+    discards: 1,
+    tiebreaks: [:finale],
+  }
+}
+
+test "ties are broken as in Appendix A unless the file says otherwise" {
+  expect parse("discards 0\nAnn:").rules.tiebreaks == [:best_scores, :latest_scores]
+  expect parse("discards 0\ntiebreaks none\nAnn:").rules.tiebreaks.is_empty()
+}
+
+test "reads every kind of score" {
+  boat = parse("discards 1\nentries 20\n#12 Zoë: 4 (2.5) dnf RDG=3.4 DNE DNE=9").boats[0]
+  expect boat.name == "#12 Zoë"
+  expect boat.scores.map(score => score.points.units) == [40, 25, 210, 34, 210, 90]
+  expect boat.scores.map(score => score.is_discardable) == [true, true, true, true, false, false]
+}
+
+test "refuses what isn't a score" {
+  word = each("-1", "1.25", "100001", "99999999999999999999", "(3", "XYZ", "XYZ=3", "RDG=", "1,")
+  expect mistake_in("discards 0\nAnn: {word}")
+    == "2: '{word}' isn't a score such as 4, 2.5, DNF or RDG=3.4"
+}
+
+test "doesn't guess a code's points" {
+  expect mistake_in("discards 0\nAnn: DNF").starts_with("2: DNF needs an 'entries' line")
+  expect mistake_in("discards 0\nentries 9\nAnn: RDG") == "3: RDG needs its points, as in RDG=3.4"
+}
+
+test "refuses a mistake in the boats" {
+  expect mistake_in("discards 0").starts_with("0: there are no boats")
+  expect mistake_in("discards 0\nAnn: 1\nANN: 2") == "3: ANN is listed twice"
+  expect mistake_in("discards 0\nAnn: 1 2\nBo: 2") == "3: Bo has 1 score, but Ann has 2"
+  expect mistake_in("discards 0\n: 1") == "2: the boat has no name"
+  expect mistake_in("discards 0\nA\u{1b}nn: 1") == "2: the name has a control character"
+}
+
+test "refuses a mistake in the rules" {
+  expect mistake_in("Ann: 1").starts_with("0: say how many scores are discarded")
+  expect mistake_in("Ann: 1\ndiscards 2") == "2: 'discards' takes one number, from 0 to 1"
+  for (rule, message) in [
+    ("discards 0", "'discards' is given twice"),
+    ("discard 1", "expected a boat"),
+    ("entries: 5", "write the rule 'entries' without a colon"),
+    ("entries 1", "'entries' takes one number, from 2 to 99999"),
+    ("weights 2", "'weights' takes one number for each race and the finale, 2 in all"),
+    ("weights 1 0", "'0' isn't a weight"),
+    ("keep", "'keep' takes"),
+    ("keep 3", "'keep' takes 'finale' or race numbers from 1 to 2"),
+    ("tiebreaks", "'tiebreaks' takes"),
+    ("tiebreaks none finale", "'tiebreaks' takes"),
+    ("tiebreaks finale finale", "'tiebreaks' takes"),
+  ] {
+    expect mistake_in("discards 0\nAnn: 1\nBo: 2\n{rule}").starts_with("4: {message}")
+  }
+}
+
+test "a damaged file is read or refused, without a panic" (position: u16, new_byte: u8?) {
+  var input = copy "discards 1\nentries 9\nweights 1 1 2\nkeep 3\ntiebreaks finale\nA: 1 DNF\nB: (2) RDG=1.5".bytes
+  index = Int(position) % input.size
+  if new_byte is some(byte) { input[index] = byte } else { input.truncate(index) }
+  expect not mistake_in(input.utf8_lossy()).is_empty()
+}

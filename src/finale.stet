@@ -1,0 +1,71 @@
+// The last race, reduced to who ends the series ahead of whom from which places.
+// Boats are indexes into the regatta's list, and places count from 1.
+import ./regatta { Regatta }
+import ./scoring
+
+// A boat has this medal or a better one if fewer than `rank` boats end the series ahead of her.
+pub table Medal | rank: Int {
+  gold          | 1
+  silver        | 2
+  bronze        | 3
+}
+
+// `levels[boat][place - 1]` stands for the boat's final standing if she finishes in that place.
+// A lower level is ahead, and finishing later never improves it.
+pub type Finale { levels: List<List<Int>> }
+  where levels.all(row => row.size == levels.size and row.is_sorted())
+
+pub fn Finale.new(regatta: Regatta) -> Finale {
+  size = regatta.boats.size
+  standings = List.filled_by(
+    size * size,
+    cell => scoring.standing(regatta.rules, regatta.boats[cell / size], cell % size + 1),
+  )
+  var best_first = List.filled_by(standings.size, cell => cell)
+  best_first.sort_with((a, b) => standings[a] < standings[b])
+
+  var levels = List.filled(size, List.filled(size, 0)), level = 0
+  for at, cell in best_first {
+    if at > 0 and standings[best_first[at - 1]] < standings[cell] { level = at }
+    levels[cell / size][cell % size] = level
+  }
+
+  Finale { levels }
+}
+
+pub fn Finale.size(self) -> Size { @levels.size }
+
+// True if `rival`, finishing in `rival_place`, ends the series ahead of `boat` finishing in
+// `place`.
+pub spec fn Finale.beats(self, rival: Int, rival_place: Int, boat: Int, place: Int) -> Bool {
+  rival != boat and @level(rival, rival_place) < @level(boat, place)
+}
+
+spec fn Finale.level(self, boat: Int, place: Int) -> Int {
+  if 0 <= boat < @levels.size and 1 <= place <= @levels[boat].size {
+    @levels[boat][place - 1]
+  } else {
+    0
+  }
+}
+
+// Returns each rival's *cutoff*: the last place from which she beats `boat` finishing in `place`,
+// or 0 if there's none.
+pub fn Finale.cutoffs(self, boat: Int, place: Int) -> List<Int> {
+  require 0 <= boat < @size(), 1 <= place <= @size()
+
+  claim result.size == @size()
+  claim every cutoff in result { 0 <= cutoff <= @size() }
+  claim every rival in 0..@size() {
+    every rival_place in 1..=@size() {
+      @beats(rival, rival_place, boat, place) == (rival_place <= result[rival])
+    }
+  }
+
+  own = @levels[boat][place - 1]
+  List.filled_by(@size(), rival => if rival == boat {
+    0
+  } else {
+    @levels[rival].partition_point(level => level < own)
+  })
+}

@@ -1,0 +1,24 @@
+import ./model
+import ./results_file
+
+test "a lead of 5 points is worth two places of a double-points race" {
+  finale = Finale(results_file.parse("discards 0\nweights 1 2\nA: 1\nB: 6\nC: 20\nD: 21\nE: 22"))
+  expect finale.cutoffs(0, 3) == [0, 0, 0, 0, 0]
+  expect finale.cutoffs(0, 5) == [0, 2, 0, 0, 0]
+  expect finale.cutoffs(2, 1) == [5, 5, 0, 0, 0]
+}
+
+test "the cutoffs give the model's ranks in every order" (seed: u64, size: model.FleetSize) {
+  regatta = model.regatta_from(seed, size)
+  finale = Finale(regatta)
+  for outcome in model.all_outcomes(regatta) {
+    for boat, place in outcome.places {
+      var rank = 1
+      for rival, cutoff in finale.cutoffs(boat, place) {
+        if outcome.places[rival] <= cutoff { rank += 1 }
+      }
+
+      expect rank == outcome.ranks[boat]
+    }
+  }
+}

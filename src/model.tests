@@ -1,0 +1,101 @@
+// Small generated regattas, and a slow scorer of whole finishing orders to check the code against.
+// It's written from the racing rules, and calls none of the code's scoring or counting.
+import random
+import ./regatta { Boat, Race, Regatta, Rules, Score, Tenths, Tiebreak }
+
+pub type FleetSize = Int where 1 <= it <= 6
+
+// Scores come from a narrow range, so that ties are common.
+pub fn regatta_from(seed: u64, size: Int) -> Regatta {
+  var rng = random.new(seed), tiebreaks: List<Tiebreak> = Tiebreak.all
+  rng.shuffle(edit tiebreaks)
+  tiebreaks.truncate(rng.below(4))
+  races = rng.below(5)
+  spread = 2 + rng.below(size + 2)
+  rules = Rules {
+    sailed: List.filled_by(races, _ => random_race(edit rng)),
+    finale: random_race(edit rng),
+    discards: rng.below(min(races, 2) + 1),
+    tiebreaks,
+  }
+
+  boats = List.filled_by(size, number => Boat {
+    name: "B{number}",
+    scores: List.filled_by(races, _ => random_score(edit rng, spread)),
+  })
+
+  Regatta { rules, boats }
+}
+
+fn random_race(edit rng: random.Rng) -> Race {
+  Race {
+    weight: Tenths.units([10, 10, 10, 15, 20][rng.below(5)]),
+    is_discardable: rng.below(4) > 0,
+  }
+}
+
+fn random_score(edit rng: random.Rng, spread: Int) -> Score {
+  half = if rng.below(12) == 0 { 5 } else { 0 }
+  Score {
+    points: Tenths.units(10 + 10 * rng.below(spread) + half),
+    is_discardable: rng.below(12) > 0,
+  }
+}
+
+data Sheet { all: List<Int>, counted: List<Int> }
+
+fn score_sheet(rules: Rules, boat: Boat, place: Int) -> Sheet {
+  races = rules.sailed + [rules.finale]
+  scores = boat.scores + [Score { points: Tenths.units(10 * place) }]
+  all = List.filled_by(races.size, race => scores[race].points.units * races[race].weight.units)
+  var left = List.filled_by(races.size, race => race)
+  for _ in 0..rules.discards {
+    allowed = left.filter(race => races[race].is_discardable and scores[race].is_discardable)
+    worst = allowed.max_by(race => all[race]) else break
+    left.retain(race => race != worst)
+  }
+
+  Sheet { counted: left.map(race => all[race]).sorted(), all }
+}
+
+fn is_ahead(rules: Rules, a: Sheet, b: Sheet) -> Bool {
+  if a.counted.sum() != b.counted.sum() { return a.counted.sum() < b.counted.sum() }
+  last = a.all.size - 1
+  for tiebreak in rules.tiebreaks {
+    match tiebreak {
+      :finale => if a.all[last] != b.all[last] { return a.all[last] < b.all[last] }
+      :best_scores => if a.counted != b.counted { return a.counted < b.counted }
+      :latest_scores => for race in reverse 0..a.all.size {
+        if a.all[race] != b.all[race] { return a.all[race] < b.all[race] }
+      }
+    }
+  }
+
+  false
+}
+
+// Each boat's place in the finale, and her rank in the series.
+pub data Outcome { places: List<Int>, ranks: List<Int> }
+
+pub fn outcome_of(regatta: Regatta, places: [Int]) -> Outcome {
+  sheets = List.filled_by(
+    places.size,
+    boat => score_sheet(regatta.rules, regatta.boats[boat], places[boat]),
+  )
+  Outcome {
+    places,
+    ranks: sheets.map(own => 1 + sheets.count(other => is_ahead(regatta.rules, other, own))),
+  }
+}
+
+pub fn all_outcomes(regatta: Regatta) -> List<Outcome> {
+  permutations(List.filled_by(regatta.boats.size, boat => boat + 1))
+    .map(places => outcome_of(regatta, places))
+}
+
+fn permutations(places: [Int]) -> List<List<Int>> {
+  if places.is_empty() { return [[]] }
+  places.flat_map(
+    last => permutations(places.filter(place => place != last)).map(rest => rest + [last])
+  )
+}

@@ -1,0 +1,118 @@
+// Puts the counts into words.
+import big { Integer }
+import unicode
+import ./contenders { Contender }
+import ./counting { Tally }
+import ./finale { Medal }
+import ./regatta { Regatta, Rules }
+import ./scoring
+
+const result_names: List<Text> = ["Gold", "Silver", "Bronze", "No medal"]
+
+pub fn overview(regatta: Regatta) -> Text {
+  finale = contenders.prepare_finale(regatta)
+  leaders_first = contenders.find(finale)
+    .sorted_by(contender => scoring.points_so_far(regatta.rules, regatta.boats[contender.boat]))
+
+  var sections: List<Text> = [heading(regatta), share_table(regatta, leaders_first)]
+  for contender in leaders_first {
+    sections.push("{regatta.boats[contender.boat].name}\n{indent(count_table(contender.tally))}")
+  }
+
+  sections.join("\n")
+}
+
+fn heading(regatta: Regatta) -> Text {
+  var orders = Integer.from_int(1)
+  for place in 1..=regatta.boats.size { orders = orders.mul_int(place) }
+
+  """
+    Boats: {regatta.boats.size}. Finishing orders: {orders.decimal().with_commas()}.
+    {describe_rules(regatta.rules)}
+    Every boat is taken to finish, with no penalty, redress or dead heat.
+    A share is a fraction of the orders, and not a forecast.
+
+    """
+}
+
+fn describe_rules(rules: Rules) -> Text {
+  weight = rules.finale.weight.text().without_trailing_zeros()
+  can = if rules.finale.is_discardable and rules.discards > 0 { "can" } else { "can't" }
+  ties = (rules.tiebreaks.map(tiebreak => tiebreak.word) + ["the medal is shared"]).join(", then ")
+  """
+    Races sailed: {rules.sailed.size}. Discards: {rules.discards}. The finale counts x{weight} and {can} be discarded.
+    Ties: {ties}.
+    """
+}
+
+fn share_table(regatta: Regatta, listed: [Contender]) -> Text {
+  var rows: List<List<Text>> = [["Sailor", "Points"]]
+  rows[0].extend(result_names)
+  for contender in listed {
+    boat = regatta.boats[contender.boat]
+    points = scoring.points_so_far(regatta.rules, boat).text().without_trailing_zeros()
+    rows.push([boat.name, points] + shares(contender.tally))
+  }
+
+  var text = unicode.format_table(rows, [:left, :right, :right, :right, :right, :right])
+  others = regatta.boats.size - listed.size
+  if others > 0 {
+    text += "{others.with_noun("other boat", "other boats")} can't reach the podium.\n"
+  }
+
+  text
+}
+
+fn count_table(tally: Tally) -> Text {
+  var rows = List<List<Text>>()
+  for at, count in counts(tally) {
+    rows.push([result_names[at], "{count.decimal().with_commas()}"])
+  }
+
+  rows.push(["All orders", tally.total().decimal().with_commas()])
+  unicode.format_table(rows, [:left, :right])
+}
+
+// These are in the order of `result_names`.
+fn counts(tally: Tally) -> List<Integer> {
+  Medal.all.map(medal => tally.count(medal)) + [tally.no_medal]
+}
+
+fn shares(tally: Tally) -> List<Text> {
+  counts(tally).map(count => share_of(count, tally.total()).words())
+}
+
+type Share = impossible | almost_impossible | thousandths(Int) | almost_certain | certain
+
+fn share_of(count: Integer, total: Integer) -> Share {
+  require total.sign() > 0
+
+  // Rounding never makes a result look certain or impossible.
+  claim (result is :impossible) == (count.value() == 0)
+  claim (result is :certain) == (count.value() == total.value())
+  claim if result is :thousandths(rounded) { 0 < rounded < 1000 }
+
+  if count.is_zero() { return :impossible }
+  if count.compare(total) == 0 { return :certain }
+  rounded = count.mul_int(1000).div_rounded(total, :half_up)?.to_int()
+    else panic("a count is part of its total")
+  if rounded < 1 {
+    :almost_impossible
+  } else if rounded > 999 {
+    :almost_certain
+  } else {
+    :thousandths(rounded)
+  }
+}
+
+fn Share.words(self) -> Text {
+  match self {
+    :impossible => "0%"
+    :almost_impossible => "<0.1%"
+    :thousandths(rounded) => "{rounded / 10}.{rounded % 10}%"
+    :almost_certain => ">99.9%"
+    :certain => "100%"
+  }
+}
+
+fn indent(text: Str) -> Text { text.lines().map(line => "  {line}\n").join("") }

@@ -41,6 +41,12 @@ pub spec fn Finale.beats(self, rival: Int, rival_place: Int, boat: Int, place: I
   rival != boat and @level(rival, rival_place) < @level(boat, place)
 }
 
+// The boat's rank in the series, if the fleet finishes in these places.
+pub spec fn Finale.rank(self, boat: Int, places: [Int]) -> Int {
+  1 + range_list(0, places.size)
+    .count(rival => @beats(rival, places.get(rival) else 0, boat, places.get(boat) else 0))
+}
+
 spec fn Finale.level(self, boat: Int, place: Int) -> Int {
   if 0 <= boat < @levels.size and 1 <= place <= @levels[boat].size {
     @levels[boat][place - 1]

@@ -1,6 +1,7 @@
 // Small generated regattas, and a slow scorer of whole finishing orders to check the code against.
 // It's written from the racing rules, and calls none of the code's scoring or counting.
 import random
+import ./conditions { Condition }
 import ./regatta { Boat, Race, Regatta, Rules, Score, Tenths, Tiebreak }
 
 pub type FleetSize = Int where 1 <= it <= 6
@@ -98,4 +99,9 @@ fn permutations(places: [Int]) -> List<List<Int>> {
   places.flat_map(
     last => permutations(places.filter(place => place != last)).map(rest => rest + [last])
   )
+}
+
+pub fn Outcome.meets(self, boat: Int, condition: Condition) -> Bool {
+  @places[boat] <= condition.worst_place
+    and condition.gaps.all(gap => @places[gap.rival] >= @places[boat] + gap.lead)
 }

@@ -1,0 +1,107 @@
+// Chooses the conditions that are worth telling a sailor.
+import ./conditions { Condition, Gap, hold_off, is_safe }
+import ./finale { Finale, Medal }
+
+// Nobody can watch more boats than this. A sailor who has to win the finale is told of them all.
+const max_rivals = 3
+
+// A place from which the boat can lose the medal, and her rivals' cutoffs there.
+data Risk { place: Int, cutoffs: List<Int> }
+
+// Returns conditions that each guarantee this medal or a better one, in order of their worst place.
+// There are none only if it's out of reach.
+pub fn find(finale: Finale, boat: Int, medal: Medal) -> List<Condition> {
+  require 0 <= boat < finale.size()
+
+  found = propose(finale, boat, medal)
+    .map(condition => without_needless_place(condition, finale, boat, medal))
+  for condition in found {
+    if not condition.guarantees(finale, boat, medal) {
+      panic("a proposed condition isn't a guarantee")
+    }
+  }
+
+  found
+}
+
+fn propose(finale: Finale, boat: Int, medal: Medal) -> List<Condition> {
+  var found = List<Condition>(), risks = List<Risk>()
+  for place in 1..=finale.size() {
+    here = Risk { place, cutoffs: finale.cutoffs(boat, place) }
+    if not is_safe(here.cutoffs, place, medal) { risks.push(here) }
+
+    choices = rivals_to_watch(here, medal)
+      .map(rivals => Condition {
+        worst_place: place,
+        gaps: rivals.map(rival => covering_gap(risks, rival)),
+      })
+      .filter(condition => condition.is_possible(finale.size()))
+    if choices.is_empty() { break }
+
+    found.retain(earlier => not choices.any(choice => asks_no_more(choice, earlier)))
+    found.extend(choices)
+  }
+
+  found
+}
+
+// Returns groups of rivals, such that holding off any one group makes this place safe. These are
+// all the single rivals who are enough, and one group of the easiest.
+fn rivals_to_watch(risk: Risk, medal: Medal) -> List<List<Int>> {
+  if risk.is_safe_without([], medal) { return [[]] }
+
+  threats = List.filled_by(risk.cutoffs.size, rival => rival).filter(rival => risk.is_threat(rival))
+  hardest_first = threats.sorted_by(rival => -risk.cutoffs[rival])
+
+  var choices = List<List<Int>>()
+  for rival in hardest_first {
+    if risk.is_safe_without([rival], medal) { choices.push([rival]) }
+  }
+
+  var group = copy hardest_first
+  for rival in hardest_first {
+    others = group.filter(other => other != rival)
+    if risk.is_safe_without(others, medal) { group = others }
+  }
+
+  if group.size <= max_rivals or risk.place == 1 { choices.push_unique(group) }
+  choices
+}
+
+// A rival who has to win is no threat when the boat herself wins.
+fn Risk.is_threat(self, rival: Int) -> Bool {
+  @cutoffs[rival] > if @place == 1 { 1 } else { 0 }
+}
+
+// Returns the least gap that holds the rival off. Boats can't share a place, so a lead of 0 is 1.
+fn Risk.gap(self, rival: Int) -> Gap {
+  lead = @cutoffs[rival] + 1 - @place
+  Gap { rival, lead: if lead == 0 { 1 } else { lead } }
+}
+
+fn Risk.is_safe_without(self, rivals: [Int], medal: Medal) -> Bool {
+  is_safe(hold_off(@cutoffs, @place, rivals.map(rival => @gap(rival))), @place, medal)
+}
+
+// Returns one gap that holds the rival off at all these places. Discards and tiebreaks can make the
+// gap that's needed differ from place to place.
+fn covering_gap(risks: [Risk], rival: Int) -> Gap {
+  gaps = risks.filter_map(risk => if risk.is_threat(rival) { some(risk.gap(rival)) } else { none })
+  gaps.max_by(gap => gap.lead) else panic("a rival is only watched if she's a threat")
+}
+
+fn asks_no_more(a: Condition, b: Condition) -> Bool {
+  a.worst_place >= b.worst_place
+    and a.gaps.all(easy => b.gaps.any(hard => hard.rival == easy.rival and hard.lead >= easy.lead))
+}
+
+// A boat that's 3 places ahead of a rival can't be last, so her place may not need stating.
+fn without_needless_place(
+  condition: Condition,
+  finale: Finale,
+  boat: Int,
+  medal: Medal,
+) -> Condition {
+  anywhere = Condition { ..condition, worst_place: finale.size() }
+  if anywhere.guarantees(finale, boat, medal) { anywhere } else { condition }
+}

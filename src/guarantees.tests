@@ -1,0 +1,47 @@
+import ./model
+import ./results_file
+
+test "a leader can finish well or stay close to her rival" {
+  finale = Finale(results_file.parse("discards 0\nweights 1 2\nA: 1\nB: 6\nC: 20\nD: 21\nE: 22"))
+  expect find(finale, 0, :gold) == [
+    Condition { worst_place: 3, gaps: [] },
+    Condition { worst_place: 5, gaps: [Gap { rival: 1, lead: -2 }] },
+  ]
+  expect find(finale, 1, :gold) == [Condition { worst_place: 5, gaps: [Gap { rival: 0, lead: 3 }] }]
+  expect find(finale, 1, :silver) == [Condition { worst_place: 5, gaps: [] }]
+  expect find(finale, 2, :silver).is_empty()
+}
+
+test "an outsider is told of every rival, if even winning isn't enough" {
+  finale = Finale(results_file.parse("discards 0\nA: 1\nB: 1\nC: 1\nD: 1\nE: 2.5\nF: 20"))
+  expect find(finale, 4, :gold).map(condition => condition.gaps.map(gap => gap.lead))
+    == [[2, 2, 2, 2]]
+}
+
+test "two weak rivals are named, where the one strong rival can't be held off" {
+  finale = Finale(results_file.parse("discards 0\nA: 1\nB: 10\nC: 10\nD: 11.5"))
+  expect find(finale, 3, :silver).map(condition => condition.gaps.map(gap => gap.rival)) == [[1, 2]]
+}
+
+test "the guarantees stand up to scoring every order" (seed: u64, size: model.FleetSize) {
+  regatta = model.regatta_from(seed, size)
+  finale = Finale(regatta)
+  outcomes = model.all_outcomes(regatta)
+  for boat in 0..size {
+    for medal in Medal.all {
+      found = find(finale, boat, medal)
+      losses = outcomes.filter(outcome => outcome.ranks[boat] > medal.rank)
+      expect found.is_empty() == (losses.size == outcomes.size)
+      for condition in found {
+        expect outcomes.any(outcome => outcome.meets(boat, condition))
+        expect not losses.any(outcome => outcome.meets(boat, condition))
+        expect found.count(other => asks_no_more(other, condition)) == 1
+      }
+
+      // The place that's enough by itself is the worst one that could be given.
+      first_unsafe = losses.map(outcome => outcome.places[boat]).min() else (size + 1)
+      by_place = found.first_where(condition => condition.gaps.is_empty())?.worst_place else 0
+      expect by_place == first_unsafe - 1
+    }
+  }
+}

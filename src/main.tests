@@ -15,6 +15,7 @@ test "a report that was worked out by hand" with scenarios {
     Ties: finale, then the medal is shared.
     Every boat is taken to finish, with no penalty, redress or dead heat.
     A share is a fraction of the orders, and not a forecast.
+    "Within 2 places of" a rival means at most 2 behind, or anywhere ahead.
 
     Sailor  Points   Gold  Silver  Bronze  No medal
     Ann          1  85.0%   15.0%      0%        0%
@@ -29,6 +30,10 @@ test "a report that was worked out by hand" with scenarios {
       Bronze        0
       No medal      0
       All orders  120
+      Gold is guaranteed by:
+           finishing 3rd or better
+        or finishing within 2 places of Bo
+      Silver or better is guaranteed, wherever anyone finishes.
 
     Bo
       Gold         18
@@ -36,6 +41,9 @@ test "a report that was worked out by hand" with scenarios {
       Bronze        0
       No medal      0
       All orders  120
+      Gold is guaranteed by:
+           finishing at least 3 places ahead of Ann
+      Silver or better is guaranteed, wherever anyone finishes.
 
     Cy
       Gold          0
@@ -43,6 +51,11 @@ test "a report that was worked out by hand" with scenarios {
       Bronze       60
       No medal     60
       All orders  120
+      Gold is out of reach.
+      Silver or better is out of reach.
+      A medal is guaranteed by:
+           finishing 1st
+        or finishing ahead of Di
 
     Di
       Gold          0
@@ -50,6 +63,11 @@ test "a report that was worked out by hand" with scenarios {
       Bronze       60
       No medal     60
       All orders  120
+      Gold is out of reach.
+      Silver or better is out of reach.
+      A medal is guaranteed by:
+           finishing 1st
+        or finishing ahead of Cy
 
     """
   with_tool(() => {

@@ -1,6 +1,7 @@
-// Puts the counts into words.
+// Lays out the report.
 import big { Integer }
 import unicode
+import ./advice
 import ./contenders { Contender }
 import ./counting { Tally }
 import ./finale { Medal }
@@ -16,7 +17,9 @@ pub fn overview(regatta: Regatta) -> Text {
 
   var sections: List<Text> = [heading(regatta), share_table(regatta, leaders_first)]
   for contender in leaders_first {
-    sections.push("{regatta.boats[contender.boat].name}\n{indent(count_table(contender.tally))}")
+    details =
+      count_table(contender.tally) + advice.guarantee_lines(regatta.boats, finale, contender.boat)
+    sections.push("{regatta.boats[contender.boat].name}\n{indent(details)}")
   }
 
   sections.join("\n")
@@ -31,6 +34,7 @@ fn heading(regatta: Regatta) -> Text {
     {describe_rules(regatta.rules)}
     Every boat is taken to finish, with no penalty, redress or dead heat.
     A share is a fraction of the orders, and not a forecast.
+    "Within 2 places of" a rival means at most 2 behind, or anywhere ahead.
 
     """
 }

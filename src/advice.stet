@@ -1,0 +1,60 @@
+// Puts a sailor's guarantees into words.
+import ./conditions { Condition, Gap }
+import ./finale { Finale, Medal }
+import ./guarantees
+import ./regatta { Boat }
+
+table goal(medal: Medal) -> Str {
+  :gold   => "Gold"
+  :silver => "Silver or better"
+  :bronze => "A medal"
+}
+
+pub fn guarantee_lines(boats: [Boat], finale: Finale, boat: Int) -> Text {
+  var text = ""
+  for medal in Medal.all {
+    found = guarantees.find(finale, boat, medal)
+    if found.has(Condition { worst_place: boats.size, gaps: [] }) {
+      return text + "{goal(medal)} is guaranteed, wherever anyone finishes.\n"
+    }
+
+    text += if found.is_empty() {
+      "{goal(medal)} is out of reach.\n"
+    } else {
+      "{goal(medal)} is guaranteed by:\n"
+    }
+
+    for at, condition in found {
+      text += "  {if at == 0 { "  " } else { "or" }} finishing {describe(boats, condition)}\n"
+    }
+  }
+
+  text
+}
+
+fn describe(boats: [Boat], condition: Condition) -> Text {
+  var parts = condition.gaps.map(gap => describe_gap(gap, boats[gap.rival].name))
+  if condition.worst_place < boats.size { parts.insert(0, place_or_better(condition.worst_place)) }
+  last = parts.pop() else panic("a condition asks for something")
+  if parts.is_empty() { last } else { "{parts.join(", ")} and {last}" }
+}
+
+fn describe_gap(gap: Gap, rival: Str) -> Text {
+  if gap.lead > 1 { return "at least {gap.lead} places ahead of {rival}" }
+  if gap.lead >= 0 { return "ahead of {rival}" }
+  "within {(-gap.lead).with_noun("place", "places")} of {rival}"
+}
+
+fn place_or_better(place: Int) -> Text {
+  if place == 1 { "1st" } else { "{ordinal(place)} or better" }
+}
+
+fn ordinal(place: Int) -> Text { "{place}{ordinal_suffix(place / 10 % 10, place % 10)}" }
+
+table ordinal_suffix(tens: Int, ones: Int) -> Str {
+  1 | _ => "th"
+  _ | 1 => "st"
+  _ | 2 => "nd"
+  _ | 3 => "rd"
+  _ | _ => "th"
+}

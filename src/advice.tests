@@ -1,0 +1,18 @@
+test "ordinals" {
+  expect [1, 2, 3, 4, 11, 12, 13, 21, 102, 113].map(ordinal).join(" ")
+    == "1st 2nd 3rd 4th 11th 12th 13th 21st 102nd 113th"
+}
+
+test "every part of a condition is put into words" {
+  boats = ["A", "B", "C", "D", "E"].map(name => Boat { name, scores: [] })
+  gaps: List<Gap> = [
+    Gap { rival: 1, lead: 2 },
+    Gap { rival: 2, lead: 1 },
+    Gap { rival: 3, lead: -1 },
+  ]
+  expect describe(boats, Condition { worst_place: 3, gaps })
+    == "3rd or better, at least 2 places ahead of B, ahead of C and within 1 place of D"
+  expect describe(boats, Condition { worst_place: 5, gaps: [Gap { rival: 4, lead: -2 }] })
+    == "within 2 places of E"
+  expect describe(boats, Condition { worst_place: 1, gaps: [] }) == "1st"
+}

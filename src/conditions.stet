@@ -1,5 +1,6 @@
 // What a sailor can be told to do in the finale, and the check that it guarantees her a medal.
 import ./finale { Finale, Medal }
+import ./orders { entry, is_order, within_cutoffs }
 
 // Finish at least `lead` places ahead of the rival. A lead of -2 allows up to two places behind.
 pub data Gap { rival: Int, lead: Int }
@@ -8,18 +9,65 @@ pub data Gap { rival: Int, lead: Int }
 pub data Condition { worst_place: Int, gaps: List<Gap> }
 
 pub spec fn Condition.is_met(self, boat: Int, places: [Int]) -> Bool {
-  own = places.get(boat) else 0
-  own <= @worst_place and every gap in @gaps { (places.get(gap.rival) else 0) - own >= gap.lead }
+  own = entry(places, boat)
+  own <= @worst_place and every gap in @gaps { entry(places, gap.rival) - own >= gap.lead }
 }
 
 // True if every order that meets the condition gives the boat this medal or a better one.
 pub fn Condition.guarantees(self, finale: Finale, boat: Int, medal: Medal) -> Bool {
   require 0 <= boat < finale.size(), 0 <= @worst_place <= finale.size()
 
+  claim if result {
+    every places: List<Int> {
+      if is_order(places, finale.size()) and @is_met(boat, places) {
+        finale.rank(boat, places) <= medal.rank
+      }
+    }
+  }
+
   for done in 0..@worst_place {
-    place = done + 1
-    if not is_safe(hold_off(finale.cutoffs(boat, place), place, @gaps), place, medal) {
-      return false
+    invariant every places: List<Int> {
+      if is_order(places, finale.size()) and @is_met(boat, places) and places[boat] <= done {
+        finale.rank(boat, places) <= medal.rank
+      }
+    }
+
+    if not @guarantees_at(finale, boat, done + 1, medal) { return false }
+  }
+
+  true
+}
+
+fn Condition.guarantees_at(self, finale: Finale, boat: Int, place: Int, medal: Medal) -> Bool {
+  require 0 <= boat < finale.size(), 1 <= place <= finale.size()
+
+  claim every places: List<Int> {
+    if result
+        and is_order(places, finale.size())
+        and @is_met(boat, places)
+        and places[boat] == place {
+      finale.rank(boat, places) <= medal.rank
+    }
+  }
+
+  threats = hold_off(finale.cutoffs(boat, place), place, @gaps)
+  if not is_safe(threats, place, medal) { return false }
+
+  prove every places: List<Int> {
+    if is_order(places, finale.size()) and @is_met(boat, places) and places[boat] == place {
+      finale.rank(boat, places) <= medal.rank
+    }
+  } by {
+    prove every rival in 0..places.size {
+      finale.beats(rival, places[rival], boat, place) == (places[rival] <= threats[rival])
+    }
+
+    prove finale.rank(boat, places) == 1 + within_cutoffs(places, threats)
+    prove every line in 0..=medal.rank {
+      within_cutoffs(places, threats)
+        <= line - Int(place <= line) + threats.count(cutoff => cutoff > line)
+    } by {
+      orders.line_bounds_rivals(places, threats, boat, line)
     }
   }
 
@@ -28,12 +76,24 @@ pub fn Condition.guarantees(self, finale: Finale, boat: Int, medal: Medal) -> Bo
 
 // Clears the cutoff of each rival whom a gap keeps behind it.
 pub fn hold_off(cutoffs: [Int], place: Int, gaps: [Gap]) -> List<Int> {
+  claim only_clears_held(result, cutoffs, place, gaps)
+
   var left = copy cutoffs
   for gap in gaps {
+    invariant only_clears_held(left, cutoffs, place, gaps)
+
     if place + gap.lead > cutoffs[gap.rival] { left[gap.rival] = 0 }
   }
 
   left
+}
+
+spec fn only_clears_held(left: [Int], cutoffs: [Int], place: Int, gaps: [Gap]) -> Bool {
+  left.size == cutoffs.size and every rival in 0..left.size {
+    left[rival] == cutoffs[rival]
+      or (left[rival] == 0
+        and any gap in gaps { gap.rival == rival and place + gap.lead > cutoffs[rival] })
+  }
 }
 
 // True if too few rivals can make their cutoffs at once to take the medal from a boat in `place`.

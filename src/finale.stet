@@ -1,5 +1,6 @@
 // The last race, reduced to who ends the series ahead of whom from which places.
 // Boats are indexes into the regatta's list, and places count from 1.
+import ./orders { entry }
 import ./regatta { Regatta }
 import ./scoring
 
@@ -44,7 +45,7 @@ pub spec fn Finale.beats(self, rival: Int, rival_place: Int, boat: Int, place: I
 // The boat's rank in the series, if the fleet finishes in these places.
 pub spec fn Finale.rank(self, boat: Int, places: [Int]) -> Int {
   1 + range_list(0, places.size)
-    .count(rival => @beats(rival, places.get(rival) else 0, boat, places.get(boat) else 0))
+    .count(rival => @beats(rival, entry(places, rival), boat, entry(places, boat)))
 }
 
 spec fn Finale.level(self, boat: Int, place: Int) -> Int {

@@ -1,6 +1,7 @@
 // Chooses the conditions that are worth telling a sailor.
 import ./conditions { Condition, Gap, hold_off, is_safe }
 import ./finale { Finale, Medal }
+import ./orders { is_order }
 
 // Nobody can watch more boats than this. A sailor who has to win the finale is told of them all.
 const max_rivals = 3
@@ -12,6 +13,15 @@ data Risk { place: Int, cutoffs: List<Int> }
 // There are none only if it's out of reach.
 pub fn find(finale: Finale, boat: Int, medal: Medal) -> List<Condition> {
   require 0 <= boat < finale.size()
+
+  // No finishing order takes the medal from a boat that meets one of these.
+  claim every condition in result {
+    every places: List<Int> {
+      if is_order(places, finale.size()) and condition.is_met(boat, places) {
+        finale.rank(boat, places) <= medal.rank
+      }
+    }
+  }
 
   found = propose(finale, boat, medal)
     .map(condition => without_needless_place(condition, finale, boat, medal))

@@ -48,3 +48,112 @@ pub proof fn line_bounds_rivals(places: [Int], cutoffs: [Int], boat: Int, line: 
     <= boats.count(each => each != boat and entry(places, each) <= line)
       + boats.count(each => entry(cutoffs, each) > line)
 }
+
+// Numbers places or cutoffs again, once `place` has been taken out of the race.
+pub spec fn close_up(list: [Int], place: Int) -> List<Int> {
+  claim result.size == list.size
+
+  list.map(each => if each >= place { each - 1 } else { each })
+}
+
+spec fn without_boat(places: [Int], boat: Int) -> List<Int> {
+  if 0 <= boat < places.size { close_up(places.without(boat), places[boat]) } else { [] }
+}
+
+spec fn with_boat(places: [Int], boat: Int, place: Int) -> List<Int> {
+  moved = places.map(each => if each >= place { each + 1 } else { each })
+  if 0 <= boat <= moved.size { moved[..boat] + [place] + moved[boat..] } else { [] }
+}
+
+pub spec fn factorial(n: Int) -> Int {
+  if n <= 0 { 1 } else { n * factorial(n - 1) }
+}
+
+// Every finishing order of a fleet. `lists_each_order_once` shows that it's just that.
+pub spec fn all_orders(size: Int) -> List<List<Int>> {
+  claim result.size == factorial(size)
+
+  if size <= 0 { [[]] } else { with_boat_up_to(all_orders(size - 1), size - 1, size) }
+}
+
+spec fn with_boat_up_to(smaller: [List<Int>], boat: Int, place: Int) -> List<List<Int>> {
+  claim result.size == max(place, 0) * smaller.size
+
+  if place <= 0 { return [] }
+  with_boat_up_to(smaller, boat, place - 1) + smaller.map(places => with_boat(places, boat, place))
+}
+
+pub proof fn lists_each_order_once(size: Int) {
+  require size >= 0
+
+  claim all_orders(size).all_distinct(places => places)
+  claim every places in all_orders(size) { is_order(places, size) }
+
+  if size > 0 {
+    lists_each_order_once(size - 1)
+    extends_distinctly(all_orders(size - 1), size - 1, size)
+  }
+}
+
+pub proof fn misses_no_order(places: [Int], size: Int) {
+  require is_order(places, size)
+  decreases size
+
+  claim all_orders(size).has(places)
+
+  if size > 0 {
+    last = size - 1
+    taking_out_is_undone(places, last)
+    misses_no_order(without_boat(places, last), last)
+    extends_fully(all_orders(last), without_boat(places, last), last, places[last], size)
+  }
+}
+
+proof fn taking_out_is_undone(places: [Int], boat: Int) {
+  require is_order(places, places.size), 0 <= boat < places.size
+
+  claim is_order(without_boat(places, boat), places.size - 1)
+  claim with_boat(without_boat(places, boat), boat, places[boat]) == places
+
+  distinct_without(places, boat, place => place)
+}
+
+proof fn putting_in_is_undone(places: [Int], boat: Int, place: Int) {
+  require is_order(places, places.size), 0 <= boat <= places.size, 1 <= place <= places.size + 1
+
+  claim is_order(with_boat(places, boat, place), places.size + 1)
+  claim entry(with_boat(places, boat, place), boat) == place
+  claim without_boat(with_boat(places, boat, place), boat) == places
+}
+
+proof fn extends_fully(smaller: [List<Int>], places: List<Int>, boat: Int, place: Int, last: Int) {
+  require smaller.has(places), 1 <= place <= last
+
+  claim with_boat_up_to(smaller, boat, last).has(with_boat(places, boat, place))
+
+  if place < last { extends_fully(smaller, places, boat, place, last - 1) }
+}
+
+proof fn extends_distinctly(smaller: [List<Int>], boat: Int, last: Int) {
+  require 0 <= boat, 0 <= last <= boat + 1, smaller.all_distinct(places => places)
+  require every places in smaller { is_order(places, boat) }
+
+  claim every places in with_boat_up_to(smaller, boat, last) {
+    is_order(places, boat + 1) and entry(places, boat) <= last
+  }
+
+  claim with_boat_up_to(smaller, boat, last).all_distinct(places => places)
+
+  if last > 0 {
+    extends_distinctly(smaller, boat, last - 1)
+    prove every places in smaller {
+      is_order(with_boat(places, boat, last), boat + 1)
+        and entry(with_boat(places, boat, last), boat) == last
+        and without_boat(with_boat(places, boat, last), boat) == places
+    } by {
+      putting_in_is_undone(places, boat, last)
+    }
+
+    prove smaller.map(places => with_boat(places, boat, last)).all_distinct(places => places)
+  }
+}

@@ -157,3 +157,67 @@ proof fn extends_distinctly(smaller: [List<Int>], boat: Int, last: Int) {
     prove smaller.map(places => with_boat(places, boat, last)).all_distinct(places => places)
   }
 }
+
+// How many orders have exactly `ahead` boats within their cutoffs.
+pub spec fn ways(cutoffs: [Int], ahead: Int) -> Int {
+  all_orders(cutoffs.size).count(places => within_cutoffs(places, cutoffs) == ahead)
+}
+
+// How many of those have this boat in this place.
+pub spec fn ways_at(cutoffs: [Int], ahead: Int, boat: Int, place: Int) -> Int {
+  all_orders(cutoffs.size)
+    .count(places => entry(places, boat) == place and within_cutoffs(places, cutoffs) == ahead)
+}
+
+// The orders with one boat in a fixed place pair off with the orders of the other boats.
+pub proof fn fixing_a_place(cutoffs: [Int], ahead: Int, boat: Int, place: Int) {
+  require 0 <= boat < cutoffs.size, 1 <= place <= cutoffs.size
+
+  claim ways_at(cutoffs, ahead, boat, place)
+    == ways(close_up(cutoffs.without(boat), place), ahead - Int(place <= cutoffs[boat]))
+
+  size = cutoffs.size
+  rest = close_up(cutoffs.without(boat), place)
+  rest_ahead = ahead - Int(place <= cutoffs[boat])
+  whole = all_orders(size)
+    .filter(places => entry(places, boat) == place and within_cutoffs(places, cutoffs) == ahead)
+  smaller = all_orders(size - 1).filter(places => within_cutoffs(places, rest) == rest_ahead)
+  lists_each_order_once(size)
+  lists_each_order_once(size - 1)
+  prove every places in whole {
+    smaller.has(without_boat(places, boat))
+      and with_boat(without_boat(places, boat), boat, place) == places
+  } by {
+    taking_out_is_undone(places, boat)
+    misses_no_order(without_boat(places, boat), size - 1)
+    others_keep_their_cutoffs(places, cutoffs, boat)
+  }
+
+  prove every places in smaller {
+    whole.has(with_boat(places, boat, place))
+      and without_boat(with_boat(places, boat, place), boat) == places
+  } by {
+    putting_in_is_undone(places, boat, place)
+    misses_no_order(with_boat(places, boat, place), size)
+    others_keep_their_cutoffs(with_boat(places, boat, place), cutoffs, boat)
+  }
+
+  pigeonhole(whole, places => without_boat(places, boat), smaller)
+  pigeonhole(smaller, places => with_boat(places, boat, place), whole)
+}
+
+proof fn others_keep_their_cutoffs(places: [Int], cutoffs: [Int], boat: Int) {
+  require is_order(places, cutoffs.size), 0 <= boat < places.size
+
+  claim within_cutoffs(places, cutoffs)
+    == Int(places[boat] <= cutoffs[boat])
+      + within_cutoffs(without_boat(places, boat), close_up(cutoffs.without(boat), places[boat]))
+
+  others = without_boat(places, boat)
+  rest = close_up(cutoffs.without(boat), places[boat])
+  made = range_list(0, places.size).map(each => entry(places, each) <= entry(cutoffs, each))
+  others_made = range_list(0, others.size).map(each => entry(others, each) <= entry(rest, each))
+  prove others_made == made.without(boat)
+  prove within_cutoffs(places, cutoffs) == made.count(flag => flag)
+  prove within_cutoffs(others, rest) == others_made.count(flag => flag)
+}

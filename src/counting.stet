@@ -2,6 +2,8 @@
 // and for each the other boats' arrangements are counted in bulk.
 import big { Integer }
 import ./finale { Finale, Medal }
+import ./orders { all_orders, close_up, entry, factorial, ways_at, within_cutoffs }
+import ./recurrence { bulk }
 
 // How many finishing orders give a boat each result.
 pub data Tally { gold: Integer, silver: Integer, bronze: Integer, no_medal: Integer }
@@ -45,29 +47,147 @@ fn Tally.with_rival(self, size: Int, cutoff: Int) -> Tally {
   }
 }
 
+spec fn Tally.exact_count(self, medal: Medal) -> Int {
+  match medal {
+    :gold => @gold.value()
+    :silver => @silver.value()
+    :bronze => @bronze.value()
+  }
+}
+
+spec fn Tally.exact_total(self) -> Int {
+  @gold.value() + @silver.value() + @bronze.value() + @no_medal.value()
+}
+
+// True if each count is what scoring every finishing order, one by one, would give.
+pub spec fn Tally.is_exact(self, finale: Finale, boat: Int) -> Bool {
+  all = all_orders(finale.size())
+  @gold.value() == all.count(places => finale.rank(boat, places) == 1)
+    and @silver.value() == all.count(places => finale.rank(boat, places) == 2)
+    and @bronze.value() == all.count(places => finale.rank(boat, places) == 3)
+    and @no_medal.value() == all.count(places => finale.rank(boat, places) > 3)
+}
+
+// How many orders give the boat this medal from a place in `first..=last`.
+spec fn medal_orders(finale: Finale, boat: Int, medal: Medal, first: Int, last: Int) -> Int {
+  all_orders(finale.size()).count(
+    places => first <= entry(places, boat) <= last and finale.rank(boat, places) == medal.rank
+  )
+}
+
 // Tallies all the arrangements of rivals who have these cutoffs.
 fn tally_rivals(cutoffs: [Int]) -> Tally {
   require cutoffs.is_sorted()
 
+  claim every medal: Medal { result.exact_count(medal) == bulk(cutoffs, medal.rank - 1) }
+  claim result.exact_total() == factorial(cutoffs.size)
+
   var tally = Tally.all_gold(1)
-  for at, cutoff in cutoffs { tally = tally.with_rival(at + 1, cutoff) }
+  for at, cutoff in cutoffs {
+    invariant tally.gold.value() == bulk(cutoffs[..at], 0)
+    invariant tally.silver.value() == bulk(cutoffs[..at], 1)
+    invariant tally.bronze.value() == bulk(cutoffs[..at], 2)
+    invariant tally.exact_total() == factorial(at)
+
+    tally = tally.with_rival(at + 1, cutoff)
+  }
+
   tally
 }
 
 // Tallies the orders in which the boat finishes in this place.
-pub fn tally_at_place(finale: Finale, boat: Int, place: Int) -> Tally {
+fn tally_at_place(finale: Finale, boat: Int, place: Int) -> Tally {
   require 0 <= boat < finale.size(), 1 <= place <= finale.size()
 
+  claim every medal: Medal {
+    result.exact_count(medal) == medal_orders(finale, boat, medal, place, place)
+  }
+
+  claim result.exact_total() == factorial(finale.size() - 1)
+
+  var rivals = finale.cutoffs(boat, place)
+  spec cutoffs = rivals
+  _ = rivals.remove(boat)
+  rivals.sort()
+  prove every medal: Medal {
+    medal_orders(finale, boat, medal, place, place) == bulk(close_up(rivals, place), medal.rank - 1)
+  } by {
+    bulk_counts_medals(finale, boat, place, medal, cutoffs, rivals)
+  }
+
   // The rivals share the other places, which are numbered again without hers.
-  var cutoffs = finale.cutoffs(boat, place)
-  _ = cutoffs.remove(boat)
-  tally_rivals(cutoffs.sorted().map(cutoff => if cutoff >= place { cutoff - 1 } else { cutoff }))
+  tally_rivals(rivals.map(cutoff => if cutoff >= place { cutoff - 1 } else { cutoff }))
 }
 
 pub fn tally_boat(finale: Finale, boat: Int) -> Tally {
   require 0 <= boat < finale.size()
 
+  claim result.is_exact(finale, boat)
+
+  // No finishing order is lost or counted twice.
+  claim result.total().value() == factorial(finale.size())
+
   var tally = Tally.all_gold(0)
-  for done in 0..finale.size() { tally = tally.plus(tally_at_place(finale, boat, done + 1)) }
+  for done in 0..finale.size() {
+    invariant every medal: Medal {
+      tally.exact_count(medal) == medal_orders(finale, boat, medal, 1, done)
+    }
+
+    invariant tally.exact_total() == done * factorial(finale.size() - 1)
+
+    tally = tally.plus(tally_at_place(finale, boat, done + 1))
+  }
+
+  proof all_places_are_all_orders(tally, finale, boat)
   tally
+}
+
+proof fn bulk_counts_medals(
+  finale: Finale,
+  boat: Int,
+  place: Int,
+  medal: Medal,
+  cutoffs: [Int],
+  sorted: [Int],
+) {
+  require 0 <= boat < finale.size(), 1 <= place <= finale.size()
+  require finale.are_cutoffs(cutoffs, boat, place)
+  require is_permutation(sorted, cutoffs.without(boat)), recurrence.is_ascending(sorted)
+
+  claim medal_orders(finale, boat, medal, place, place)
+    == bulk(close_up(sorted, place), medal.rank - 1)
+
+  orders.lists_each_order_once(finale.size())
+  prove not finale.beats(boat, place, boat, place) and cutoffs[boat] < place
+  prove every places in all_orders(finale.size()) {
+    if entry(places, boat) == place {
+      finale.rank(boat, places) == 1 + within_cutoffs(places, cutoffs)
+    }
+  }
+
+  prove medal_orders(finale, boat, medal, place, place)
+    == ways_at(cutoffs, medal.rank - 1, boat, place)
+  orders.fixing_a_place(cutoffs, medal.rank - 1, boat, place)
+  recurrence.closing_up_keeps_sorted(cutoffs.without(boat), sorted, place)
+  recurrence.bulk_is_exact(
+    close_up(cutoffs.without(boat), place),
+    close_up(sorted, place),
+    medal.rank - 1,
+  )
+}
+
+proof fn all_places_are_all_orders(tally: Tally, finale: Finale, boat: Int) {
+  require 0 <= boat < finale.size(), tally.exact_total() == factorial(finale.size())
+  require every medal: Medal {
+    tally.exact_count(medal) == medal_orders(finale, boat, medal, 1, finale.size())
+  }
+
+  claim tally.is_exact(finale, boat)
+
+  all = all_orders(finale.size())
+  orders.lists_each_order_once(finale.size())
+  prove tally.exact_count(:gold) == all.count(places => finale.rank(boat, places) == 1)
+  prove tally.exact_count(:silver) == all.count(places => finale.rank(boat, places) == 2)
+  prove tally.exact_count(:bronze) == all.count(places => finale.rank(boat, places) == 3)
+  prove every places in all { finale.rank(boat, places) >= 1 }
 }

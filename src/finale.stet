@@ -56,18 +56,20 @@ spec fn Finale.level(self, boat: Int, place: Int) -> Int {
   }
 }
 
-// Returns each rival's *cutoff*: the last place from which she beats `boat` finishing in `place`,
+// A rival's *cutoff* is the last place from which she beats `boat` finishing in `place`,
 // or 0 if there's none.
+pub spec fn Finale.are_cutoffs(self, cutoffs: [Int], boat: Int, place: Int) -> Bool {
+  cutoffs.size == @size() and every rival, cutoff in cutoffs {
+    0 <= cutoff <= @size() and every rival_place in 1..=@size() {
+      @beats(rival, rival_place, boat, place) == (rival_place <= cutoff)
+    }
+  }
+}
+
 pub fn Finale.cutoffs(self, boat: Int, place: Int) -> List<Int> {
   require 0 <= boat < @size(), 1 <= place <= @size()
 
-  claim result.size == @size()
-  claim every cutoff in result { 0 <= cutoff <= @size() }
-  claim every rival in 0..@size() {
-    every rival_place in 1..=@size() {
-      @beats(rival, rival_place, boat, place) == (rival_place <= result[rival])
-    }
-  }
+  claim @are_cutoffs(result, boat, place)
 
   own = @levels[boat][place - 1]
   List.filled_by(@size(), rival => if rival == boat {

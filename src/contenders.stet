@@ -1,6 +1,7 @@
 // Finds every boat that can still reach the podium, or refuses a regatta that's too large to count.
 import ./counting { Tally }
 import ./finale { Finale, Medal }
+import ./orders { all_orders, entry, is_order }
 import ./regatta { Regatta }
 
 // These keep a run to about half a minute and a gigabyte.
@@ -31,18 +32,86 @@ pub fn prepare_finale(regatta: Regatta) -> Finale {
   Finale(regatta)
 }
 
+spec fn can_reach_podium(finale: Finale, boat: Int) -> Bool {
+  any places in all_orders(finale.size()) { finale.rank(boat, places) <= 3 }
+}
+
 // True if three rivals beat the boat from any place, even if she wins the finale.
 fn is_shut_out(finale: Finale, boat: Int) -> Bool {
   require 0 <= boat < finale.size()
 
-  finale.cutoffs(boat, 1).count(cutoff => cutoff == finale.size()) >= Medal.bronze.rank
+  claim if result { not can_reach_podium(finale, boat) }
+
+  size = finale.size()
+  cutoffs = finale.cutoffs(boat, 1)
+  always_ahead = cutoffs.count(cutoff => cutoff == size)
+  proof orders.lists_each_order_once(size)
+  prove range_list(0, size).map(rival => entry(cutoffs, rival)) == cutoffs
+  prove always_ahead == range_list(0, size).count(rival => entry(cutoffs, rival) == size)
+  prove every places in all_orders(size) { finale.rank(boat, places) > always_ahead } by {
+    prove every rival in 0..size {
+      if cutoffs[rival] == size {
+        finale.beats(rival, places[rival], boat, 1)
+          and finale.beats(rival, places[rival], boat, places[boat])
+      }
+    }
+  }
+
+  always_ahead >= Medal.bronze.rank
 }
 
 pub fn find(finale: Finale, work_limit: Int = max_work) -> List<Contender> {
+  claim if succeeds {
+    every boat in 0..finale.size() {
+      can_reach_podium(finale, boat) == any contender in result { contender.boat == boat }
+    }
+  }
+
+  claim if succeeds {
+    every contender in result { contender.tally.is_exact(finale, contender.boat) }
+  }
+
+  claim if finale.size().power(4) <= work_limit { succeeds }
+
   size = finale.size()
-  in_reach = List.filled_by(size, boat => boat).filter(boat => not is_shut_out(finale, boat))
+  fleet = List.filled_by(size, boat => boat)
+  in_reach = fleet.filter(boat => not is_shut_out(finale, boat))
   if size.pow(3) * in_reach.size > work_limit { fail TooLarge.open_race(size, in_reach.size) }
 
-  counted = in_reach.map(boat => Contender { boat, tally: counting.tally_boat(finale, boat) })
-  counted.filter(contender => not contender.tally.any_medal().is_zero())
+  prove every boat in 0..size {
+    fleet[boat] == boat and (in_reach.has(boat) or not can_reach_podium(finale, boat))
+  }
+
+  count_boats(finale, in_reach)
+}
+
+// Counts these boats, and keeps those who turn out to have a medal in some order.
+fn count_boats(finale: Finale, boats: [Int]) -> List<Contender> {
+  require every boat in boats { 0 <= boat < finale.size() }
+
+  claim result.map(contender => contender.boat)
+    == boats.filter(boat => can_reach_podium(finale, boat))
+  claim every contender in result { contender.tally.is_exact(finale, contender.boat) }
+
+  var found = List<Contender>()
+  for at, boat in boats {
+    invariant found.map(contender => contender.boat)
+      == boats[..at].filter(each => can_reach_podium(finale, each))
+    invariant every contender in found { contender.tally.is_exact(finale, contender.boat) }
+
+    tally = counting.tally_boat(finale, boat)
+    proof medals_mean_podium(tally, finale, boat)
+    if not tally.any_medal().is_zero() { found.push(Contender { boat, tally }) }
+  }
+
+  found
+}
+
+proof fn medals_mean_podium(tally: Tally, finale: Finale, boat: Int) {
+  require tally.is_exact(finale, boat)
+
+  claim can_reach_podium(finale, boat)
+    == (tally.gold.value() + tally.silver.value() + tally.bronze.value() != 0)
+
+  prove every places in all_orders(finale.size()) { finale.rank(boat, places) >= 1 }
 }

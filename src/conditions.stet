@@ -26,12 +26,6 @@ pub fn Condition.guarantees(self, finale: Finale, boat: Int, medal: Medal) -> Bo
   }
 
   for done in 0..@worst_place {
-    invariant every places: List<Int> {
-      if is_order(places, finale.size()) and @is_met(boat, places) and places[boat] <= done {
-        finale.rank(boat, places) <= medal.rank
-      }
-    }
-
     if not @guarantees_at(finale, boat, done + 1, medal) { return false }
   }
 
@@ -80,8 +74,6 @@ pub fn hold_off(cutoffs: [Int], place: Int, gaps: [Gap]) -> List<Int> {
 
   var left = copy cutoffs
   for gap in gaps {
-    invariant only_clears_held(left, cutoffs, place, gaps)
-
     if place + gap.lead > cutoffs[gap.rival] { left[gap.rival] = 0 }
   }
 

@@ -78,10 +78,6 @@ pub fn find(finale: Finale, work_limit: Int = max_work) -> List<Contender> {
   in_reach = fleet.filter(boat => not is_shut_out(finale, boat))
   if size.pow(3) * in_reach.size > work_limit { fail TooLarge.open_race(size, in_reach.size) }
 
-  prove every boat in 0..size {
-    fleet[boat] == boat and (in_reach.has(boat) or not can_reach_podium(finale, boat))
-  }
-
   count_boats(finale, in_reach)
 }
 
@@ -94,9 +90,7 @@ fn count_boats(finale: Finale, boats: [Int]) -> List<Contender> {
   claim every contender in result { contender.tally.is_exact(finale, contender.boat) }
 
   var found = List<Contender>()
-  for at, boat in boats {
-    invariant found.map(contender => contender.boat)
-      == boats[..at].filter(each => can_reach_podium(finale, each))
+  for boat in boats {
     invariant every contender in found { contender.tally.is_exact(finale, contender.boat) }
 
     tally = counting.tally_boat(finale, boat)
@@ -112,6 +106,4 @@ proof fn medals_mean_podium(tally: Tally, finale: Finale, boat: Int) {
 
   claim can_reach_podium(finale, boat)
     == (tally.gold.value() + tally.silver.value() + tally.bronze.value() != 0)
-
-  prove every places in all_orders(finale.size()) { finale.rank(boat, places) >= 1 }
 }

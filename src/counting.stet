@@ -165,6 +165,7 @@ proof fn bulk_counts_medals(
     }
   }
 
+  // From here on only the cutoffs matter: take the boat out, and count her rivals in bulk.
   prove medal_orders(finale, boat, medal, place, place)
     == ways_at(cutoffs, medal.rank - 1, boat, place)
   orders.fixing_a_place(cutoffs, medal.rank - 1, boat, place)

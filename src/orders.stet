@@ -35,7 +35,6 @@ pub proof fn line_bounds_rivals(places: [Int], cutoffs: [Int], boat: Int, line: 
     1,
     line + 1,
   )
-  prove boats.count(each => entry(places, each) <= line) <= line
   count_differs_at(
     boats,
     boat,
@@ -43,7 +42,6 @@ pub proof fn line_bounds_rivals(places: [Int], cutoffs: [Int], boat: Int, line: 
     each => each != boat and entry(places, each) <= line,
   )
   prove boats.map(each => entry(cutoffs, each)) == cutoffs
-  prove boats.count(each => entry(cutoffs, each) > line) == cutoffs.count(cutoff => cutoff > line)
   prove within_cutoffs(places, cutoffs)
     <= boats.count(each => each != boat and entry(places, each) <= line)
       + boats.count(each => entry(cutoffs, each) > line)
@@ -69,7 +67,8 @@ pub spec fn factorial(n: Int) -> Int {
   if n <= 0 { 1 } else { n * factorial(n - 1) }
 }
 
-// Every finishing order of a fleet. `lists_each_order_once` shows that it's just that.
+// Every finishing order of a fleet. `lists_each_order_once` and `misses_no_order` show that it's
+// just that.
 pub spec fn all_orders(size: Int) -> List<List<Int>> {
   claim result.size == factorial(size)
 
@@ -114,8 +113,6 @@ proof fn taking_out_is_undone(places: [Int], boat: Int) {
 
   claim is_order(without_boat(places, boat), places.size - 1)
   claim with_boat(without_boat(places, boat), boat, places[boat]) == places
-
-  distinct_without(places, boat, place => place)
 }
 
 proof fn putting_in_is_undone(places: [Int], boat: Int, place: Int) {
@@ -150,11 +147,7 @@ proof fn extends_distinctly(smaller: [List<Int>], boat: Int, last: Int) {
       is_order(with_boat(places, boat, last), boat + 1)
         and entry(with_boat(places, boat, last), boat) == last
         and without_boat(with_boat(places, boat, last), boat) == places
-    } by {
-      putting_in_is_undone(places, boat, last)
     }
-
-    prove smaller.map(places => with_boat(places, boat, last)).all_distinct(places => places)
   }
 }
 

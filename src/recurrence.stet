@@ -103,7 +103,6 @@ proof fn add_up_places(
     add_up_places(cutoffs, earlier, ahead, rival, last, place - 1)
     prove ways_up_to(cutoffs, ahead, rival, place)
       == ways_up_to(cutoffs, ahead, rival, place - 1) + ways_at(cutoffs, ahead, rival, place)
-    prove if place > last { close_up(earlier, place) == earlier }
   }
 }
 
@@ -121,7 +120,6 @@ proof fn closed_form(cutoffs: [Int], ahead: Int, place: Int) {
     closed_form(earlier, ahead - 1, place)
   } else if place > 0 {
     closed_form(cutoffs, ahead, place - 1)
-    prove close_up(cutoffs, place) == cutoffs
   }
 }
 

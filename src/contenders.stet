@@ -4,7 +4,7 @@ import ./finale { Finale, Medal }
 import ./orders { all_orders, entry, is_order }
 import ./regatta { Regatta }
 
-// These keep a run to about half a minute and a gigabyte.
+// These keep a run to about ten seconds and half a gigabyte.
 const max_boats = 1_000
 const max_scores = 25_000_000    // boats² × races
 const max_work = 10_000_000_000  // boats³ × boats to count

@@ -1,0 +1,38 @@
+#!/bin/sh
+# Runs the built program, $PROGRAM, on the largest regattas that it accepts, and on one boat more.
+set -eu
+
+# Prints a fleet of $1 boats after $2 races. The first $3 are level, and the rest are far behind.
+fleet() {
+  awk -v boats="$1" -v races="$2" -v level="$3" 'BEGIN {
+    print "discards 1"
+    for (boat = 1; boat <= boats; boat++) {
+      printf "B%d:", boat
+      for (race = 1; race <= races; race++) printf " %d", (boat <= level ? 1 : 100 + boat)
+      print ""
+    }
+  }'
+}
+
+expect_contenders() {
+  found=$(grep -c '^  All orders' out)
+  [ "$found" = "$1" ] || { echo "expected $1 contenders, but got $found"; exit 1; }
+
+  total=$(grep '^  All orders' out | sort -u | awk '{ print $3 }')
+  orders=$(sed -n '1s/.*Finishing orders: \(.*\)\.$/\1/p' out)
+  [ "$total" = "$orders" ] || { echo "the counts don't add up to all the orders"; exit 1; }
+}
+
+expect_refused() {
+  code=0
+  "$PROGRAM" > out 2> err || code=$?
+  [ "$code" = 4 ] && [ ! -s out ] || { echo "expected a refusal, but got exit code $code"; exit 1; }
+}
+
+fleet 316 2 316 | "$PROGRAM" > out
+expect_contenders 316
+fleet 317 2 317 | expect_refused
+
+fleet 1000 24 10 | "$PROGRAM" > out
+expect_contenders 10
+fleet 1000 24 11 | expect_refused

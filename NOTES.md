@@ -16,3 +16,17 @@
 4. I'm scored by the event's rules: only my worst scores are discarded, never one that has to count,
    and a tiebreak never puts me behind a boat with more points.
 5. A share reads 100% only if it's certain, and 0% only if it's impossible.
+
+## Other rules
+- "Points" is a boat's total so far, with all of the event's discards taken from the races sailed.
+  Sailors are listed by it, and in the file's order where it's equal.
+- A condition names at most three rivals, unless the sailor has to watch more even when she wins.
+- For each place, the report tries each rival who is enough to hold off alone, and one group of the
+  easiest. A condition is left out if another for the same medal asks no more.
+- A condition's gap to a rival is the strictest that any of its places needs.
+- Parentheses around a score are ignored, since the finale may change what's discarded.
+- A boat with fewer discardable scores than `discards` discards those she has. `discards` can't be
+  more than the races sailed, so at least one race counts.
+- A score is from 0 to 100,000 and a weight from 0.1 to 1,000, both in tenths. The scores of one race
+  aren't checked against each other, since ties, redress and split fleets repeat them.
+- Two names that differ only in case are the same boat, and the file is refused.

@@ -1,7 +1,7 @@
 // Finds every boat that can still reach the podium, or refuses a regatta that's too large to count.
 import ./counting { Tally }
 import ./finale { Finale, Medal }
-import ./orders { all_orders, entry, is_order }
+import ./orders { all_orders, entry }
 import ./regatta { Regatta }
 
 // These keep a run to about ten seconds and half a gigabyte.

@@ -27,6 +27,8 @@
 - Parentheses around a score are ignored, since the finale may change what's discarded.
 - A boat with fewer discardable scores than `discards` discards those she has. `discards` can't be
   more than the races sailed, so at least one race counts.
+- So two boats may count different numbers of scores. If `best-scores` finds no difference before one
+  of them runs out, which takes scores of 0, that boat is ahead.
 - A score is from 0 to 100,000 and a weight from 0.1 to 1,000, both in tenths. The scores of one race
   aren't checked against each other, since ties, redress and split fleets repeat them.
 - Two names that differ only in case are the same boat, and the file is refused.

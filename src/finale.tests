@@ -8,8 +8,7 @@ test "a lead of 5 points is worth two places of a double-points race" {
   expect finale.cutoffs(2, 1) == [5, 5, 0, 0, 0]
 }
 
-test "the cutoffs give the model's ranks in every order" (seed: u64, size: model.FleetSize) {
-  regatta = model.regatta_from(seed, size)
+fn expect_model_ranks(regatta: Regatta) {
   finale = Finale(regatta)
   for outcome in model.all_outcomes(regatta) {
     for boat, place in outcome.places {
@@ -19,6 +18,24 @@ test "the cutoffs give the model's ranks in every order" (seed: u64, size: model
       }
 
       expect rank == outcome.ranks[boat]
+    }
+  }
+}
+
+test "the cutoffs give the model's ranks in every order" (seed: u64, size: model.FleetSize) {
+  expect_model_ranks(model.regatta_from(seed, size))
+}
+
+test "boats that count different numbers of scores are ranked as the model would" {
+  tiebreaks = each("best-scores finale", "best-scores latest-scores", "latest-scores best-scores")
+  scores = ["0", "3", "DNE=0", "DNE=3"]
+  series = scores.flat_map(first => scores.map(second => "{first} {second}"))
+  for discards in 0..=2 {
+    rules = "discards {discards}\ntiebreaks {tiebreaks}"
+    for a in series {
+      for b in series {
+        expect_model_ranks(results_file.parse("{rules}\nA: {a}\nB: {b}"))
+      }
     }
   }
 }

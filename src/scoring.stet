@@ -7,7 +7,8 @@ pub type Points = Decimal(2)
 data Weighted { hundredths: Int, is_discardable: Bool }
 
 // Where a boat ends the series. The lower standing is ahead, and equal ones share a rank.
-pub data Standing { total: Int, tiebreak_scores: List<Int> }
+// Each tiebreak has a list of its own, since two boats may count different numbers of scores.
+pub data Standing { total: Int, tiebreak_scores: List<List<Int>> }
 pub Standing is Ordered
 
 fn weigh(score: Score, race: Race) -> Weighted {
@@ -52,6 +53,6 @@ pub fn standing(rules: Rules, boat: Boat, place: Int) -> Standing {
   counted = counted_scores(scores, rules.discards)
   Standing {
     total: counted.sum(),
-    tiebreak_scores: rules.tiebreaks.flat_map(rule => tiebreak_scores(rule, scores, counted)),
+    tiebreak_scores: rules.tiebreaks.map(rule => tiebreak_scores(rule, scores, counted)),
   }
 }

@@ -47,6 +47,14 @@ test "best-scores ignores a discarded score, and latest-scores uses it" {
   expect standing(by_latest, ann, 8) < standing(by_latest, bo, 9)
 }
 
+test "a later tiebreak doesn't overturn an earlier one, where one boat counts more scores" {
+  var bo = boat([0, 0, 0])
+  for edit score in bo.scores { score.is_discardable = false }
+  for rules in [three_races(2, [:best_scores]), three_races(2, [:best_scores, :finale])] {
+    expect standing(rules, boat([0, 0, 3]), 1) < standing(rules, bo, 2)
+  }
+}
+
 test "no other choice of discards gives a lower total" (drawn: [(u8, Bool); 5]) {
   scores = drawn.map(((points, is_discardable)) => Weighted { hundredths: points, is_discardable })
   for discards in 0..=5 {

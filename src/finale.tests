@@ -24,6 +24,7 @@ fn expect_model_ranks(regatta: Regatta) {
 
 test "the cutoffs give the model's ranks in every order" (seed: u64, size: model.FleetSize) {
   expect_model_ranks(model.regatta_from(seed, size))
+  expect_model_ranks(model.series_from(seed, size))
 }
 
 test "boats that count different numbers of scores are ranked as the model would" {

@@ -1,3 +1,4 @@
+import ./census { Census }
 import ./model
 import ./results_file
 
@@ -42,6 +43,31 @@ test "the guarantees stand up to scoring every order" (seed: u64, size: model.Fl
       first_unsafe = losses.map(outcome => outcome.places[boat]).min() else (size + 1)
       by_place = found.first_where(condition => condition.gaps.is_empty())?.worst_place else 0
       expect by_place == first_unsafe - 1
+    }
+  }
+}
+
+test "the guarantees stand up to every order of ten boats" (seed: u64) {
+  regatta = model.series_from(seed, 10)
+  finale = Finale(regatta)
+  orders = Census(regatta)
+  for boat in 0..10 {
+    counts = orders.count(boat)
+    for medal in Medal.all {
+      found = find(finale, boat, medal)
+      expect found.is_empty() == (counts[..medal.rank].sum() == 0)
+      for condition in found {
+        met = orders.count_meeting(boat, condition)
+        expect met.sum() > 0 and met[medal.rank..].sum() == 0
+        expect found.count(other => asks_no_more(other, condition)) == 1
+      }
+
+      // From one place later than the one that's enough by itself, the medal can be lost.
+      by_place = found.first_where(condition => condition.gaps.is_empty())?.worst_place else 0
+      if by_place < 10 {
+        one_later = Condition { worst_place: by_place + 1, gaps: [] }
+        expect orders.count_meeting(boat, one_later)[medal.rank..].sum() > 0
+      }
     }
   }
 }

@@ -1,4 +1,4 @@
-// Small generated regattas, and a slow scorer of whole finishing orders to check the code against.
+// Generated regattas, and a slow scorer of whole finishing orders to check the code against.
 // It's written from the racing rules, and calls none of the code's scoring or counting.
 import random
 import ./conditions { Condition }
@@ -28,6 +28,32 @@ pub fn regatta_from(seed: u64, size: Int) -> Regatta {
   Regatta { rules, boats }
 }
 
+// A longer series, in which any number of scores may be discarded, and some are 0 or a penalty.
+// Half of these end in a medal race, which counts double and can't be discarded.
+pub fn series_from(seed: u64, size: Int) -> Regatta {
+  var rng = random.new(seed), regatta = regatta_from(rng.next(), size)
+  for _ in 0..rng.below(7) {
+    var places = List.filled_by(size, at => at + 1)
+    rng.shuffle(edit places)
+    regatta.rules.sailed.push(random_race(edit rng))
+    for boat, place in places {
+      points = if rng.below(8) == 0 { [0, size + 1][rng.below(2)] } else { place }
+      score = Score { points: Tenths.units(10 * points), is_discardable: rng.below(12) > 0 }
+      regatta.boats[boat].scores.push(score)
+    }
+  }
+
+  if rng.below(3) == 0 {
+    regatta.rules.discards = rng.below(regatta.rules.sailed.size + 1)
+  }
+
+  if rng.below(2) == 0 {
+    regatta.rules.finale = Race { weight: 2, is_discardable: false }
+  }
+
+  regatta
+}
+
 fn random_race(edit rng: random.Rng) -> Race {
   Race {
     weight: Tenths.units([10, 10, 10, 15, 20][rng.below(5)]),
@@ -43,9 +69,9 @@ fn random_score(edit rng: random.Rng, spread: Int) -> Score {
   }
 }
 
-data Sheet { all: List<Int>, counted: List<Int> }
+pub data Sheet { all: List<Int>, counted: List<Int> }
 
-fn score_sheet(rules: Rules, boat: Boat, place: Int) -> Sheet {
+pub fn score_sheet(rules: Rules, boat: Boat, place: Int) -> Sheet {
   races = rules.sailed + [rules.finale]
   scores = boat.scores + [Score { points: Tenths.units(10 * place) }]
   all = List.filled_by(races.size, race => scores[race].points.units * races[race].weight.units)
@@ -59,7 +85,7 @@ fn score_sheet(rules: Rules, boat: Boat, place: Int) -> Sheet {
   Sheet { counted: left.map(race => all[race]).sorted(), all }
 }
 
-fn is_ahead(rules: Rules, a: Sheet, b: Sheet) -> Bool {
+pub fn is_ahead(rules: Rules, a: Sheet, b: Sheet) -> Bool {
   if a.counted.sum() != b.counted.sum() { return a.counted.sum() < b.counted.sum() }
   last = a.all.size - 1
   for tiebreak in rules.tiebreaks {

@@ -1,5 +1,8 @@
 // These tests run the real main on a simulated machine.
 import server/scenarios { CommandResult, run_command, start_command }
+import ./model
+import ./read_back
+import ./regatta { Regatta }
 
 // Ann loses gold only if she's 3 places behind Bo. Cy and Di race each other for bronze.
 const two_duels = "discards 0\ntiebreaks finale\nCy: 10\nAnn: 1\nBo: 4\nDi: 10\nEd: 30\n"
@@ -74,6 +77,29 @@ test "a report that was worked out by hand" with scenarios {
     expect run_command("in") == CommandResult { stdout: expected }
     expect run_command("", input: "\u{feff}" + two_duels) == CommandResult { stdout: expected }
   })
+}
+
+// Some are the start of another, and they aren't in alphabetical order.
+const names: List<Text> = [
+  "Zoë", "Ann Lee", "Ann", "#12 Bo", "NZL 1", "NZL 11", "海", "Cy/Di", "Ed: II", "Flo", "Gil",
+]
+
+fn expect_true_output(take regatta: Regatta) {
+  for at, edit boat in regatta.boats { boat.name = names[at] }
+  ran = run_command("", input: model.results_text(regatta))
+  expect ran.exit_code == 0 and ran.stderr == ""
+  read_back.expect_true_report(ran.stdout, regatta)
+}
+
+type NamedFleetSize = Int where 1 <= it <= 11
+
+test "a close regatta's report is true when it's read back" (seed: u64, size: NamedFleetSize)
+    with scenarios {
+  with_tool(() => expect_true_output(model.regatta_from(seed, size)))
+}
+
+test "a ten-boat series' report is true when it's read back" (seed: u64) with scenarios {
+  with_tool(() => expect_true_output(model.series_from(seed, 10)))
 }
 
 test "each failure has its exit code, and prints no report" with scenarios {

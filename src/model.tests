@@ -69,14 +69,44 @@ fn random_score(edit rng: random.Rng, spread: Int) -> Score {
   }
 }
 
+// Writes the regatta as README.md says to.
+pub fn results_text(regatta: Regatta) -> Text {
+  rules = regatta.rules
+  races = rules.sailed + [rules.finale]
+  kept = List.filled_by(races.size, at => at + 1).filter(race => not races[race - 1].is_discardable)
+  tiebreaks = rules.tiebreaks.map(word_for).join(" ")
+
+  var text = "discards {rules.discards}\n"
+  text += "weights {races.map(race => race.weight.text()).join(" ")}\n"
+  text += if tiebreaks.is_empty() { "tiebreaks none\n" } else { "tiebreaks {tiebreaks}\n" }
+  if not kept.is_empty() { text += "keep {kept.map(race => "{race}").join(" ")}\n" }
+  for boat in regatta.boats {
+    scores =
+      boat.scores.map(score => "{if score.is_discardable { "" } else { "DNE=" }}{score.points}")
+    text += "{boat.name}: {scores.join(" ")}\n"
+  }
+
+  text
+}
+
+pub fn word_for(tiebreak: Tiebreak) -> Text { tiebreak.name.replace("_", "-") }
+
 pub data Sheet { all: List<Int>, counted: List<Int> }
 
 pub fn score_sheet(rules: Rules, boat: Boat, place: Int) -> Sheet {
-  races = rules.sailed + [rules.finale]
-  scores = boat.scores + [Score { points: Tenths.units(10 * place) }]
+  finale = Score { points: Tenths.units(10 * place) }
+  score_races(rules.sailed + [rules.finale], boat.scores + [finale], rules.discards)
+}
+
+// These are hundredths of a point.
+pub fn points_so_far(rules: Rules, boat: Boat) -> Int {
+  score_races(rules.sailed, boat.scores, rules.discards).counted.sum()
+}
+
+fn score_races(races: [Race], scores: [Score], discards: Int) -> Sheet {
   all = List.filled_by(races.size, race => scores[race].points.units * races[race].weight.units)
   var left = List.filled_by(races.size, race => race)
-  for _ in 0..rules.discards {
+  for _ in 0..discards {
     allowed = left.filter(race => races[race].is_discardable and scores[race].is_discardable)
     worst = allowed.max_by(race => all[race]) else break
     left.retain(race => race != worst)

@@ -1,0 +1,149 @@
+// Reads a printed report as a sailor would, and checks each line against the model's orders.
+// It calls none of the code that makes or words a report.
+import ./census { Census, Counts }
+import ./conditions { Condition, Gap }
+import ./model
+import ./regatta { Regatta }
+
+data Sailor { boat: Int, name: Text, points: Int, counts: Counts }
+
+pub fn expect_true_report(report: Str, regatta: Regatta) {
+  orders = Census(regatta)
+  names = regatta.boats.map(boat => boat.name)
+  fleet = List.filled_by(names.size, boat => Sailor {
+    boat,
+    name: names[boat],
+    points: model.points_so_far(regatta.rules, regatta.boats[boat]),
+    counts: orders.count(boat),
+  })
+
+  listed = fleet.filter(sailor => sailor.counts[..3].sum() > 0).sorted_by(sailor => sailor.points)
+  sections = report.split_text("\n\n").map(section => section.lines())
+  expect sections.size == 2 + listed.size
+  expect_heading(sections[0], regatta, fleet[0].counts.sum())
+  expect_shares(sections[1], listed, fleet.size - listed.size)
+  for at, sailor in listed {
+    lines = sections[2 + at]
+    expect lines[0] == sailor.name
+    expect_counts(lines[1..6], sailor.counts)
+    expect_advice(lines[6..], sailor, orders, names)
+  }
+}
+
+fn expect_heading(lines: [Str], regatta: Regatta, total: Int) {
+  rules = regatta.rules
+  expect lines[0] == "Boats: {regatta.boats.size}. Finishing orders: {total.with_commas()}."
+  expect lines[1].starts_with("Races sailed: {rules.sailed.size}. Discards: {rules.discards}.")
+  expect lines[1].contains(" x{F64(rules.finale.weight.units) / 10.0} ")
+  expect lines[1].contains("can't") == (rules.discards == 0 or not rules.finale.is_discardable)
+
+  ties = rules.tiebreaks.map(tiebreak => "{model.word_for(tiebreak)}, then ").join("")
+  expect lines[2] == "Ties: {ties}the medal is shared."
+}
+
+fn cells(line: Str) -> List<Str> {
+  line.split_text("  ").map(cell => cell.trim()).filter(cell => not cell.is_empty())
+}
+
+fn expect_shares(lines: [Str], listed: [Sailor], others: Int) {
+  expect lines.size == 1 + listed.size + Int(others > 0)
+  expect cells(lines[0]) == ["Sailor", "Points", "Gold", "Silver", "Bronze", "No medal"]
+  for at, sailor in listed {
+    row = cells(lines[1 + at])
+    expect row.size == 6 and row[0] == sailor.name
+    expect row[1].to_float() == F64(sailor.points) / 100.0
+    for column, count in sailor.counts { expect_share(row[2 + column], count, sailor.counts.sum()) }
+  }
+
+  if others > 0 {
+    expect lines[1 + listed.size].starts_with("{others} other boat")
+  }
+}
+
+fn expect_share(share: Str, count: Int, total: Int) {
+  expect (share == "0%") == (count == 0)
+  expect (share == "100%") == (count == total)
+  expect share != "0.0%" and share != "100.0%"
+
+  // A share is within half a thousandth of the truth, so it can be compared in whole numbers.
+  thousandths = match share {
+    "<0.1%" => 0
+    ">99.9%" | "100%" => 1000
+    else => number_in(share.replace(".", ""))
+  }
+
+  expect (2 * thousandths - 1) * total <= 2000 * count < (2 * thousandths + 1) * total
+}
+
+fn expect_counts(lines: [Str], counts: Counts) {
+  for at, label in ["Gold", "Silver", "Bronze", "No medal", "All orders"] {
+    count = counts.get(at) else counts.sum()
+    expect cells(lines[at]).join(": ") == "{label}: {count.with_commas()}"
+  }
+}
+
+fn expect_advice(lines: [Str], sailor: Sailor, orders: Census, names: [Text]) {
+  var left = lines.map(line => line.trim())
+  for at, goal in ["Gold", "Silver or better", "A medal"] {
+    rank = at + 1
+    verdict = left.remove(0)
+    if sailor.counts[rank..].sum() == 0 {
+      expect verdict == "{goal} is guaranteed, wherever anyone finishes."
+      break
+    }
+
+    if sailor.counts[..rank].sum() == 0 {
+      expect verdict == "{goal} is out of reach."
+      continue
+    }
+
+    expect verdict == "{goal} is guaranteed by:"
+    var ways = List<Str>()
+    while left.first()?.strip_prefix(if ways.is_empty() { "finishing " } else { "or finishing " })
+        is some(way) {
+      ways.push(way)
+      _ = left.remove(0)
+    }
+
+    expect not ways.is_empty()
+    for way in ways {
+      met = orders.count_meeting(sailor.boat, read_condition(way, sailor.boat, names))
+      expect met.sum() > 0 and met[rank..].sum() == 0
+    }
+  }
+
+  expect left.is_empty()
+}
+
+fn read_condition(text: Str, boat: Int, names: [Text]) -> Condition {
+  var condition = Condition { worst_place: names.size, gaps: [] }
+  parts = text.replace(" and ", ", ")
+  for part in parts.split_text(", ") {
+    if part.cut_text(" of ") is (gap, some(name)) {
+      rival = names.find_where(each => each == name) else panic("that's not a boat's name")
+      expect rival != boat
+      condition.gaps.push(Gap { rival, lead: read_lead(gap) })
+    } else {
+      expect part == "1st" or part.ends_with(" or better")
+      condition.worst_place = number_in(part)
+    }
+  }
+
+  condition
+}
+
+fn read_lead(gap: Str) -> Int {
+  match gap.words().list() {
+    ["ahead"] => 1
+    ["at", "least", places, "places", "ahead"] => number_in(places)
+    ["within", places, "place" | "places"] => -number_in(places)
+    else => panic("that's not a gap")
+  }
+}
+
+const digits = ascii_set("0123456789")
+
+// Reads the number that the text begins with.
+fn number_in(text: Str) -> Int {
+  text[..text.skip(0, digits)].to_int() else panic("that's not a number")
+}

@@ -3,6 +3,7 @@ import server/scenarios { CommandResult, run_command, start_command }
 import ./model
 import ./read_back
 import ./regatta { Regatta }
+import ./results_file
 
 // Ann loses gold only if she's 3 places behind Bo. Cy and Di race each other for bronze.
 const two_duels = "discards 0\ntiebreaks finale\nCy: 10\nAnn: 1\nBo: 4\nDi: 10\nEd: 30\n"
@@ -76,6 +77,107 @@ test "a report that was worked out by hand" with scenarios {
   with_tool(() => {
     expect run_command("in") == CommandResult { stdout: expected }
     expect run_command("", input: "\u{feff}" + two_duels) == CommandResult { stdout: expected }
+  })
+}
+
+// Ann discards her DNF, Bo her 4 because it weighs 6, and Cy has to keep her DNE. Two places of the
+// finale are 4 points, which takes Bo past Ann, and takes Cy or Di past Bo on the tiebreak.
+test "a report with discards and weights that was worked out by hand" with scenarios {
+  input = """
+    entries 9
+    discards 1
+    weights 1 1.5 1 2
+    keep finale
+    tiebreaks finale
+    Cy: DNE 1 1
+    Bo: 2 4 5
+    Di: 3 6 8
+    Ann: 1 2 DNF
+    """
+  expected = """
+    Boats: 4. Finishing orders: 24.
+    Races sailed: 3. Discards: 1. The finale counts x2 and can't be discarded.
+    Ties: finale, then the medal is shared.
+    Every boat is taken to finish, with no penalty, redress or dead heat.
+    A share is a fraction of the orders, and not a forecast.
+    "Within 2 places of" a rival means at most 2 behind, or anywhere ahead.
+
+    Sailor  Points   Gold  Silver  Bronze  No medal
+    Ann          4  75.0%   25.0%      0%        0%
+    Bo           7  25.0%   33.3%   33.3%      8.3%
+    Cy          11     0%   20.8%   33.3%     45.8%
+    Di          11     0%   20.8%   33.3%     45.8%
+
+    Ann
+      Gold        18
+      Silver       6
+      Bronze       0
+      No medal     0
+      All orders  24
+      Gold is guaranteed by:
+           finishing 2nd or better
+        or finishing within 1 place of Bo
+      Silver or better is guaranteed, wherever anyone finishes.
+
+    Bo
+      Gold         6
+      Silver       8
+      Bronze       8
+      No medal     2
+      All orders  24
+      Gold is guaranteed by:
+           finishing 2nd or better and at least 2 places ahead of Ann
+      Silver or better is guaranteed by:
+           finishing 2nd or better
+        or finishing within 1 place of Cy and within 1 place of Di
+      A medal is guaranteed by:
+           finishing 3rd or better
+        or finishing within 1 place of Cy
+        or finishing within 1 place of Di
+
+    Cy
+      Gold         0
+      Silver       5
+      Bronze       8
+      No medal    11
+      All orders  24
+      Gold is out of reach.
+      Silver or better is guaranteed by:
+           finishing 1st and at least 2 places ahead of Bo
+        or finishing at least 2 places ahead of Bo and ahead of Di
+      A medal is guaranteed by:
+           finishing 1st
+        or finishing at least 2 places ahead of Bo
+        or finishing ahead of Di
+
+    Di
+      Gold         0
+      Silver       5
+      Bronze       8
+      No medal    11
+      All orders  24
+      Gold is out of reach.
+      Silver or better is guaranteed by:
+           finishing 1st and at least 2 places ahead of Bo
+        or finishing at least 2 places ahead of Bo and ahead of Cy
+      A medal is guaranteed by:
+           finishing 1st
+        or finishing at least 2 places ahead of Bo
+        or finishing ahead of Cy
+
+    """
+  with_tool(() => {
+    expect run_command("", input: input) == CommandResult { stdout: expected }
+  })
+}
+
+const medal_race: Str = embed "../examples/medal-race.txt"
+
+test "the sample medal race's report is true when it's read back" with scenarios {
+  with_tool(() => {
+    printed = run_command("", input: medal_race).stdout
+    read_back.expect_true_report(printed, results_file.parse(medal_race))
+    expect printed.contains("Ana\n  Gold        2,326,320\n")
   })
 }
 

@@ -1,10 +1,17 @@
 // Scores one boat's series: weights, discards and tiebreaks.
+part proofs/scoring
+
+import ./racing_rules { Mark }
 import ./regatta { Boat, Race, RacePoints, Rules, Score, Tenths, Tiebreak }
 
 // Tenths of a point times tenths of a weight are hundredths, so nothing is ever rounded.
 pub type Points = Decimal(2)
 
 data Weighted { hundredths: Int, is_discardable: Bool }
+
+spec fn as_marks(scores: [Weighted]) -> List<Mark> {
+  scores.map(score => Mark { hundredths: score.hundredths, is_discardable: score.is_discardable })
+}
 
 // Where a boat ends the series. The lower standing is ahead, and equal ones share a rank.
 // Each tiebreak has a list of its own, since two boats may count different numbers of scores.
@@ -21,15 +28,26 @@ fn weigh(score: Score, race: Race) -> Weighted {
 fn sailed_scores(rules: Rules, boat: Boat) -> List<Weighted> {
   require boat.scores.size == rules.sailed.size
 
+  claim as_marks(result) == racing_rules.sailed_marks(rules, boat)
+
   List.filled_by(boat.scores.size, race => weigh(boat.scores[race], rules.sailed[race]))
 }
 
 // Returns the scores that are left after the discards, from best to worst.
 fn counted_scores(scores: [Weighted], discards: Size) -> List<Int> {
+  claim result == racing_rules.counted(as_marks(scores), discards)
+
   protected = scores.filter(score => not score.is_discardable).map(score => score.hundredths)
   var others = scores.filter(score => score.is_discardable).map(score => score.hundredths).sorted()
+  proof marks_split_alike(scores)
+  proof racing_rules.discards_come_off_the_end(as_marks(scores), discards, others)
   others.truncate(max(others.size - discards, 0))
-  (protected + others).sorted()
+  spec kept = protected + others
+  counted = (protected + others).sorted()
+  spec by_the_rules = racing_rules.counted(as_marks(scores), discards)
+  proof permutation_transitive(by_the_rules, kept, counted)
+  proof permutation_sorted(by_the_rules, counted, (a, b) => a < b)
+  counted
 }
 
 fn tiebreak_scores(tiebreak: Tiebreak, scores: [Weighted], counted: [Int]) -> List<Int> {
@@ -42,6 +60,9 @@ fn tiebreak_scores(tiebreak: Tiebreak, scores: [Weighted], counted: [Int]) -> Li
 
 // Returns the boat's points before the finale, with all of the event's discards taken.
 pub fn points_so_far(rules: Rules, boat: Boat) -> Points {
+  claim result.units
+    == racing_rules.counted(racing_rules.sailed_marks(rules, boat), rules.discards).sum()
+
   Points.units(counted_scores(sailed_scores(rules, boat), rules.discards).sum())
 }
 

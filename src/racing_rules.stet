@@ -1,0 +1,91 @@
+// What the claims mean by "scored by the event's rules". None of this runs, and it calls none of
+// the code. Scores are in hundredths of a point.
+part proofs/racing_rules
+
+import ./recurrence { is_ascending }
+import ./regatta { Boat, Rules }
+
+// A boat's score in one race, after its weight.
+pub spec data Mark { hundredths: Int, is_discardable: Bool }
+
+pub spec fn sailed_marks(rules: Rules, boat: Boat) -> List<Mark> {
+  range_list(0, boat.scores.size).map(race => sailed_mark(rules, boat, race))
+}
+
+spec fn sailed_mark(rules: Rules, boat: Boat, at: Int) -> Mark {
+  if boat.scores.get(at) is some(score) and rules.sailed.get(at) is some(race) {
+    Mark {
+      hundredths: score.points.units * race.weight.units,
+      is_discardable: score.is_discardable and race.is_discardable,
+    }
+  } else {
+    Mark { hundredths: 0, is_discardable: false }
+  }
+}
+
+spec fn is_worst_discardable(mark: Mark, marks: [Mark]) -> Bool {
+  mark.is_discardable and every other in marks {
+    not other.is_discardable or other.hundredths <= mark.hundredths
+  }
+}
+
+// Strikes out the worst score that may be discarded, `discards` times or until there are none.
+pub spec fn after_discards(marks: [Mark], discards: Int) -> List<Mark> {
+  decreases discards
+
+  if discards <= 0 { return marks }
+  worst = marks.find_where(mark => is_worst_discardable(mark, marks)) else return marks
+  after_discards(marks.without(worst), discards - 1)
+}
+
+// The scores that count, from best to worst.
+pub spec fn counted(marks: [Mark], discards: Int) -> List<Int> {
+  best_first(scores_of(after_discards(marks, discards)))
+}
+
+spec fn best_first(scores: [Int]) -> List<Int> {
+  decreases scores.size
+  claim is_permutation(result, scores) and is_ascending(result)
+
+  last = scores.last() else return []
+  others = best_first(scores[..scores.size - 1])
+  at = others.find_where(score => score > last) else others.size
+  others[..at] + [last] + others[at..]
+}
+
+spec fn scores_of(marks: [Mark]) -> List<Int> { marks.map(mark => mark.hundredths) }
+
+pub spec fn protected_scores(marks: [Mark]) -> List<Int> {
+  scores_of(marks.filter(mark => not mark.is_discardable))
+}
+
+pub spec fn discardable_scores(marks: [Mark]) -> List<Int> {
+  scores_of(marks.filter(mark => mark.is_discardable))
+}
+
+pub proof fn discards_are_fair(marks: [Mark], discards: Int) {
+  require discards >= 0
+  decreases discards
+
+  spec kept = after_discards(marks, discards)
+
+  // A score that has to count is never discarded.
+  claim protected_scores(kept) == protected_scores(marks)
+
+  // A boat gets every discard that she can use, and no more.
+  claim marks.size - kept.size == min(discards, marks.count(mark => mark.is_discardable))
+
+  // No score is made up or counted twice.
+  claim every mark in kept { kept.count_of(mark) <= marks.count_of(mark) }
+
+  // No score is discarded while a worse one that could be is kept.
+  claim every mark in marks {
+    if kept.count_of(mark) < marks.count_of(mark) { is_worst_discardable(mark, kept) }
+  }
+
+  some_discardable_is_worst(marks)
+  if discards > 0 and marks.find_where(mark => is_worst_discardable(mark, marks)) is some(worst) {
+    discards_are_fair(marks.without(worst), discards - 1)
+    prove every mark in kept { marks.has(mark) }
+  }
+}

@@ -3,7 +3,7 @@
 part proofs/racing_rules
 
 import ./recurrence { is_ascending }
-import ./regatta { Boat, Rules }
+import ./regatta { Boat, Rules, Tiebreak }
 
 // A boat's score in one race, after its weight.
 pub spec data Mark { hundredths: Int, is_discardable: Bool }
@@ -61,6 +61,46 @@ pub spec fn protected_scores(marks: [Mark]) -> List<Int> {
 
 pub spec fn discardable_scores(marks: [Mark]) -> List<Int> {
   scores_of(marks.filter(mark => mark.is_discardable))
+}
+
+// A boat's whole series: her place in the finale, every score in the order sailed, and those that
+// count.
+pub spec data Series { place: Int, scores: List<Int>, counted: List<Int> }
+
+pub spec fn series(rules: Rules, boat: Boat, place: Int) -> Series {
+  marks = sailed_marks(rules, boat) + [finale_mark(rules, place)]
+  Series { place, scores: scores_of(marks), counted: counted(marks, rules.discards) }
+}
+
+pub spec fn finale_mark(rules: Rules, place: Int) -> Mark {
+  Mark {
+    hundredths: 10 * place * rules.finale.weight.units,
+    is_discardable: rules.finale.is_discardable,
+  }
+}
+
+// The lower total is ahead, whatever the tiebreaks are.
+pub spec fn is_ahead(tiebreaks: [Tiebreak], a: Series, b: Series) -> Bool {
+  if a.counted.sum() == b.counted.sum() {
+    wins_tie(tiebreaks, a, b)
+  } else {
+    a.counted.sum() < b.counted.sum()
+  }
+}
+
+// The first tiebreak that favors either boat decides.
+pub spec fn wins_tie(tiebreaks: [Tiebreak], a: Series, b: Series) -> Bool {
+  first = tiebreaks.first() else return false
+  favors(first, a, b) or (not favors(first, b, a) and wins_tie(tiebreaks[1..], a, b))
+}
+
+// Two lists are compared at their first difference.
+pub spec fn favors(tiebreak: Tiebreak, a: Series, b: Series) -> Bool {
+  match tiebreak {
+    :finale => a.place < b.place
+    :best_scores => a.counted < b.counted
+    :latest_scores => a.scores.reversed() < b.scores.reversed()
+  }
 }
 
 pub proof fn discards_are_fair(marks: [Mark], discards: Int) {

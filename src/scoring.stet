@@ -1,7 +1,7 @@
 // Scores one boat's series: weights, discards and tiebreaks.
 part proofs/scoring
 
-import ./racing_rules { Mark }
+import ./racing_rules { Mark, Series }
 import ./regatta { Boat, Race, RacePoints, Rules, Score, Tenths, Tiebreak }
 
 // Tenths of a point times tenths of a weight are hundredths, so nothing is ever rounded.
@@ -69,11 +69,30 @@ pub fn points_so_far(rules: Rules, boat: Boat) -> Points {
 // Returns the boat's standing if she finishes the finale in this place. It doesn't depend on where
 // anyone else finishes, which is what lets the other boats be counted in bulk.
 pub fn standing(rules: Rules, boat: Boat, place: Int) -> Standing {
+  claim result.stands_for(rules, racing_rules.series(rules, boat, place))
+
   points: RacePoints = Tenths.units(place * 10)
   scores = sailed_scores(rules, boat) + [weigh(Score { points }, rules.finale)]
+  prove as_marks(scores)
+    == racing_rules.sailed_marks(rules, boat) + [racing_rules.finale_mark(rules, place)]
   counted = counted_scores(scores, rules.discards)
   Standing {
     total: counted.sum(),
     tiebreak_scores: rules.tiebreaks.map(rule => tiebreak_scores(rule, scores, counted)),
   }
+}
+
+// Comparing two standings ranks the boats as the event's rules do.
+pub proof fn standings_follow_the_rules(
+  rules: Rules,
+  a: Standing,
+  a_series: Series,
+  b: Standing,
+  b_series: Series,
+) {
+  require a.stands_for(rules, a_series), b.stands_for(rules, b_series)
+
+  claim (a < b) == racing_rules.is_ahead(rules.tiebreaks, a_series, b_series)
+
+  keys_break_ties(rules, rules.tiebreaks, a_series, b_series)
 }

@@ -17,3 +17,34 @@ proof fn marks_split_alike(scores: [Weighted]) {
         + [Mark { hundredths: last.hundredths, is_discardable: last.is_discardable }]
   }
 }
+
+pub spec fn Standing.stands_for(self, rules: Rules, series: Series) -> Bool {
+  @total == series.counted.sum() and @tiebreak_scores == keys(rules, rules.tiebreaks, series)
+}
+
+spec fn keys(rules: Rules, tiebreaks: [Tiebreak], series: Series) -> List<List<Int>> {
+  tiebreaks.map(tiebreak => key(rules, tiebreak, series))
+}
+
+spec fn key(rules: Rules, tiebreak: Tiebreak, series: Series) -> List<Int> {
+  match tiebreak {
+    :finale => [racing_rules.finale_mark(rules, series.place).hundredths]
+    :best_scores => series.counted
+    :latest_scores => series.scores.reversed()
+  }
+}
+
+proof fn keys_break_ties(rules: Rules, tiebreaks: [Tiebreak], a: Series, b: Series) {
+  decreases tiebreaks.size
+
+  claim (keys(rules, tiebreaks, a) < keys(rules, tiebreaks, b))
+    == racing_rules.wins_tie(tiebreaks, a, b)
+
+  if tiebreaks.first() is some(first) {
+    keys_break_ties(rules, tiebreaks[1..], a, b)
+    prove keys(rules, tiebreaks, a)[1..] == keys(rules, tiebreaks[1..], a)
+    prove keys(rules, tiebreaks, b)[1..] == keys(rules, tiebreaks[1..], b)
+    prove racing_rules.favors(first, a, b) == (key(rules, first, a) < key(rules, first, b))
+    prove racing_rules.favors(first, b, a) == (key(rules, first, b) < key(rules, first, a))
+  }
+}

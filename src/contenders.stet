@@ -25,6 +25,8 @@ pub fn TooLarge.message(self) -> Text {
 }
 
 pub fn prepare_finale(regatta: Regatta) -> Finale {
+  claim if succeeds { result.follows_rules(regatta) }
+
   boats = regatta.boats.size
   races = regatta.rules.sailed.size + 1
   if boats > max_boats { fail TooLarge.boats(boats) }

@@ -2,8 +2,9 @@
 // the code. Scores are in hundredths of a point.
 part proofs/racing_rules
 
+import ./orders { entry }
 import ./recurrence { is_ascending }
-import ./regatta { Boat, Rules, Tiebreak }
+import ./regatta { Boat, Regatta, Rules, Tiebreak }
 
 // A boat's score in one race, after its weight.
 pub spec data Mark { hundredths: Int, is_discardable: Bool }
@@ -101,6 +102,22 @@ pub spec fn favors(tiebreak: Tiebreak, a: Series, b: Series) -> Bool {
     :best_scores => a.counted < b.counted
     :latest_scores => a.scores.reversed() < b.scores.reversed()
   }
+}
+
+// True if `rival`, finishing in `rival_place`, ends the series ahead of `boat` finishing in
+// `place`.
+pub spec fn beats(regatta: Regatta, rival: Int, rival_place: Int, boat: Int, place: Int) -> Bool {
+  rules = regatta.rules
+  rival != boat
+    and regatta.boats.get(rival) is some(other)
+    and regatta.boats.get(boat) is some(own)
+    and is_ahead(rules.tiebreaks, series(rules, other, rival_place), series(rules, own, place))
+}
+
+// The boat's rank in the series, if the fleet finishes in these places. Level boats share a rank.
+pub spec fn rank(regatta: Regatta, boat: Int, places: [Int]) -> Int {
+  1 + range_list(0, places.size)
+    .count(rival => beats(regatta, rival, entry(places, rival), boat, entry(places, boat)))
 }
 
 pub proof fn discards_are_fair(marks: [Mark], discards: Int) {

@@ -1,6 +1,8 @@
 // What a sailor can be told to do in the finale, and the check that it guarantees her a medal.
+part proofs/conditions
+
 import ./finale { Finale, Medal }
-import ./orders { entry, is_order, within_cutoffs }
+import ./orders { all_orders, entry, is_order, within_cutoffs }
 
 // Finish at least `lead` places ahead of the rival. A lead of -2 allows up to two places behind.
 pub data Gap { rival: Int, lead: Int }
@@ -11,6 +13,17 @@ pub data Condition { worst_place: Int, gaps: List<Gap> }
 pub spec fn Condition.is_met(self, boat: Int, places: [Int]) -> Bool {
   own = entry(places, boat)
   own <= @worst_place and every gap in @gaps { entry(places, gap.rival) - own >= gap.lead }
+}
+
+pub spec fn Condition.can_be_met(self, boat: Int, fleet_size: Int) -> Bool {
+  any places in all_orders(fleet_size) { @is_met(boat, places) }
+}
+
+// True if the place is one of the fleet's, and each gap is to a different one of the boat's rivals.
+pub spec fn Condition.is_well_formed(self, boat: Int, fleet_size: Int) -> Bool {
+  1 <= @worst_place <= fleet_size
+    and @gaps.all_distinct(gap => gap.rival)
+    and every gap in @gaps { 0 <= gap.rival < fleet_size and gap.rival != boat }
 }
 
 // True if every order that meets the condition gives the boat this medal or a better one.
@@ -103,10 +116,25 @@ pub fn is_safe(cutoffs: [Int], place: Int, medal: Medal) -> Bool {
 
 // True if the fleet has room for every gap while the boat is in her worst place.
 pub fn Condition.is_possible(self, fleet_size: Int) -> Bool {
+  claim every boat in 0..fleet_size {
+    if result and @is_well_formed(boat, fleet_size) { @can_be_met(boat, fleet_size) }
+  }
+
+  nearest_first = @gaps.sorted_by(gap => gap.lead)
   var taken = 0
-  for gap in @gaps.sorted_by(each => each.lead) {
+  spec var places: List<Int> = []
+  for at, gap in nearest_first {
+    invariant taken >= 0 and keeps_gaps(places, nearest_first[..at], @worst_place, taken)
+
     taken = max(taken + 1, @worst_place + gap.lead)
     if taken == @worst_place { taken += 1 }
+    spec places = places + [taken]
+  }
+
+  prove every boat in 0..fleet_size {
+    if taken <= fleet_size and @is_well_formed(boat, fleet_size) { @can_be_met(boat, fleet_size) }
+  } by {
+    places_make_an_order(self, boat, fleet_size, nearest_first, places)
   }
 
   taken <= fleet_size

@@ -1,7 +1,7 @@
 // Chooses the conditions that are worth telling a sailor.
 import ./conditions { Condition, Gap, hold_off, is_safe }
 import ./finale { Finale, Medal }
-import ./orders { is_order }
+import ./orders { entry, is_order }
 
 // Nobody can watch more boats than this. A sailor who has to win the finale is told of them all.
 const max_rivals = 3
@@ -23,6 +23,9 @@ pub fn find(finale: Finale, boat: Int, medal: Medal) -> List<Condition> {
     }
   }
 
+  // None of them asks for the impossible.
+  claim every condition in result { condition.can_be_met(boat, finale.size()) }
+
   found = propose(finale, boat, medal)
     .map(condition => without_needless_place(condition, finale, boat, medal))
   for condition in found {
@@ -35,17 +38,19 @@ pub fn find(finale: Finale, boat: Int, medal: Medal) -> List<Condition> {
 }
 
 fn propose(finale: Finale, boat: Int, medal: Medal) -> List<Condition> {
+  require 0 <= boat < finale.size()
+
+  claim every condition in result { condition.can_be_met(boat, finale.size()) }
+
   var found = List<Condition>(), risks = List<Risk>()
   for place in 1..=finale.size() {
+    invariant every condition in found { condition.can_be_met(boat, finale.size()) }
+
     here = Risk { place, cutoffs: finale.cutoffs(boat, place) }
     if not is_safe(here.cutoffs, place, medal) { risks.push(here) }
 
-    choices = rivals_to_watch(here, medal)
-      .map(rivals => Condition {
-        worst_place: place,
-        gaps: rivals.map(rival => covering_gap(risks, rival)),
-      })
-      .filter(condition => condition.is_possible(finale.size()))
+    prove not finale.beats(boat, 1, boat, place) and here.cutoffs[boat] == 0
+    choices = conditions_up_to(here, risks, medal)
     if choices.is_empty() { break }
 
     found.retain(earlier => not choices.any(choice => asks_no_more(choice, earlier)))
@@ -55,27 +60,68 @@ fn propose(finale: Finale, boat: Int, medal: Medal) -> List<Condition> {
   found
 }
 
+// Returns the conditions whose worst place is this one. `risks` are those of the places so far.
+fn conditions_up_to(here: Risk, risks: [Risk], medal: Medal) -> List<Condition> {
+  require 1 <= here.place <= here.cutoffs.size
+
+  claim every boat, cutoff in here.cutoffs {
+    every condition in result {
+      if cutoff == 0 { condition.can_be_met(boat, here.cutoffs.size) }
+    }
+  }
+
+  rivals_to_watch(here, medal)
+    .map(rivals => Condition { worst_place: here.place, gaps: covering_gaps(risks, rivals) })
+    .filter(condition => condition.is_possible(here.cutoffs.size))
+}
+
 // Returns groups of rivals, such that holding off any one group makes this place safe. These are
 // all the single rivals who are enough, and one group of the easiest.
 fn rivals_to_watch(risk: Risk, medal: Medal) -> List<List<Int>> {
+  claim every group in result { risk.are_different_threats(group) }
+
   if risk.is_safe_without([], medal) { return [[]] }
 
-  threats = List.filled_by(risk.cutoffs.size, rival => rival).filter(rival => risk.is_threat(rival))
-  hardest_first = threats.sorted_by(rival => -risk.cutoffs[rival])
-
+  hardest_first = risk.threats_hardest_first()
   var choices = List<List<Int>>()
   for rival in hardest_first {
+    invariant every group in choices { risk.are_different_threats(group) }
+
     if risk.is_safe_without([rival], medal) { choices.push([rival]) }
   }
 
+  group = easiest_group(risk, hardest_first, medal)
+  if group.size <= max_rivals or risk.place == 1 { choices.push_unique(group) }
+  choices
+}
+
+fn Risk.threats_hardest_first(self) -> List<Int> {
+  claim @are_different_threats(result)
+
+  threats = List.filled_by(@cutoffs.size, rival => rival).filter(rival => @is_threat(rival))
+  threats.sorted_by(rival => -@cutoffs[rival])
+}
+
+// Lets each rival go in turn, if it's enough to hold off the rest.
+fn easiest_group(risk: Risk, hardest_first: [Int], medal: Medal) -> List<Int> {
+  proved require risk.are_different_threats(hardest_first)
+
+  claim risk.are_different_threats(result)
+
   var group = copy hardest_first
   for rival in hardest_first {
+    invariant risk.are_different_threats(group)
+
     others = group.filter(other => other != rival)
     if risk.is_safe_without(others, medal) { group = others }
   }
 
-  if group.size <= max_rivals or risk.place == 1 { choices.push_unique(group) }
-  choices
+  group
+}
+
+spec fn Risk.are_different_threats(self, rivals: [Int]) -> Bool {
+  rivals.all_distinct(rival => rival)
+    and every rival in rivals { entry(@cutoffs, rival) > Int(@place == 1) }
 }
 
 // A rival who has to win is no threat when the boat herself wins.
@@ -93,9 +139,17 @@ fn Risk.is_safe_without(self, rivals: [Int], medal: Medal) -> Bool {
   is_safe(hold_off(@cutoffs, @place, rivals.map(rival => @gap(rival))), @place, medal)
 }
 
+fn covering_gaps(risks: [Risk], rivals: [Int]) -> List<Gap> {
+  claim result.size == rivals.size and every at, gap in result { gap.rival == rivals[at] }
+
+  rivals.map(rival => covering_gap(risks, rival))
+}
+
 // Returns one gap that holds the rival off at all these places. Discards and tiebreaks can make the
 // gap that's needed differ from place to place.
 fn covering_gap(risks: [Risk], rival: Int) -> Gap {
+  claim result.rival == rival
+
   gaps = risks.filter_map(risk => if risk.is_threat(rival) { some(risk.gap(rival)) } else { none })
   gaps.max_by(gap => gap.lead) else panic("a rival is only watched if she's a threat")
 }
@@ -112,6 +166,9 @@ fn without_needless_place(
   boat: Int,
   medal: Medal,
 ) -> Condition {
+  claim if condition.can_be_met(boat, finale.size()) { result.can_be_met(boat, finale.size()) }
+
+  proof orders.lists_each_order_once(finale.size())
   anywhere = Condition { ..condition, worst_place: finale.size() }
   if anywhere.guarantees(finale, boat, medal) { anywhere } else { condition }
 }

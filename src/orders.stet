@@ -151,6 +151,26 @@ proof fn extends_distinctly(smaller: [List<Int>], boat: Int, last: Int) {
   }
 }
 
+// An order that has each of these boats in the place at the same index.
+pub spec fn order_with(boats: [Int], places: [Int], size: Int) -> List<Int> {
+  require size >= 0, boats.size == places.size
+  require boats.all_distinct(boat => boat), every boat in boats { 0 <= boat < size }
+  require places.all_distinct(place => place), every place in places { 1 <= place <= size }
+  decreases boats.size
+
+  claim is_order(result, size)
+  claim every at, boat in boats { entry(result, boat) == places[at] }
+
+  if boats.is_empty() { return range_list(1, size + 1) }
+  last = boats.size - 1
+  others = order_with(boats[..last], places[..last], size)
+  traded(others, entry(others, boats[last]), places[last])
+}
+
+spec fn traded(places: [Int], a: Int, b: Int) -> List<Int> {
+  places.map(place => if place == a { b } else if place == b { a } else { place })
+}
+
 // How many orders have exactly `ahead` boats within their cutoffs.
 pub spec fn ways(cutoffs: [Int], ahead: Int) -> Int {
   all_orders(cutoffs.size).count(places => within_cutoffs(places, cutoffs) == ahead)

@@ -1,0 +1,34 @@
+part of conditions
+
+// True if each gap's rival has a place of her own, up to `last`, that's far enough from `own`.
+spec fn keeps_gaps(places: [Int], gaps: [Gap], own: Int, last: Int) -> Bool {
+  places.size == gaps.size and places.all_distinct(place => place) and every at, place in places {
+    1 <= place <= last and place != own and place - own >= gaps[at].lead
+  }
+}
+
+proof fn places_make_an_order(
+  condition: Condition,
+  boat: Int,
+  size: Int,
+  gaps: [Gap],
+  places: [Int],
+) {
+  require 0 <= boat < size, condition.is_well_formed(boat, size)
+  require is_permutation(gaps, condition.gaps),
+    keeps_gaps(places, gaps, condition.worst_place, size)
+
+  claim condition.can_be_met(boat, size)
+
+  permutation_distinct(gaps, condition.gaps, gap => gap.rival)
+  permutation_has_same_items(gaps, condition.gaps)
+  boats = gaps.map(gap => gap.rival) + [boat]
+  order = orders.order_with(boats, places + [condition.worst_place], size)
+  prove entry(order, boats[gaps.size]) == condition.worst_place
+  prove every at, gap in gaps {
+    boats[at] == gap.rival and entry(order, gap.rival) == places[at]
+  }
+
+  prove condition.is_met(boat, order)
+  orders.misses_no_order(order, size)
+}

@@ -84,6 +84,9 @@ fn Condition.guarantees_at(self, finale: Finale, boat: Int, place: Int, medal: M
 // Clears the cutoff of each rival whom a gap keeps behind it.
 pub fn hold_off(cutoffs: [Int], place: Int, gaps: [Gap]) -> List<Int> {
   claim only_clears_held(result, cutoffs, place, gaps)
+  claim every gap in gaps {
+    if place + gap.lead > entry(cutoffs, gap.rival) { entry(result, gap.rival) == 0 }
+  }
 
   var left = copy cutoffs
   for gap in gaps {
@@ -106,6 +109,8 @@ spec fn only_clears_held(left: [Int], cutoffs: [Int], place: Int, gaps: [Gap]) -
 // Draw a line after any place. The rivals who beat her are at most one for each other place before
 // the line, and those whose cutoffs are beyond it. For some line that bound is exact.
 pub fn is_safe(cutoffs: [Int], place: Int, medal: Medal) -> Bool {
+  claim if place == 1 and cutoffs.count(cutoff => cutoff > 1) < medal.rank { result }
+
   for line in 0..=medal.rank {
     before_line = if place <= line { line - 1 } else { line }
     if before_line + cutoffs.count(cutoff => cutoff > line) < medal.rank { return true }
@@ -120,11 +125,15 @@ pub fn Condition.is_possible(self, fleet_size: Int) -> Bool {
     if result and @is_well_formed(boat, fleet_size) { @can_be_met(boat, fleet_size) }
   }
 
+  claim if @has_room_behind(fleet_size) { result }
+
   nearest_first = @gaps.sorted_by(gap => gap.lead)
+  proof room_for_the_rest(self, fleet_size, nearest_first)
   var taken = 0
   spec var places: List<Int> = []
   for at, gap in nearest_first {
     invariant taken >= 0 and keeps_gaps(places, nearest_first[..at], @worst_place, taken)
+    invariant if @has_room_behind(fleet_size) { taken + nearest_first.size - at <= fleet_size }
 
     taken = max(taken + 1, @worst_place + gap.lead)
     if taken == @worst_place { taken += 1 }
@@ -138,4 +147,13 @@ pub fn Condition.is_possible(self, fleet_size: Int) -> Bool {
   }
 
   taken <= fleet_size
+}
+
+// True if all the rivals have to be behind the boat, and there are enough places from each gap's on
+// for those who have to be at least that far back.
+pub spec fn Condition.has_room_behind(self, fleet_size: Int) -> Bool {
+  1 <= @worst_place <= fleet_size and every gap in @gaps {
+    gap.lead >= 1
+      and @gaps.count(other => other.lead >= gap.lead) <= fleet_size + 1 - (@worst_place + gap.lead)
+  }
 }

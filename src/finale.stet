@@ -99,6 +99,11 @@ pub spec fn Finale.rank(self, boat: Int, places: [Int]) -> Int {
     .count(rival => @beats(rival, entry(places, rival), boat, entry(places, boat)))
 }
 
+// True if some finishing order gives the boat this medal or a better one.
+pub spec fn Finale.can_win(self, boat: Int, medal: Medal) -> Bool {
+  any places in all_orders(@size()) { @rank(boat, places) <= medal.rank }
+}
+
 spec fn Finale.level(self, boat: Int, place: Int) -> Int {
   if 0 <= boat < @levels.size and 1 <= place <= @levels[boat].size {
     @levels[boat][place - 1]

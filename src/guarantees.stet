@@ -1,7 +1,9 @@
 // Chooses the conditions that are worth telling a sailor.
+part proofs/guarantees
+
 import ./conditions { Condition, Gap, hold_off, is_safe }
 import ./finale { Finale, Medal }
-import ./orders { entry, is_order }
+import ./orders { all_orders, entry, is_order }
 
 // Nobody can watch more boats than this. A sailor who has to win the finale is told of them all.
 const max_rivals = 3
@@ -10,7 +12,6 @@ const max_rivals = 3
 data Risk { place: Int, cutoffs: List<Int> }
 
 // Returns conditions that each guarantee this medal or a better one, in order of their worst place.
-// There are none only if it's out of reach.
 pub fn find(finale: Finale, boat: Int, medal: Medal) -> List<Condition> {
   require 0 <= boat < finale.size()
 
@@ -26,6 +27,10 @@ pub fn find(finale: Finale, boat: Int, medal: Medal) -> List<Condition> {
   // None of them asks for the impossible.
   claim every condition in result { condition.can_be_met(boat, finale.size()) }
 
+  // There are none exactly when the medal is out of reach.
+  claim result.is_empty() == not finale.can_win(boat, medal)
+
+  proof orders.lists_each_order_once(finale.size())
   found = propose(finale, boat, medal)
     .map(condition => without_needless_place(condition, finale, boat, medal))
   for condition in found {
@@ -41,15 +46,18 @@ fn propose(finale: Finale, boat: Int, medal: Medal) -> List<Condition> {
   require 0 <= boat < finale.size()
 
   claim every condition in result { condition.can_be_met(boat, finale.size()) }
+  claim if finale.can_win(boat, medal) { not result.is_empty() }
 
   var found = List<Condition>(), risks = List<Risk>()
   for place in 1..=finale.size() {
     invariant every condition in found { condition.can_be_met(boat, finale.size()) }
+    invariant place == 1 or not found.is_empty()
 
     here = Risk { place, cutoffs: finale.cutoffs(boat, place) }
     if not is_safe(here.cutoffs, place, medal) { risks.push(here) }
 
     prove not finale.beats(boat, 1, boat, place) and here.cutoffs[boat] == 0
+    proof winning_is_her_best_chance(finale, boat, medal, here)
     choices = conditions_up_to(here, risks, medal)
     if choices.is_empty() { break }
 
@@ -70,8 +78,10 @@ fn conditions_up_to(here: Risk, risks: [Risk], medal: Medal) -> List<Condition> 
     }
   }
 
+  claim if here.is_hopeful_win(medal) and risks.all(risk => risk == here) { not result.is_empty() }
+
   rivals_to_watch(here, medal)
-    .map(rivals => Condition { worst_place: here.place, gaps: covering_gaps(risks, rivals) })
+    .map(rivals => holding_off(here, risks, rivals))
     .filter(condition => condition.is_possible(here.cutoffs.size))
 }
 
@@ -79,6 +89,9 @@ fn conditions_up_to(here: Risk, risks: [Risk], medal: Medal) -> List<Condition> 
 // all the single rivals who are enough, and one group of the easiest.
 fn rivals_to_watch(risk: Risk, medal: Medal) -> List<List<Int>> {
   claim every group in result { risk.are_different_threats(group) }
+  claim if risk.is_hopeful_win(medal) {
+    any group in result { risk.can_hold_off(group) }
+  }
 
   if risk.is_safe_without([], medal) { return [[]] }
 
@@ -96,7 +109,7 @@ fn rivals_to_watch(risk: Risk, medal: Medal) -> List<List<Int>> {
 }
 
 fn Risk.threats_hardest_first(self) -> List<Int> {
-  claim @are_different_threats(result)
+  claim @are_hardest_first(result)
 
   threats = List.filled_by(@cutoffs.size, rival => rival).filter(rival => @is_threat(rival))
   threats.sorted_by(rival => -@cutoffs[rival])
@@ -104,24 +117,36 @@ fn Risk.threats_hardest_first(self) -> List<Int> {
 
 // Lets each rival go in turn, if it's enough to hold off the rest.
 fn easiest_group(risk: Risk, hardest_first: [Int], medal: Medal) -> List<Int> {
-  proved require risk.are_different_threats(hardest_first)
+  proved require risk.are_hardest_first(hardest_first)
 
   claim risk.are_different_threats(result)
+  claim if risk.is_hopeful_win(medal) { risk.can_hold_off(result) }
 
+  // A winner always lets go as many of the hardest as may beat her, which leaves room for the rest.
+  spec spared = min(medal.rank - 1, hardest_first.size)
   var group = copy hardest_first
-  for rival in hardest_first {
+  for at, rival in hardest_first {
     invariant risk.are_different_threats(group)
+    invariant if risk.place == 1 and at <= spared { group == hardest_first[at..] }
+    invariant if risk.place == 1 and at >= spared {
+      every each in group { hardest_first[spared..].has(each) }
+    }
 
     others = group.filter(other => other != rival)
+    prove if risk.place == 1 and at < spared {
+      others == hardest_first[at + 1..] and risk.threats_outside(others) < medal.rank
+    } by {
+      sparing_one_more(risk, hardest_first, at)
+    }
+
     if risk.is_safe_without(others, medal) { group = others }
   }
 
-  group
-}
+  prove if risk.is_hopeful_win(medal) { risk.can_hold_off(group) } by {
+    the_easiest_can_be_held_off(risk, medal, hardest_first, group)
+  }
 
-spec fn Risk.are_different_threats(self, rivals: [Int]) -> Bool {
-  rivals.all_distinct(rival => rival)
-    and every rival in rivals { entry(@cutoffs, rival) > Int(@place == 1) }
+  group
 }
 
 // A rival who has to win is no threat when the boat herself wins.
@@ -136,19 +161,45 @@ fn Risk.gap(self, rival: Int) -> Gap {
 }
 
 fn Risk.is_safe_without(self, rivals: [Int], medal: Medal) -> Bool {
-  is_safe(hold_off(@cutoffs, @place, rivals.map(rival => @gap(rival))), @place, medal)
+  claim if @place == 1 and @threats_outside(rivals) < medal.rank { result }
+
+  left = hold_off(@cutoffs, @place, rivals.map(rival => @gap(rival)))
+  prove every rival in rivals { entry(left, rival) == 0 }
+  prove range_list(0, left.size).map(rival => entry(left, rival)) == left
+  prove range_list(0, left.size).count(rival => entry(left, rival) > 1) <= @threats_outside(rivals)
+  is_safe(left, @place, medal)
 }
 
-fn covering_gaps(risks: [Risk], rivals: [Int]) -> List<Gap> {
-  claim result.size == rivals.size and every at, gap in result { gap.rival == rivals[at] }
+// Returns the condition that holds these rivals off here, and at each earlier place that's a risk.
+fn holding_off(here: Risk, risks: [Risk], rivals: [Int]) -> Condition {
+  require 1 <= here.place <= here.cutoffs.size
 
-  rivals.map(rival => covering_gap(risks, rival))
+  claim result.worst_place == here.place and result.gaps.size == rivals.size
+  claim every at, gap in result.gaps { gap.rival == rivals[at] }
+  claim if here.place == 1 and risks.all(risk => risk == here) and here.can_hold_off(rivals) {
+    result.has_room_behind(here.cutoffs.size)
+  }
+
+  gaps = rivals.map(rival => covering_gap(risks, rival))
+  prove every gap in gaps {
+    if here.place == 1 and risks.all(risk => risk == here) and here.can_hold_off(rivals) {
+      gap.lead >= 1 and gaps.count(other => other.lead >= gap.lead) <= here.cutoffs.size - gap.lead
+    }
+  } by {
+    prove gaps.map(each => each.lead) == rivals.map(rival => entry(here.cutoffs, rival))
+    prove gaps.count(other => other.lead >= gap.lead)
+      == gaps.map(each => each.lead).count(lead => lead >= gap.lead)
+    prove gaps.count(other => other.lead >= gap.lead) == here.count_reaching(rivals, gap.lead)
+  }
+
+  Condition { worst_place: here.place, gaps }
 }
 
 // Returns one gap that holds the rival off at all these places. Discards and tiebreaks can make the
 // gap that's needed differ from place to place.
 fn covering_gap(risks: [Risk], rival: Int) -> Gap {
   claim result.rival == rival
+  claim any risk in risks { risk.place != 1 or result.lead == entry(risk.cutoffs, rival) }
 
   gaps = risks.filter_map(risk => if risk.is_threat(rival) { some(risk.gap(rival)) } else { none })
   gaps.max_by(gap => gap.lead) else panic("a rival is only watched if she's a threat")

@@ -47,6 +47,25 @@ pub proof fn line_bounds_rivals(places: [Int], cutoffs: [Int], boat: Int, line: 
       + boats.count(each => entry(cutoffs, each) > line)
 }
 
+// A boat whose cutoff reaches the line makes it, or takes one of the places after the line.
+pub proof fn line_forces_rivals(places: [Int], cutoffs: [Int], line: Int) {
+  require is_order(places, cutoffs.size), 0 <= line <= places.size
+
+  spec boats = range_list(0, places.size)
+  claim boats.count(boat => entry(cutoffs, boat) >= line)
+    <= within_cutoffs(places, cutoffs) + places.size - line
+
+  prove boats.all_distinct(each => entry(places, each))
+  pigeonhole_in_range(
+    boats.filter(each => entry(places, each) > line),
+    each => entry(places, each),
+    line + 1,
+    places.size + 1,
+  )
+  prove boats.count(each => entry(cutoffs, each) >= line)
+    <= within_cutoffs(places, cutoffs) + boats.count(each => entry(places, each) > line)
+}
+
 // Numbers places or cutoffs again, once `place` has been taken out of the race.
 pub spec fn close_up(list: [Int], place: Int) -> List<Int> {
   claim result.size == list.size

@@ -32,3 +32,19 @@ proof fn places_make_an_order(
   prove condition.is_met(boat, order)
   orders.misses_no_order(order, size)
 }
+
+proof fn room_for_the_rest(condition: Condition, size: Int, gaps: [Gap]) {
+  require is_permutation(gaps, condition.gaps), gaps.sorted((a, b) => a.lead < b.lead)
+
+  claim every at, gap in gaps {
+    if condition.has_room_behind(size) {
+      gap.lead >= 1 and gaps.size - at <= size + 1 - (condition.worst_place + gap.lead)
+    }
+  } by {
+    prove condition.gaps.has(gap)
+    prove gaps[at..].count(other => other.lead >= gap.lead) == gaps.size - at
+    prove gaps.count(other => other.lead >= gap.lead) >= gaps.size - at
+    prove gaps.count(other => other.lead >= gap.lead)
+      == condition.gaps.count(other => other.lead >= gap.lead)
+  }
+}

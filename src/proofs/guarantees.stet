@@ -1,0 +1,119 @@
+// The proof that a medal that's within reach always gets a condition. If any order gives it, then
+// after a win the fleet has room for all but the hardest rivals to miss their cutoffs.
+part of guarantees
+
+spec fn Risk.are_different_threats(self, rivals: [Int]) -> Bool {
+  rivals.all_distinct(rival => rival)
+    and every rival in rivals { entry(@cutoffs, rival) > Int(@place == 1) }
+}
+
+spec fn Risk.are_hardest_first(self, rivals: [Int]) -> Bool {
+  @are_different_threats(rivals)
+    and rivals.sorted((a, b) => entry(@cutoffs, a) > entry(@cutoffs, b))
+    and every rival, cutoff in @cutoffs {
+      if cutoff > Int(@place == 1) { rivals.has(rival) }
+    }
+}
+
+spec fn Risk.threats_outside(self, rivals: [Int]) -> Int {
+  range_list(0, @cutoffs.size)
+    .count(rival => entry(@cutoffs, rival) > Int(@place == 1) and not rivals.has(rival))
+}
+
+// How many of these rivals have to finish after `line` to be held off.
+spec fn Risk.count_reaching(self, rivals: [Int], line: Int) -> Int {
+  rivals.count(rival => entry(@cutoffs, rival) >= line)
+}
+
+// True if there are enough places for these rivals all to miss their cutoffs behind a winner.
+spec fn Risk.can_hold_off(self, rivals: [Int]) -> Bool {
+  every rival in rivals {
+    entry(@cutoffs, rival) > 1
+      and @count_reaching(rivals, entry(@cutoffs, rival)) <= @cutoffs.size - entry(@cutoffs, rival)
+  }
+}
+
+// True if this is first place, and a lack of later places doesn't force too many rivals ahead.
+spec fn Risk.is_hopeful_win(self, medal: Medal) -> Bool {
+  @place == 1 and every line in @cutoffs {
+    @count_reaching(range_list(0, @cutoffs.size), line) < @cutoffs.size - line + medal.rank
+  }
+}
+
+proof fn winning_is_her_best_chance(finale: Finale, boat: Int, medal: Medal, risk: Risk) {
+  require 0 <= boat < finale.size(), finale.are_cutoffs(risk.cutoffs, boat, risk.place)
+
+  claim if risk.place == 1 and finale.can_win(boat, medal) { risk.is_hopeful_win(medal) }
+
+  size = finale.size()
+  fleet = range_list(0, size)
+  orders.lists_each_order_once(size)
+  if risk.place == 1
+      and all_orders(size).first_where(order => finale.rank(boat, order) <= medal.rank)
+        is some(places) {
+    prove is_order(places, size)
+    prove every rival in 0..size {
+      if places[rival] <= risk.cutoffs[rival] {
+        finale.beats(rival, places[rival], boat, 1)
+          and finale.beats(rival, places[rival], boat, places[boat])
+      }
+    }
+
+    prove orders.within_cutoffs(places, risk.cutoffs) < medal.rank
+    prove every line in risk.cutoffs {
+      risk.count_reaching(fleet, line) < size - line + medal.rank
+    } by {
+      orders.line_forces_rivals(places, risk.cutoffs, line)
+    }
+  }
+}
+
+proof fn sparing_one_more(risk: Risk, hardest_first: [Int], at: Int) {
+  require risk.are_hardest_first(hardest_first), 0 <= at < hardest_first.size
+
+  spec rest = hardest_first[at + 1..]
+  claim hardest_first[at..].filter(other => other != hardest_first[at]) == rest
+  claim risk.threats_outside(rest) <= at + 1
+
+  prove hardest_first[at..] == [hardest_first[at]] + rest
+  prove rest.filter(other => other != hardest_first[at]) == rest
+  outside = range_list(0, risk.cutoffs.size)
+    .filter(rival => entry(risk.cutoffs, rival) > Int(risk.place == 1) and not rest.has(rival))
+  pigeonhole(outside, rival => rival, hardest_first[..at + 1])
+}
+
+proof fn the_easiest_can_be_held_off(risk: Risk, medal: Medal, hardest_first: [Int], group: [Int]) {
+  spec spared = min(medal.rank - 1, hardest_first.size)
+
+  require risk.is_hopeful_win(medal), risk.are_hardest_first(hardest_first)
+  require risk.are_different_threats(group),
+    every rival in group { hardest_first[spared..].has(rival) }
+
+  claim risk.can_hold_off(group)
+
+  both = hardest_first[..spared] + group
+  prove both.all_distinct(rival => rival)
+  prove every rival in group {
+    risk.count_reaching(group, entry(risk.cutoffs, rival))
+      <= risk.cutoffs.size - entry(risk.cutoffs, rival)
+  } by {
+    line = entry(risk.cutoffs, rival)
+    prove spared == medal.rank - 1
+    prove risk.count_reaching(hardest_first[..spared], line) == spared
+    a_group_is_part_of_the_fleet(risk, both, line)
+  }
+}
+
+proof fn a_group_is_part_of_the_fleet(risk: Risk, group: [Int], line: Int) {
+  require risk.are_different_threats(group)
+
+  spec fleet = range_list(0, risk.cutoffs.size)
+  claim risk.count_reaching(group, line) <= risk.count_reaching(fleet, line)
+
+  reaching = fleet.filter(each => entry(risk.cutoffs, each) >= line)
+  prove every rival in group {
+    fleet[rival] == rival and reaching.has(rival) == (entry(risk.cutoffs, rival) >= line)
+  }
+
+  pigeonhole(group.filter(each => entry(risk.cutoffs, each) >= line), each => each, reaching)
+}

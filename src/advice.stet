@@ -1,31 +1,28 @@
 // Puts a sailor's guarantees into words.
 import ./conditions { Condition, Gap }
-import ./finale { Finale, Medal }
-import ./guarantees
+import ./finale { Medal }
+import ./outlook { Goal }
 import ./regatta { Boat }
 
-table goal(medal: Medal) -> Str {
+table goal_name(medal: Medal) -> Str {
   :gold   => "Gold"
   :silver => "Silver or better"
   :bronze => "A medal"
 }
 
-pub fn guarantee_lines(boats: [Boat], finale: Finale, boat: Int) -> Text {
+pub fn guarantee_lines(boats: [Boat], goals: [Goal]) -> Text {
   var text = ""
-  for medal in Medal.all {
-    found = guarantees.find(finale, boat, medal)
-    if found.has(Condition { worst_place: boats.size, gaps: [] }) {
-      return text + "{goal(medal)} is guaranteed, wherever anyone finishes.\n"
-    }
-
-    text += if found.is_empty() {
-      "{goal(medal)} is out of reach.\n"
-    } else {
-      "{goal(medal)} is guaranteed by:\n"
-    }
-
-    for at, condition in found {
-      text += "  {if at == 0 { "  " } else { "or" }} finishing {describe(boats, condition)}\n"
+  for goal in goals {
+    name = goal_name(goal.medal)
+    match goal.verdict {
+      :certain => return text + "{name} is guaranteed, wherever anyone finishes.\n"
+      :out_of_reach => text += "{name} is out of reach.\n"
+      :guaranteed_by(ways) => {
+        text += "{name} is guaranteed by:\n"
+        for at, condition in ways {
+          text += "  {if at == 0 { "  " } else { "or" }} finishing {describe(boats, condition)}\n"
+        }
+      }
     }
   }
 

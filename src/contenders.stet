@@ -73,6 +73,7 @@ pub fn find(finale: Finale, work_limit: Int = max_work) -> List<Contender> {
     every contender in result { contender.tally.is_exact(finale, contender.boat) }
   }
 
+  claim if succeeds { result.all_distinct(contender => contender.boat) }
   claim if finale.size().power(4) <= work_limit { succeeds }
 
   size = finale.size()

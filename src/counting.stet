@@ -55,7 +55,7 @@ spec fn Tally.exact_count(self, medal: Medal) -> Int {
   }
 }
 
-spec fn Tally.exact_total(self) -> Int {
+pub spec fn Tally.exact_total(self) -> Int {
   @gold.value() + @silver.value() + @bronze.value() + @no_medal.value()
 }
 

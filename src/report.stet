@@ -2,24 +2,20 @@
 import big { Integer }
 import unicode
 import ./advice
-import ./contenders { Contender }
 import ./counting { Tally }
 import ./finale { Medal }
+import ./outlook { Outlook }
 import ./regatta { Regatta, Rules }
-import ./scoring
 
 const result_names: List<Text> = ["Gold", "Silver", "Bronze", "No medal"]
 
 pub fn overview(regatta: Regatta) -> Text {
-  finale = contenders.prepare_finale(regatta)
-  leaders_first = contenders.find(finale)
-    .sorted_by(contender => scoring.points_so_far(regatta.rules, regatta.boats[contender.boat]))
+  leaders_first = outlook.for_contenders(regatta).sorted_by(sailor => sailor.points)
 
   var sections: List<Text> = [heading(regatta), share_table(regatta, leaders_first)]
-  for contender in leaders_first {
-    details =
-      count_table(contender.tally) + advice.guarantee_lines(regatta.boats, finale, contender.boat)
-    sections.push("{regatta.boats[contender.boat].name}\n{indent(details)}")
+  for sailor in leaders_first {
+    details = count_table(sailor.tally) + advice.guarantee_lines(regatta.boats, sailor.goals)
+    sections.push("{sailor.name}\n{indent(details)}")
   }
 
   sections.join("\n")
@@ -49,13 +45,12 @@ fn describe_rules(rules: Rules) -> Text {
     """
 }
 
-fn share_table(regatta: Regatta, listed: [Contender]) -> Text {
+fn share_table(regatta: Regatta, listed: [Outlook]) -> Text {
   var rows: List<List<Text>> = [["Sailor", "Points"]]
   rows[0].extend(result_names)
-  for contender in listed {
-    boat = regatta.boats[contender.boat]
-    points = scoring.points_so_far(regatta.rules, boat).text().without_trailing_zeros()
-    rows.push([boat.name, points] + shares(contender.tally))
+  for sailor in listed {
+    points = sailor.points.text().without_trailing_zeros()
+    rows.push([sailor.name, points] + shares(sailor.tally))
   }
 
   var text = unicode.format_table(rows, [:left, :right, :right, :right, :right, :right])

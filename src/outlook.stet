@@ -1,0 +1,123 @@
+// All that the report says of each sailor, before it's put into words. The claims here are the
+// program's promises, and each is about the results and the event's rules.
+import ./conditions { Condition }
+import ./contenders { Contender }
+import ./counting { Tally }
+import ./finale { Finale, Medal }
+import ./guarantees
+import ./orders { all_orders, factorial }
+import ./racing_rules { rank }
+import ./regatta { Regatta }
+import ./scoring { Points }
+
+// What a sailor is told about winning a medal or a better one.
+pub type Verdict = certain | out_of_reach | guaranteed_by(List<Condition>)
+pub data Goal { medal: Medal, verdict: Verdict }
+
+pub data Outlook { boat: Int, name: Text, points: Points, tally: Tally, goals: List<Goal> }
+
+pub fn for_contenders(regatta: Regatta) -> List<Outlook> {
+  spec size = regatta.boats.size
+
+  // A boat is listed exactly when some order puts her on the podium, and then only once.
+  claim if succeeds {
+    result.all_distinct(outlook => outlook.boat) and every boat in 0..size {
+      result.any(outlook => outlook.boat == boat)
+        == any places in all_orders(size) { rank(regatta, boat, places) <= 3 }
+    }
+  }
+
+  claim if succeeds {
+    every outlook in result { outlook.is_true(regatta) }
+  }
+
+  // A regatta of this size is never refused, however close it is.
+  claim if size <= 316 and regatta.rules.sailed.size < 250 { succeeds }
+
+  finale = contenders.prepare_finale(regatta)
+  prove if size <= 316 { size.power(4) <= 316 * 316 * 316 * 316 }
+  contenders.find(finale).map(contender => outlook_of(regatta, finale, contender))
+}
+
+pub spec fn Outlook.is_true(self, regatta: Regatta) -> Bool {
+  @has_own_name_and_points(regatta)
+    and are_exact_counts(@tally, regatta, @boat)
+    and @goals.map(goal => goal.medal) == [Medal.gold, :silver, :bronze]
+    and every goal in @goals { goal.is_true(regatta, @boat) }
+}
+
+spec fn Outlook.has_own_name_and_points(self, regatta: Regatta) -> Bool {
+  boat = regatta.boats.get(@boat) else return false
+  marks = racing_rules.sailed_marks(regatta.rules, boat)
+  @name == boat.name and @points.units == racing_rules.counted(marks, regatta.rules.discards).sum()
+}
+
+spec fn are_exact_counts(tally: Tally, regatta: Regatta, boat: Int) -> Bool {
+  all = all_orders(regatta.boats.size)
+  tally.gold.value() == all.count(places => rank(regatta, boat, places) == 1)
+    and tally.silver.value() == all.count(places => rank(regatta, boat, places) == 2)
+    and tally.bronze.value() == all.count(places => rank(regatta, boat, places) == 3)
+    and tally.no_medal.value() == all.count(places => rank(regatta, boat, places) > 3)
+    and tally.exact_total() == factorial(regatta.boats.size)
+}
+
+spec fn Goal.is_true(self, regatta: Regatta, boat: Int) -> Bool {
+  all = all_orders(regatta.boats.size)
+  match @verdict {
+    :certain => every places in all { rank(regatta, boat, places) <= @medal.rank }
+    :out_of_reach => every places in all { rank(regatta, boat, places) > @medal.rank }
+    :guaranteed_by(ways) => not ways.is_empty() and every way in ways {
+      way.can_be_met(boat, regatta.boats.size) and every places in all {
+        if way.is_met(boat, places) { rank(regatta, boat, places) <= @medal.rank }
+      }
+    }
+  }
+}
+
+fn outlook_of(regatta: Regatta, finale: Finale, contender: Contender) -> Outlook {
+  require 0 <= contender.boat < finale.size()
+  proved require finale.follows_rules(regatta), contender.tally.is_exact(finale, contender.boat)
+
+  claim result.boat == contender.boat and result.is_true(regatta)
+
+  proof counts_follow_rules(contender.tally, regatta, finale, contender.boat)
+  boat = regatta.boats[contender.boat]
+  Outlook {
+    boat: contender.boat,
+    name: boat.name,
+    points: scoring.points_so_far(regatta.rules, boat),
+    tally: contender.tally,
+    goals: Medal.all.map(medal => goal_of(finale, contender.boat, medal)),
+  }
+}
+
+fn goal_of(finale: Finale, boat: Int, medal: Medal) -> Goal {
+  require 0 <= boat < finale.size()
+
+  claim result.medal == medal
+  claim every regatta: Regatta {
+    if finale.follows_rules(regatta) { result.is_true(regatta, boat) }
+  }
+
+  proof orders.lists_each_order_once(finale.size())
+  found = guarantees.find(finale, boat, medal)
+  verdict: Verdict = if found.is_empty() {
+    :out_of_reach
+  } else if found.has(Condition { worst_place: finale.size(), gaps: [] }) {
+    :certain
+  } else {
+    :guaranteed_by(found)
+  }
+
+  Goal { medal, verdict }
+}
+
+proof fn counts_follow_rules(tally: Tally, regatta: Regatta, finale: Finale, boat: Int) {
+  require 0 <= boat < finale.size(), finale.follows_rules(regatta), tally.is_exact(finale, boat)
+
+  claim are_exact_counts(tally, regatta, boat)
+
+  prove every places in all_orders(finale.size()) {
+    finale.rank(boat, places) == rank(regatta, boat, places) and finale.rank(boat, places) >= 1
+  }
+}

@@ -146,3 +146,21 @@ pub proof fn discards_are_fair(marks: [Mark], discards: Int) {
     prove every mark in kept { marks.has(mark) }
   }
 }
+
+// No tiebreak puts a boat behind one with more points, or level with her.
+pub proof fn fewer_points_rank_higher(regatta: Regatta, places: [Int], boat: Int, rival: Int) {
+  require places.size == regatta.boats.size, 0 <= boat < places.size, 0 <= rival < places.size
+
+  spec own = series(regatta.rules, regatta.boats[boat], places[boat])
+  spec other = series(regatta.rules, regatta.boats[rival], places[rival])
+  claim if own.counted.sum() < other.counted.sum() {
+    rank(regatta, boat, places) < rank(regatta, rival, places)
+  } by {
+    count_differs_at(
+      range_list(0, places.size),
+      boat,
+      each => beats(regatta, each, entry(places, each), boat, entry(places, boat)),
+      each => each == boat or beats(regatta, each, entry(places, each), boat, entry(places, boat)),
+    )
+  }
+}

@@ -78,6 +78,13 @@ fn counts(tally: Tally) -> List<Integer> {
 }
 
 fn shares(tally: Tally) -> List<Text> {
+  // Each column reads 100% exactly when its result is certain, and 0% when it's impossible.
+  claim result.size == 4
+  claim every column, count in [tally.gold, tally.silver, tally.bronze, tally.no_medal] {
+    (result[column] == "100%") == (count.value() == tally.exact_total())
+      and (result[column] == "0%") == (count.value() == 0)
+  }
+
   counts(tally).map(count => share_of(count, tally.total()).words())
 }
 
@@ -90,6 +97,11 @@ fn share_of(count: Integer, total: Integer) -> Share {
   claim (result is :impossible) == (count.value() == 0)
   claim (result is :certain) == (count.value() == total.value())
   claim if result is :thousandths(rounded) { 0 < rounded < 1000 }
+
+  // A share that's given as a number is the nearest thousandth.
+  claim if result is :thousandths(rounded) {
+    2 * (1000 * count.value() - rounded * total.value()).abs() <= total.value()
+  }
 
   if count.is_zero() { return :impossible }
   if count.compare(total) == 0 { return :certain }

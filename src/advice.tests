@@ -1,3 +1,5 @@
+import ./read_back
+
 test "ordinals" {
   expect [1, 2, 3, 4, 11, 12, 13, 21, 102, 113].map(ordinal).join(" ")
     == "1st 2nd 3rd 4th 11th 12th 13th 21st 102nd 113th"
@@ -15,4 +17,23 @@ test "every part of a condition is put into words" {
   expect describe(boats, Condition { worst_place: 5, gaps: [Gap { rival: 4, lead: -2 }] })
     == "within 2 places of E"
   expect describe(boats, Condition { worst_place: 1, gaps: [] }) == "1st"
+}
+
+type Place = Int where 1 <= it <= 120
+type Lead = Int where -120 < it < 120 and it != 0
+
+// Words that asked for more than the condition does would still be a true guarantee.
+test "a condition's words read back as just that condition" (
+  worst_place: Place,
+  first: Lead,
+  more: [Lead?; 4],
+) {
+  boats = List.filled_by(120, number => Boat { name: "B{number}", scores: [] })
+  var condition = Condition { worst_place, gaps: [Gap { rival: 119, lead: first }] }
+  for at, drawn in more {
+    if drawn is some(lead) { condition.gaps.push(Gap { rival: at + 1, lead }) }
+  }
+
+  names = boats.map(boat => boat.name)
+  expect read_back.read_condition(describe(boats, condition), 0, names) == condition
 }

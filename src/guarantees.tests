@@ -19,6 +19,13 @@ test "an outsider is told of every rival, if even winning isn't enough" {
     == [[2, 2, 2, 2]]
 }
 
+test "a sailor who needn't win is told of three rivals, but not of four" {
+  three = Finale(results_file.parse("discards 0\nA: 1\nB: 1\nC: 1\nD: 1\nE: 20\nF: 20"))
+  four = Finale(results_file.parse("discards 0\nA: 1\nB: 1\nC: 1\nD: 1\nE: 1\nF: 20"))
+  expect find(three, 0, :gold).map(condition => condition.gaps.size) == [0, 3]
+  expect find(four, 0, :gold) == [Condition { worst_place: 1, gaps: [] }]
+}
+
 test "two weak rivals are named, where the one strong rival can't be held off" {
   finale = Finale(results_file.parse("discards 0\nA: 1\nB: 10\nC: 10\nD: 11.5"))
   expect find(finale, 3, :silver).map(condition => condition.gaps.map(gap => gap.rival)) == [[1, 2]]

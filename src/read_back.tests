@@ -115,7 +115,7 @@ fn expect_advice(lines: [Str], sailor: Sailor, orders: Census, names: [Text]) {
   expect left.is_empty()
 }
 
-fn read_condition(text: Str, boat: Int, names: [Text]) -> Condition {
+pub fn read_condition(text: Str, boat: Int, names: [Text]) -> Condition {
   var condition = Condition { worst_place: names.size, gaps: [] }
   parts = text.replace(" and ", ", ")
   for part in parts.split_text(", ") {

@@ -209,6 +209,8 @@ test "each failure has its exit code, and prints no report" with scenarios {
   with_tool(() => {
     expect run_command("", input: two_duels + "Bo: 2")
       == CommandResult { exit_code: 1, stderr: "medals: line 8: Bo is listed twice\n" }
+    expect run_command("", input: [0xff])
+      == CommandResult { exit_code: 1, stderr: "medals: the results aren't UTF-8 text\n" }
     expect run_command("x")
       == CommandResult { exit_code: 2, stderr: "medals: \"x\": no such file or folder\n" }
     expect run_command("", input: crowd) == CommandResult {

@@ -1,3 +1,5 @@
+import ./model
+
 fn mistake_in(text: Str) -> Text {
   _ = parse(text) catch mistake { return "{mistake.line_number else 0}: {mistake.message}" }
   "accepted"
@@ -25,6 +27,30 @@ test "reads every kind of score" {
   expect boat.name == "#12 Zoë"
   expect boat.scores.map(score => score.points.units) == [40, 25, 210, 34, 210, 90]
   expect boat.scores.map(score => score.is_discardable) == [true, true, true, true, false, false]
+}
+
+test "each code scores as README.md says" {
+  for code in "DNC DNS OCS UFD BFD NSC DNF RET DSQ DNE DGM".words() {
+    is_discardable = code != "DNE" and code != "DGM"
+    expect parse("discards 0\nentries 20\nAnn: {code} {code}=7").boats[0].scores
+      == [Score { points: 21, is_discardable }, Score { points: 7, is_discardable }]
+  }
+
+  for code in "RDG SCP ZFP DPI STP".words() {
+    expect parse("discards 0\nAnn: {code}=7").boats[0].scores == [Score { points: 7 }]
+    expect mistake_in("discards 0\nentries 20\nAnn: {code}")
+      .starts_with("3: {code} needs its points")
+  }
+}
+
+test "a regatta that's written out reads back the same" (seed: u64, size: model.FleetSize) {
+  regatta = model.series_from(seed, size)
+  expect parse(model.results_text(regatta)) == regatta
+}
+
+test "no rule can be given twice" {
+  rule = each("weights 1 2", "keep 1", "tiebreaks none", "entries 5")
+  expect mistake_in("discards 0\nAnn: 1\n{rule}\n{rule}") == "4: '{rule.cut(' ').0}' is given twice"
 }
 
 test "refuses what isn't a score" {

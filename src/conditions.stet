@@ -109,6 +109,10 @@ spec fn only_clears_held(left: [Int], cutoffs: [Int], place: Int, gaps: [Gap]) -
 // Draw a line after any place. The rivals who beat her are at most one for each other place before
 // the line, and those whose cutoffs are beyond it. For some line that bound is exact.
 pub fn is_safe(cutoffs: [Int], place: Int, medal: Medal) -> Bool {
+  claim result == any line in 0..=medal.rank {
+    line - Int(place <= line) + cutoffs.count(cutoff => cutoff > line) < medal.rank
+  }
+
   claim if place == 1 and cutoffs.count(cutoff => cutoff > 1) < medal.rank { result }
 
   for line in 0..=medal.rank {

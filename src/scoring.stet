@@ -41,10 +41,13 @@ fn counted_scores(scores: [Weighted], discards: Size) -> List<Int> {
   var others = scores.filter(score => score.is_discardable).map(score => score.hundredths).sorted()
   proof marks_split_alike(scores)
   proof racing_rules.discards_come_off_the_end(as_marks(scores), discards, others)
+  spec uncut = others
   others.truncate(max(others.size - discards, 0))
+  prove others == uncut[..max(uncut.size - discards, 0)]
   spec kept = protected + others
   counted = (protected + others).sorted()
   spec by_the_rules = racing_rules.counted(as_marks(scores), discards)
+  prove is_permutation(by_the_rules, kept) and is_permutation(kept, counted)
   proof permutation_transitive(by_the_rules, kept, counted)
   proof permutation_sorted(by_the_rules, counted, (a, b) => a < b)
   counted

@@ -69,7 +69,6 @@ fn Condition.guarantees_at(self, finale: Finale, boat: Int, place: Int, medal: M
       finale.beats(rival, places[rival], boat, place) == (places[rival] <= threats[rival])
     }
 
-    prove finale.rank(boat, places) == 1 + within_cutoffs(places, threats)
     prove every line in 0..=medal.rank {
       within_cutoffs(places, threats)
         <= line - Int(place <= line) + threats.count(cutoff => cutoff > line)

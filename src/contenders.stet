@@ -94,8 +94,6 @@ fn count_boats(finale: Finale, boats: [Int]) -> List<Contender> {
 
   var found = List<Contender>()
   for boat in boats {
-    invariant every contender in found { contender.tally.is_exact(finale, contender.boat) }
-
     tally = counting.tally_boat(finale, boat)
     proof medals_mean_podium(tally, finale, boat)
     if not tally.any_medal().is_zero() { found.push(Contender { boat, tally }) }

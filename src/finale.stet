@@ -75,7 +75,6 @@ fn levels_of(standings: [Standing]) -> List<Int> {
     levels[cell] = level
   }
 
-  prove every cell in 0..standings.size { cells[cell] == cell and best_first.has(cell) }
   levels
 }
 

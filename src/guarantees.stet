@@ -50,7 +50,6 @@ fn propose(finale: Finale, boat: Int, medal: Medal) -> List<Condition> {
 
   var found = List<Condition>(), risks = List<Risk>()
   for place in 1..=finale.size() {
-    invariant every condition in found { condition.can_be_met(boat, finale.size()) }
     invariant place == 1 or not found.is_empty()
 
     here = Risk { place, cutoffs: finale.cutoffs(boat, place) }
@@ -98,8 +97,6 @@ fn rivals_to_watch(risk: Risk, medal: Medal) -> List<List<Int>> {
   hardest_first = risk.threats_hardest_first()
   var choices = List<List<Int>>()
   for rival in hardest_first {
-    invariant every group in choices { risk.are_different_threats(group) }
-
     if risk.is_safe_without([rival], medal) { choices.push([rival]) }
   }
 
@@ -126,7 +123,6 @@ fn easiest_group(risk: Risk, hardest_first: [Int], medal: Medal) -> List<Int> {
   spec spared = min(medal.rank - 1, hardest_first.size)
   var group = copy hardest_first
   for at, rival in hardest_first {
-    invariant risk.are_different_threats(group)
     invariant if risk.place == 1 and at <= spared { group == hardest_first[at..] }
     invariant if risk.place == 1 and at >= spared {
       every each in group { hardest_first[spared..].has(each) }
@@ -164,8 +160,6 @@ fn Risk.is_safe_without(self, rivals: [Int], medal: Medal) -> Bool {
   claim if @place == 1 and @threats_outside(rivals) < medal.rank { result }
 
   left = hold_off(@cutoffs, @place, rivals.map(rival => @gap(rival)))
-  prove every rival in rivals { entry(left, rival) == 0 }
-  prove range_list(0, left.size).map(rival => entry(left, rival)) == left
   prove range_list(0, left.size).count(rival => entry(left, rival) > 1) <= @threats_outside(rivals)
   is_safe(left, @place, medal)
 }
@@ -180,19 +174,7 @@ fn holding_off(here: Risk, risks: [Risk], rivals: [Int]) -> Condition {
     result.has_room_behind(here.cutoffs.size)
   }
 
-  gaps = rivals.map(rival => covering_gap(risks, rival))
-  prove every gap in gaps {
-    if here.place == 1 and risks.all(risk => risk == here) and here.can_hold_off(rivals) {
-      gap.lead >= 1 and gaps.count(other => other.lead >= gap.lead) <= here.cutoffs.size - gap.lead
-    }
-  } by {
-    prove gaps.map(each => each.lead) == rivals.map(rival => entry(here.cutoffs, rival))
-    prove gaps.count(other => other.lead >= gap.lead)
-      == gaps.map(each => each.lead).count(lead => lead >= gap.lead)
-    prove gaps.count(other => other.lead >= gap.lead) == here.count_reaching(rivals, gap.lead)
-  }
-
-  Condition { worst_place: here.place, gaps }
+  Condition { worst_place: here.place, gaps: rivals.map(rival => covering_gap(risks, rival)) }
 }
 
 // Returns one gap that holds the rival off at all these places. Discards and tiebreaks can make the

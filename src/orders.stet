@@ -42,9 +42,6 @@ pub proof fn line_bounds_rivals(places: [Int], cutoffs: [Int], boat: Int, line: 
     each => each != boat and entry(places, each) <= line,
   )
   prove boats.map(each => entry(cutoffs, each)) == cutoffs
-  prove within_cutoffs(places, cutoffs)
-    <= boats.count(each => each != boat and entry(places, each) <= line)
-      + boats.count(each => entry(cutoffs, each) > line)
 }
 
 // A boat whose cutoff reaches the line makes it, or takes one of the places after the line.
@@ -55,15 +52,12 @@ pub proof fn line_forces_rivals(places: [Int], cutoffs: [Int], line: Int) {
   claim boats.count(boat => entry(cutoffs, boat) >= line)
     <= within_cutoffs(places, cutoffs) + places.size - line
 
-  prove boats.all_distinct(each => entry(places, each))
   pigeonhole_in_range(
     boats.filter(each => entry(places, each) > line),
     each => entry(places, each),
     line + 1,
     places.size + 1,
   )
-  prove boats.count(each => entry(cutoffs, each) >= line)
-    <= within_cutoffs(places, cutoffs) + boats.count(each => entry(places, each) > line)
 }
 
 // Numbers places or cutoffs again, once `place` has been taken out of the race.

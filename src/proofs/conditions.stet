@@ -20,16 +20,8 @@ proof fn places_make_an_order(
 
   claim condition.can_be_met(boat, size)
 
-  permutation_distinct(gaps, condition.gaps, gap => gap.rival)
-  permutation_has_same_items(gaps, condition.gaps)
   boats = gaps.map(gap => gap.rival) + [boat]
   order = orders.order_with(boats, places + [condition.worst_place], size)
-  prove entry(order, boats[gaps.size]) == condition.worst_place
-  prove every at, gap in gaps {
-    boats[at] == gap.rival and entry(order, gap.rival) == places[at]
-  }
-
-  prove condition.is_met(boat, order)
   orders.misses_no_order(order, size)
 }
 
@@ -41,10 +33,6 @@ proof fn room_for_the_rest(condition: Condition, size: Int, gaps: [Gap]) {
       gap.lead >= 1 and gaps.size - at <= size + 1 - (condition.worst_place + gap.lead)
     }
   } by {
-    prove condition.gaps.has(gap)
     prove gaps[at..].count(other => other.lead >= gap.lead) == gaps.size - at
-    prove gaps.count(other => other.lead >= gap.lead) >= gaps.size - at
-    prove gaps.count(other => other.lead >= gap.lead)
-      == condition.gaps.count(other => other.lead >= gap.lead)
   }
 }

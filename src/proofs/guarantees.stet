@@ -51,7 +51,6 @@ proof fn winning_is_her_best_chance(finale: Finale, boat: Int, medal: Medal, ris
   if risk.place == 1
       and all_orders(size).first_where(order => finale.rank(boat, order) <= medal.rank)
         is some(places) {
-    prove is_order(places, size)
     prove every rival in 0..size {
       if places[rival] <= risk.cutoffs[rival] {
         finale.beats(rival, places[rival], boat, 1)
@@ -75,7 +74,6 @@ proof fn sparing_one_more(risk: Risk, hardest_first: [Int], at: Int) {
   claim hardest_first[at..].filter(other => other != hardest_first[at]) == rest
   claim risk.threats_outside(rest) <= at + 1
 
-  prove hardest_first[at..] == [hardest_first[at]] + rest
   prove rest.filter(other => other != hardest_first[at]) == rest
   outside = range_list(0, risk.cutoffs.size)
     .filter(rival => entry(risk.cutoffs, rival) > Int(risk.place == 1) and not rest.has(rival))
@@ -92,13 +90,13 @@ proof fn the_easiest_can_be_held_off(risk: Risk, medal: Medal, hardest_first: [I
   claim risk.can_hold_off(group)
 
   both = hardest_first[..spared] + group
-  prove both.all_distinct(rival => rival)
   prove every rival in group {
     risk.count_reaching(group, entry(risk.cutoffs, rival))
       <= risk.cutoffs.size - entry(risk.cutoffs, rival)
   } by {
     line = entry(risk.cutoffs, rival)
-    prove spared == medal.rank - 1
+
+    // The spared rivals are the hardest, so they all reach this line too.
     prove risk.count_reaching(hardest_first[..spared], line) == spared
     a_group_is_part_of_the_fleet(risk, both, line)
   }

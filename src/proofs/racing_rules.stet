@@ -18,16 +18,13 @@ pub proof fn discards_come_off_the_end(marks: [Mark], discards: Int, sorted: [In
     counted(marks, discards),
   )
 
-  permutation_size(sorted, discardable_scores(marks))
   if discards > 0 and sorted.size > 0 {
     last = sorted[sorted.size - 1]
-    prove discardable_scores(marks).has(last)
     prove every mark in marks { not mark.is_discardable or mark.hundredths <= last }
     prove any mark in marks { is_worst_discardable(mark, marks) }
     worst = marks.find_where(mark => is_worst_discardable(mark, marks)) else 0
     prove marks[worst].hundredths == last
     prove protected_scores(marks.without(worst)) == protected_scores(marks)
-    prove is_permutation(sorted[..sorted.size - 1], discardable_scores(marks.without(worst)))
     discards_come_off_the_end(marks.without(worst), discards - 1, sorted[..sorted.size - 1])
   } else {
     prove after_discards(marks, discards) == marks

@@ -11,7 +11,6 @@ proof fn marks_split_alike(scores: [Weighted]) {
   if scores.last() is some(last) {
     earlier = scores[..scores.size - 1]
     marks_split_alike(earlier)
-    prove scores == earlier + [last]
     prove as_marks(scores)
       == as_marks(earlier)
         + [Mark { hundredths: last.hundredths, is_discardable: last.is_discardable }]
@@ -43,8 +42,8 @@ proof fn keys_break_ties(rules: Rules, tiebreaks: [Tiebreak], a: Series, b: Seri
   if tiebreaks.first() is some(first) {
     keys_break_ties(rules, tiebreaks[1..], a, b)
     prove keys(rules, tiebreaks, a)[1..] == keys(rules, tiebreaks[1..], a)
-    prove keys(rules, tiebreaks, b)[1..] == keys(rules, tiebreaks[1..], b)
+
+    // A tiebreak favors the boat with the lower key.
     prove racing_rules.favors(first, a, b) == (key(rules, first, a) < key(rules, first, b))
-    prove racing_rules.favors(first, b, a) == (key(rules, first, b) < key(rules, first, a))
   }
 }

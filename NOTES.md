@@ -16,6 +16,8 @@
 4. I'm scored by the event's rules: only my worst scores are discarded, never one that has to count,
    and a tiebreak never puts me behind a boat with more points.
 5. A share reads 100% only if it's certain, and 0% only if it's impossible.
+6. I'm told that a medal is out of reach only if no finishing order gives it to me, and I'm never
+   given a condition that no order meets.
 
 ## Other rules
 - "Points" is a boat's total so far, with all of the event's discards taken from the races sailed.

@@ -77,23 +77,34 @@ The exit code is 1 for a mistake in the results, 2 for a wrong argument or a fil
 
 ## What's proved, and what's tested
 
-The proofs start from a table of where each boat would stand after each place in the finale. For
-every such table, of any size:
+The proofs start from the results and rules as they were read, and end at what's to be said of each
+sailor (src/outlook.stet). They judge it by a separate, plain statement of the scoring rules
+(src/racing_rules.stet). For every regatta that gets a report, of any size:
 
-- A sailor's four counts are exactly what ranking every finishing order, one by one, would give, and
+- In every finishing order, the boats are ranked by the event's weights, discards and tiebreaks. A
+  boat gets every discard that she can use, on her worst scores and never on one that has to count.
+  A boat with fewer points always ranks higher.
+- The contenders are exactly the boats that some order puts on the podium. Each is listed once, with
+  her own name and points.
+- A sailor's four counts are exactly what scoring every finishing order, one by one, would give, and
   they add up to all the orders.
-- Unless the regatta is refused, the contenders are exactly the boats that some order puts on the
-  podium.
-- No finishing order takes a medal from a sailor who meets one of its conditions. Each condition is
-  checked on every run, and it's that check that is proved. One that failed it would stop the program.
-- A count is classed as certain (100%) only if it's every order, and as impossible (0%) only if it's
-  none.
+- A medal is out of reach exactly when no order gives it or a better one.
+- Each condition is met by some finishing order.
+- No finishing order takes a medal from a sailor who meets one of its conditions, or who has it
+  wherever anyone finishes. Each guarantee is checked on every run, and it's that check that is
+  proved. One that failed it would stop the program.
+- A share reads 100% exactly when it's every order, and 0% exactly when it's none.
+
+It's also proved that up to 316 boats and 250 races are never refused as too large. It isn't proved
+that the program never stops with a panic. That a later place never improves a boat's standing is
+checked on every run, and the proofs rely on that check.
 
 The rest is only tested:
 
-- Making that table, with its weights, discards and tiebreaks. It's compared with a separate, slow
-  scorer on every order of generated fleets of up to six boats. That a later place never improves a
-  boat's standing is also checked on every run.
-- Choosing the conditions. On those same fleets each can be met, a medal is "out of reach" only if no
-  order gives it, and a place that's enough by itself is the worst one that is.
-- Reading the file, rounding the shares, and wording the report.
+- Reading the file. Generated regattas are written out and read back.
+- Wording, laying out and printing the report. Generated regattas of up to eleven boats, including
+  ten-boat medal races, are run through the command. The printed names, points, shares, counts and
+  conditions are read back, and checked against a separate, slow scorer over all the orders.
+- That the advice is as good as it could be, on generated fleets of up to six boats and of ten. A
+  medal that's certain is called so, a place that's enough by itself is the worst one that is, and
+  no condition just adds demands to another.

@@ -98,3 +98,13 @@ test "a damaged file is read or refused, without a panic" (position: u16, new_by
   if new_byte is some(byte) { input[index] = byte } else { input.truncate(index) }
   expect not mistake_in(input.utf8_lossy()).is_empty()
 }
+
+test "refuses two lines that have run together" {
+  (line, message) = each(
+    ("Ann: 1 2 Zed: 20 20", "there are scores before the last colon"),
+    ("Ann: 1 2 # before redress: 9 9", "there are scores before the last colon"),
+    ("keep finaleAnn: 1 2", "'keep' takes"),
+    ("# Day 2\rAnn: 1 2", "a line has to end with LF or CR LF"),
+  )
+  expect mistake_in("discards 0\n{line}\nBo: 2 1").starts_with("2: {message}")
+}

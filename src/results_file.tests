@@ -1,3 +1,4 @@
+import random
 import ./model
 
 fn mistake_in(text: Str) -> Text {
@@ -107,4 +108,40 @@ test "refuses two lines that have run together" {
     ("# Day 2\rAnn: 1 2", "a line has to end with LF or CR LF"),
   )
   expect mistake_in("discards 0\n{line}\nBo: 2 1").starts_with("2: {message}")
+}
+
+// What an editor may show as the end of a line, other than LF and CR LF.
+const odd_endings: List<Text> = ["\r", "\u{b}", "\u{c}", "\u{85}", "\u{2028}", "\u{2029}"]
+
+fn expect_same_or_refused(text: Str, meant: Regatta) {
+  regatta = parse(text) catch _ { return }
+  expect regatta == meant
+}
+
+// Without a race sailed, "Ann: Bo:" could be one boat's name, so every boat here has a score.
+test "a damaged line break never loses a boat or a rule" (seed: u64, size: model.FleetSize) {
+  var rng = random.new(seed)
+  var lines: List<Text> = ["discards 1", "entries 9", "keep finale", "tiebreaks none", "# Day 2"]
+  scores = ["4", "12.5", ".5", "+1", "-0", "(3)", "DNF", "dne", "(OCS)", "RDG=3.4"]
+  races = 1 + rng.below(3)
+  lines.push("weights{" 1".repeat(races)} 2")
+  for boat in 0..size {
+    drawn = List.filled_by(races, _ => scores[rng.below(scores.size)])
+    lines.push("B{boat}: {drawn.join(" ")}")
+  }
+
+  rng.shuffle(edit lines)
+  meant = parse(lines.join("\n"))
+  for at in 1..lines.size {
+    // What follows a comment on its own line is part of the comment.
+    joints = if lines[at - 1].starts_with("#") {
+      odd_endings
+    } else {
+      odd_endings + ["", " ", "\t"]
+    }
+
+    for joint in joints {
+      expect_same_or_refused(lines[..at].join("\n") + joint + lines[at..].join("\n"), meant)
+    }
+  }
 }

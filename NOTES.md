@@ -34,3 +34,6 @@
 - A score is from 0 to 100,000 and a weight from 0.1 to 1,000, both in tenths. The scores of one race
   aren't checked against each other, since ties, redress and split fleets repeat them.
 - Two names that differ only in case are the same boat, and the file is refused.
+- Lines that have run together are refused. So a line that begins with a rule's word, in lower case,
+  is that rule, and a colon in a name can't be followed by what begins like a score. A line ends
+  with LF or CR LF, and any other line break inside it is refused, even in a comment.

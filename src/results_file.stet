@@ -27,11 +27,7 @@ pub fn parse(text: Str) -> Regatta {
 
   var boats = List<Boat>(), names = Set<Text>()
   for line in lines.boats {
-    if line.name.is_empty() { fail line.mistake("the boat has no name") }
-    if line.name.chars.any(c => c.is_unsafe_to_print()) {
-      fail line.mistake("the name has a control character")
-    }
-
+    check_name(line)
     if not names.add(unicode.name_key(line.name)) {
       fail line.mistake("{line.name} is listed twice")
     }
@@ -50,6 +46,26 @@ pub fn parse(text: Str) -> Regatta {
   Regatta { rules, boats }
 }
 
+fn check_name(line: Line) {
+  if line.name.is_empty() { fail line.mistake("the boat has no name") }
+  if line.name.chars.any(c => c.is_unsafe_to_print()) {
+    fail line.mistake("the name has a control character")
+  }
+
+  if line.name.split(':').list()[1..].any(begins_like_score) {
+    fail line.mistake(
+      "there are scores before the last colon. Give each boat or comment its own line"
+    )
+  }
+}
+
+fn begins_like_score(text: Str) -> Bool {
+  upper = text.trim().upper_ascii()
+  first = upper.get(0) else return false
+  first is '0'..='9' | '.' | '+' | '-' | '('
+    or (penalty_codes + codes_needing_points).any(code => upper.starts_with(code))
+}
+
 fn Line.mistake(self, message: Str) -> Mistake { Mistake { line_number: @number, message } }
 
 fn Line.only_number(self, low: Int, high: Int) -> Int {
@@ -60,23 +76,24 @@ fn Line.only_number(self, low: Int, high: Int) -> Int {
 fn split_lines(text: Str) -> Lines {
   var lines = Lines { rules: Map(), boats: [] }
   for index, content in text.lines() {
+    number = index + 1
+    if content.trim().chars.any(is_line_break) {
+      fail Mistake { line_number: number, message: "a line has to end with LF or CR LF" }
+    }
+
     // A comment's # stands alone, so that a boat called "#12" isn't silently left out.
     first_word = content.words().first() else continue
     if first_word == "#" { continue }
 
-    number = index + 1
-    if content.cut_last(':') is (name, some(scores)) {
-      lines.boats.push(Line { number, name: unicode.trim(name), words: words_of(scores) })
-      continue
-    }
-
     line = Line { number, name: first_word, words: words_of(content)[1..] }
-    if not rule_names.has(line.name) {
+    if rule_names.has(line.name) {
+      if lines.rules.has(line.name) { fail line.mistake("'{line.name}' is given twice") }
+      lines.rules[first_word] = line
+    } else if content.cut_last(':') is (name, some(scores)) {
+      lines.boats.push(Line { number, name: unicode.trim(name), words: words_of(scores) })
+    } else {
       fail line.mistake("expected a boat, as in 'Ann: 1 4 2', or one of {rule_names.join(", ")}")
     }
-
-    if lines.rules.has(line.name) { fail line.mistake("'{line.name}' is given twice") }
-    lines.rules[first_word] = line
   }
 
   if lines.boats.first_where(line => rule_names.has(line.name)) is some(line) {
@@ -84,6 +101,11 @@ fn split_lines(text: Str) -> Lines {
   }
 
   lines
+}
+
+// An editor may show a new line after any of these, where `lines` sees none.
+fn is_line_break(c: Char) -> Bool {
+  c is '\r' | '\u{b}' | '\u{c}' | '\u{85}' | '\u{2028}' | '\u{2029}'
 }
 
 fn words_of(text: Str) -> List<Text> { text.words().map(word => "{word}") }

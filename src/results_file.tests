@@ -113,11 +113,6 @@ test "refuses two lines that have run together" {
 // What an editor may show as the end of a line, other than LF and CR LF.
 const odd_endings: List<Text> = ["\r", "\u{b}", "\u{c}", "\u{85}", "\u{2028}", "\u{2029}"]
 
-fn expect_same_or_refused(text: Str, meant: Regatta) {
-  regatta = parse(text) catch _ { return }
-  expect regatta == meant
-}
-
 // Without a race sailed, "Ann: Bo:" could be one boat's name, so every boat here has a score.
 test "a damaged line break never loses a boat or a rule" (seed: u64, size: model.FleetSize) {
   var rng = random.new(seed)
@@ -131,7 +126,7 @@ test "a damaged line break never loses a boat or a rule" (seed: u64, size: model
   }
 
   rng.shuffle(edit lines)
-  meant = parse(lines.join("\n"))
+  expect parse(lines.join("\n")).boats.size == size
   for at in 1..lines.size {
     // What follows a comment on its own line is part of the comment.
     joints = if lines[at - 1].starts_with("#") {
@@ -141,7 +136,7 @@ test "a damaged line break never loses a boat or a rule" (seed: u64, size: model
     }
 
     for joint in joints {
-      expect_same_or_refused(lines[..at].join("\n") + joint + lines[at..].join("\n"), meant)
+      expect parse(lines[..at].join("\n") + joint + lines[at..].join("\n")) fails Mistake { .. }
     }
   }
 }

@@ -157,3 +157,31 @@ test "names that only resemble a rule, a comment or each other are boats" {
   regatta = parse("discards 0\n{names.map(name => "{name}: 1\n").join("")}")
   expect regatta.boats.map(boat => boat.name).join("|") == names.join("|")
 }
+
+// Changes the text's case and spaces, and adds characters that can't be seen.
+fn retyped(text: Str, edit rng: random.Rng) -> Text {
+  spaces = [" ", "  ", "\u{a0}", "\u{202f}", "\u{3000}"]
+  unseen = ["\u{ad}", "\u{200b}", "\u{200d}", "\u{2060}", "\u{feff}"]
+  var typed = ""
+  for c in text.chars {
+    if rng.below(6) == 0 { typed += unseen[rng.below(unseen.size)] }
+    if c == ' ' {
+      typed += spaces[rng.below(spaces.size)]
+    } else {
+      typed.push_char(if rng.below(4) == 0 { unicode.upper_char(c) } else { c })
+    }
+  }
+
+  typed
+}
+
+test "a line that's no new boat adds none, however it's typed" (seed: u64) {
+  var rng = random.new(seed)
+  for name in rule_names + ["", "# Races sailed", "Zoë Lee"] {
+    regatta = parse("discards 0\nZoë Lee: 1\n{retyped(" {name}", edit rng)}: 1") catch _ {
+      continue
+    }
+
+    expect regatta.boats.size == 1
+  }
+}

@@ -33,7 +33,8 @@
   of them runs out, which takes scores of 0, that boat is ahead.
 - A score is from 0 to 100,000 and a weight from 0.1 to 1,000, both in tenths. The scores of one race
   aren't checked against each other, since ties, redress and split fleets repeat them.
-- Two names that differ only in case are the same boat, and the file is refused.
+- Two names that differ only in case, spacing or invisible characters are the same boat, and the file
+  is refused. So is a name that, compared in that way, is a rule's word or begins like a comment.
 - Lines that have run together are refused. So a line that begins with a rule's word, in lower case,
   is that rule, and a colon in a name can't be followed by what begins like a score. A line ends
   with LF or CR LF, and any other line break inside it is refused, even in a comment.

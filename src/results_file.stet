@@ -27,10 +27,7 @@ pub fn parse(text: Str) -> Regatta {
 
   var boats = List<Boat>(), names = Set<Text>()
   for line in lines.boats {
-    check_name(line)
-    if not names.add(unicode.name_key(line.name)) {
-      fail line.mistake("{line.name} is listed twice")
-    }
+    if not names.add(name_key(line.name)) { fail line.mistake("{line.name} is listed twice") }
 
     if line.words.size != first.words.size {
       scores = line.words.size.with_noun("score", "scores")
@@ -46,8 +43,22 @@ pub fn parse(text: Str) -> Regatta {
   Regatta { rules, boats }
 }
 
+// Names have the same key if they differ only in case, spacing or characters that can't be seen.
+fn name_key(name: Str) -> Text {
+  visible = unicode.split_where(name, unicode.is_default_ignorable).join("")
+  unicode.name_key(unicode.words(visible).join(" "))
+}
+
+// Any line with a colon looks like a boat's, so this refuses those that were meant as something
+// else.
 fn check_name(line: Line) {
-  if line.name.is_empty() { fail line.mistake("the boat has no name") }
+  key = name_key(line.name)
+  if key.is_empty() { fail line.mistake("the boat has no name") }
+  if rule_names.has(key) { fail line.mistake("write the rule '{key}' without a colon") }
+  if key.starts_with("# ") {
+    fail line.mistake("a comment begins with # and a plain space")
+  }
+
   if line.name.chars.any(c => c.is_unsafe_to_print()) {
     fail line.mistake("the name has a control character")
   }
@@ -96,9 +107,7 @@ fn split_lines(text: Str) -> Lines {
     }
   }
 
-  if lines.boats.first_where(line => rule_names.has(line.name)) is some(line) {
-    fail line.mistake("write the rule '{line.name}' without a colon")
-  }
+  for line in lines.boats { check_name(line) }
 
   lines
 }

@@ -37,3 +37,12 @@ test "a condition's words read back as just that condition" (
   names = boats.map(boat => boat.name)
   expect read_back.read_condition(describe(boats, condition), 0, names) == condition
 }
+
+test "a crew's name isn't mistaken for two rivals" {
+  boats = ["Ann", "Bo", "Ann and Bo", "Lee, Cy", "Sandy"].map(name => Boat { name, scores: [] })
+  expect describe(boats, Condition { worst_place: 5, gaps: [Gap { rival: 2, lead: 1 }] })
+    == `ahead of "Ann and Bo"`
+  gaps: List<Gap> = [Gap { rival: 3, lead: -2 }, Gap { rival: 4, lead: 1 }]
+  expect describe(boats, Condition { worst_place: 3, gaps })
+    == `3rd or better, within 2 places of "Lee, Cy" and ahead of Sandy`
+}

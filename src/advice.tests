@@ -46,3 +46,20 @@ test "a crew's name isn't mistaken for two rivals" {
   expect describe(boats, Condition { worst_place: 3, gaps })
     == `3rd or better, within 2 places of "Lee, Cy" and ahead of Sandy`
 }
+
+type NamePiece = Int where 0 <= it < 6
+
+test "a condition reads back the same, even if names have its words in them" (
+  drawn: [[NamePiece; 3]; 3],
+) {
+  pieces = ["", " Bo", " and", ",", " ahead of", " 2nd or better"]
+  var names: List<Text> = ["Own", "Ann", "Bo"]
+  for choices in drawn {
+    names.push_unique("Ann" + choices.map(at => pieces[at]).join(""))
+  }
+
+  boats = names.map(name => Boat { name, scores: [] })
+  gaps = List.filled_by(names.size - 1, at => Gap { rival: at + 1, lead: 1 })
+  condition = Condition { worst_place: 2, gaps }
+  expect read_back.read_condition(describe(boats, condition), 0, names) == condition
+}

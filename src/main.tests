@@ -183,7 +183,8 @@ test "the sample medal race's report is true when it's read back" with scenarios
 
 // Some are the start of another, and they aren't in alphabetical order.
 const names: List<Text> = [
-  "Zoë", "Ann Lee", "Ann", "#12 Bo", "NZL 1", "NZL 11", "海", "Cy/Di", "Ed: II", "Flo", "Gil",
+  "Zoë", "Ann Lee", "Ann", "#12 Bo", "NZL 1", "NZL 11", "海", "Cy/Di", "Ed: II", "Ann and Zoë",
+  "Lee, Ann",
 ]
 
 fn expect_true_output(take regatta: Regatta) {

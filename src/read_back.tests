@@ -117,8 +117,7 @@ fn expect_advice(lines: [Str], sailor: Sailor, orders: Census, names: [Text]) {
 
 pub fn read_condition(text: Str, boat: Int, names: [Text]) -> Condition {
   var condition = Condition { worst_place: names.size, gaps: [] }
-  parts = text.replace(" and ", ", ")
-  for part in parts.split_text(", ") {
+  for part in demands_in(text) {
     if part.cut_text(" of ") is (gap, some(name)) {
       rival = names.find_where(each => each == name) else panic("that's not a boat's name")
       expect rival != boat
@@ -130,6 +129,17 @@ pub fn read_condition(text: Str, boat: Int, names: [Text]) -> Condition {
   }
 
   condition
+}
+
+// Splits at each comma or "and" that's outside quotes, and drops the quotes.
+fn demands_in(text: Str) -> List<Text> {
+  var one_per_line = ""
+  for at, piece in text.split('"').list() {
+    is_quoted = at % 2 == 1
+    one_per_line += if is_quoted { piece } else { piece.replace(" and ", "\n").replace(", ", "\n") }
+  }
+
+  one_per_line.lines().map(line => "{line}")
 }
 
 fn read_lead(gap: Str) -> Int {

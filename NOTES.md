@@ -26,6 +26,7 @@
 - For each place, the report tries each rival who is enough to hold off alone, and one group of the
   easiest. A condition is left out if another for the same medal asks no more.
 - A condition's gap to a rival is the strictest that any of its places needs.
+- In a condition, a rival's name is put in quotes if it has a comma, an & or the word "and".
 - Parentheses around a score are ignored, since the finale may change what's discarded.
 - A boat with fewer discardable scores than `discards` discards those she has. `discards` can't be
   more than the races sailed, so at least one race counts.

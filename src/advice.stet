@@ -1,4 +1,5 @@
 // Puts a sailor's guarantees into words.
+import unicode
 import ./conditions { Condition, Gap }
 import ./finale { Medal }
 import ./outlook { Goal }
@@ -30,10 +31,16 @@ pub fn guarantee_lines(boats: [Boat], goals: [Goal]) -> Text {
 }
 
 fn describe(boats: [Boat], condition: Condition) -> Text {
-  var parts = condition.gaps.map(gap => describe_gap(gap, boats[gap.rival].name))
+  var parts = condition.gaps.map(gap => describe_gap(gap, as_one_name(boats[gap.rival].name)))
   if condition.worst_place < boats.size { parts.insert(0, place_or_better(condition.worst_place)) }
   last = parts.pop() else panic("a condition asks for something")
   if parts.is_empty() { last } else { "{parts.join(", ")} and {last}" }
+}
+
+// Without its quotes, a crew such as "Ann and Bo" would read as two rivals.
+fn as_one_name(name: Str) -> Text {
+  is_list = name.has(',') or name.has('&') or unicode.words(name.lower_ascii()).has("and")
+  if is_list { "\"{name}\"" } else { name }
 }
 
 fn describe_gap(gap: Gap, rival: Str) -> Text {

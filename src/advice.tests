@@ -45,6 +45,7 @@ test "a crew's name isn't mistaken for two rivals" {
   gaps: List<Gap> = [Gap { rival: 3, lead: -2 }, Gap { rival: 4, lead: 1 }]
   expect describe(boats, Condition { worst_place: 3, gaps })
     == `3rd or better, within 2 places of "Lee, Cy" and ahead of Sandy`
+  for name in ["Ann & Bo", "ANN AND BO"] { expect as_one_name(name) == "\"{name}\"" }
 }
 
 type NamePiece = Int where 0 <= it < 6

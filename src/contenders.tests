@@ -30,6 +30,12 @@ test "too much counting is refused, and nobody is left out to make it fit" {
   expect find(finale, work_limit: 624) fails :open_race(5, 5)
 }
 
+test "a boat that can't reach the podium doesn't make a regatta too large" {
+  finale = Finale(results_file.parse("discards 0\nA: 1\nB: 2\nC: 10\nD: 10\nE: 13.5"))
+  expect find(finale, work_limit: 500).size == 4
+  expect find(finale, work_limit: 499) fails :open_race(5, 4)
+}
+
 test "too many boats or races are refused" {
   expect prepare_finale(level_fleet(1001, 1)) fails :boats(1001)
   expect prepare_finale(level_fleet(1000, 25)) fails :races(1000, 26)

@@ -25,6 +25,9 @@ pub fn TooLarge.message(self) -> Text {
 }
 
 pub fn prepare_finale(regatta: Regatta) -> Finale {
+  spec size = regatta.boats.size
+  claim succeeds
+    == (size <= max_boats and size * size * (regatta.rules.sailed.size + 1) <= max_scores)
   claim if succeeds { result.follows_rules(regatta) }
 
   boats = regatta.boats.size
@@ -74,7 +77,10 @@ pub fn find(finale: Finale, work_limit: Int = max_work) -> List<Contender> {
   }
 
   claim if succeeds { result.all_distinct(contender => contender.boat) }
-  claim if finale.size().power(4) <= work_limit { succeeds }
+
+  // Only a boat that can reach the podium counts toward the limit.
+  spec contending = range_list(0, finale.size()).count(boat => can_reach_podium(finale, boat))
+  claim succeeds == (finale.size().power(3) * contending <= work_limit)
 
   size = finale.size()
   fleet = List.filled_by(size, boat => boat)

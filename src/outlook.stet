@@ -22,8 +22,7 @@ pub fn for_contenders(regatta: Regatta) -> List<Outlook> {
   // A boat is listed exactly when some order puts her on the podium, and then only once.
   claim if succeeds {
     result.all_distinct(outlook => outlook.boat) and every boat in 0..size {
-      result.any(outlook => outlook.boat == boat)
-        == any places in all_orders(size) { rank(regatta, boat, places) <= 3 }
+      result.any(outlook => outlook.boat == boat) == is_contender(regatta, boat)
     }
   }
 
@@ -31,12 +30,24 @@ pub fn for_contenders(regatta: Regatta) -> List<Outlook> {
     every outlook in result { outlook.is_true(regatta) }
   }
 
+  // A regatta is refused exactly when it's over one of the limits that README.md gives.
+  spec races = regatta.rules.sailed.size + 1
+  spec contending = range_list(0, size).count(boat => is_contender(regatta, boat))
+  claim fails
+    == (size > 1_000
+      or size * size * races > 25_000_000
+      or size.power(3) * contending > 10_000_000_000)
+
   // A regatta of this size is never refused, however close it is.
   claim if size <= 316 and regatta.rules.sailed.size < 250 { succeeds }
 
   finale = contenders.prepare_finale(regatta)
   prove if size <= 316 { size.power(4) <= 316 * 316 * 316 * 316 }
   contenders.find(finale).map(contender => outlook_of(regatta, finale, contender))
+}
+
+spec fn is_contender(regatta: Regatta, boat: Int) -> Bool {
+  any places in all_orders(regatta.boats.size) { rank(regatta, boat, places) <= 3 }
 }
 
 pub spec fn Outlook.is_true(self, regatta: Regatta) -> Bool {

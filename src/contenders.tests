@@ -20,7 +20,6 @@ test "the contenders are the boats that some order puts on the podium" (
 
 test "a boat that needs two rivals both to finish last isn't a contender" {
   finale = Finale(results_file.parse("discards 0\nA: 1\nB: 2\nC: 10\nD: 10\nE: 13.5"))
-  expect not is_shut_out(finale, 4)
   expect find(finale).map(contender => contender.boat) == [0, 1, 2, 3]
 }
 

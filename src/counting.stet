@@ -21,8 +21,7 @@ pub fn Tally.count(self, medal: Medal) -> Integer {
   }
 }
 
-pub fn Tally.any_medal(self) -> Integer { @gold.add(@silver).add(@bronze) }
-pub fn Tally.total(self) -> Integer { @any_medal().add(@no_medal) }
+pub fn Tally.total(self) -> Integer { @gold.add(@silver).add(@bronze).add(@no_medal) }
 
 fn Tally.plus(self, other: Tally) -> Tally {
   Tally {

@@ -33,13 +33,31 @@ pub fn find(finale: Finale, boat: Int, medal: Medal) -> List<Condition> {
   proof orders.lists_each_order_once(finale.size())
   found = propose(finale, boat, medal)
     .map(condition => without_needless_place(condition, finale, boat, medal))
-  for condition in found {
-    if not condition.guarantees(finale, boat, medal) {
-      panic("a proposed condition isn't a guarantee")
-    }
-  }
+  for condition in found { check_guarantee(condition, finale, boat, medal) }
 
   found
+}
+
+// Winning the finale is a boat's best chance, so no other place has to be tried.
+pub fn is_in_reach(finale: Finale, boat: Int, medal: Medal) -> Bool {
+  require 0 <= boat < finale.size()
+
+  claim result == finale.can_win(boat, medal)
+
+  win = Risk { place: 1, cutoffs: finale.cutoffs(boat, 1) }
+  prove not finale.beats(boat, 1, boat, 1) and win.cutoffs[boat] == 0
+  proof winning_is_her_best_chance(finale, boat, medal, win)
+  proof orders.lists_each_order_once(finale.size())
+  choices = conditions_up_to(win, [win], medal)
+  condition = choices.first() else return false
+  check_guarantee(condition, finale, boat, medal)
+  true
+}
+
+fn check_guarantee(condition: Condition, finale: Finale, boat: Int, medal: Medal) {
+  if not condition.guarantees(finale, boat, medal) {
+    panic("a proposed condition isn't a guarantee")
+  }
 }
 
 fn propose(finale: Finale, boat: Int, medal: Medal) -> List<Condition> {

@@ -42,7 +42,12 @@ pub fn for_contenders(regatta: Regatta) -> List<Outlook> {
   claim if size <= 316 and regatta.rules.sailed.size < 250 { succeeds }
 
   finale = contenders.prepare_finale(regatta)
-  prove if size <= 316 { size.power(4) <= 316 * 316 * 316 * 316 }
+  prove every boat in 0..size {
+    contenders.can_reach_podium(finale, boat) == is_contender(regatta, boat)
+  }
+
+  prove range_list(0, size).count(boat => contenders.can_reach_podium(finale, boat)) == contending
+  prove if size <= 316 { size.power(3) * contending <= 316 * 316 * 316 * 316 }
   contenders.find(finale).map(contender => outlook_of(regatta, finale, contender))
 }
 

@@ -29,10 +29,27 @@ expect_refused() {
   [ "$code" = 4 ] && [ ! -s out ] || { echo "expected a refusal, but got exit code $code"; exit 1; }
 }
 
+started=$(date +%s)
 fleet 316 2 316 | "$PROGRAM" > out
+level_seconds=$(($(date +%s) - started + 1))
 expect_contenders 316
 fleet 317 2 317 | expect_refused
 
 fleet 1000 24 10 | "$PROGRAM" > out
 expect_contenders 10
 fleet 1000 24 11 | expect_refused
+
+# Runs 316 boats, of which one has the scores $2 and the rest have $3, with the tiebreaks $1.
+# Choosing their conditions mustn't take much longer than counting does, on this machine.
+expect_quick_advice() {
+  {
+    printf 'discards 1\ntiebreaks %s\nOdd: %s\n' "$1" "$2"
+    awk -v scores="$3" 'BEGIN { for (boat = 2; boat <= 316; boat++) print "B" boat ": " scores }'
+  } > in
+  limit=$((3 * level_seconds))
+  (ulimit -t "$limit"; "$PROGRAM" in > out) || { echo "$*: no report in ${limit}s of CPU"; exit 1; }
+  expect_contenders 316
+}
+
+# Wherever a boat finishes, every rival is a threat, but it's enough to hold off the odd one.
+expect_quick_advice none '1 5' '2 2'

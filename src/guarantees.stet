@@ -110,6 +110,9 @@ fn rivals_to_watch(risk: Risk, medal: Medal) -> List<List<Int>> {
     any group in result { risk.can_hold_off(group) }
   }
 
+  // Each trial looks at the whole fleet, so their number mustn't grow with it.
+  claim is_safe.calls.size <= 1 + medal.rank
+
   if risk.is_safe_without([], medal) { return [[]] }
 
   hardest_first = risk.threats_hardest_first()

@@ -112,8 +112,6 @@ pub fn is_safe(cutoffs: [Int], place: Int, medal: Medal) -> Bool {
     line - Int(place <= line) + cutoffs.count(cutoff => cutoff > line) < medal.rank
   }
 
-  claim if place == 1 and cutoffs.count(cutoff => cutoff > 1) < medal.rank { result }
-
   for line in 0..=medal.rank {
     before_line = if place <= line { line - 1 } else { line }
     if before_line + cutoffs.count(cutoff => cutoff > line) < medal.rank { return true }

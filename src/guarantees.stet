@@ -115,9 +115,11 @@ fn rivals_to_watch(risk: Risk, medal: Medal) -> List<List<Int>> {
 
   if risk.is_safe_without([], medal) { return [[]] }
 
+  // If any `medal.rank` rivals can beat her at once, the hardest can, so one of those has to be
+  // held off.
   hardest_first = risk.threats_hardest_first()
   var choices = List<List<Int>>()
-  for rival in hardest_first {
+  for rival in hardest_first.first_items(medal.rank) {
     if risk.is_safe_without([rival], medal) { choices.push([rival]) }
   }
 
@@ -133,32 +135,14 @@ fn Risk.threats_hardest_first(self) -> List<Int> {
   threats.sorted_by(rival => -@cutoffs[rival])
 }
 
-// Lets each rival go in turn, if it's enough to hold off the rest.
+// Lets go as many of the hardest as may beat her, which leaves the most room for the rest.
 fn easiest_group(risk: Risk, hardest_first: [Int], medal: Medal) -> List<Int> {
   proved require risk.are_hardest_first(hardest_first)
 
   claim risk.are_different_threats(result)
   claim if risk.is_hopeful_win(medal) { risk.can_hold_off(result) }
 
-  // A winner always lets go as many of the hardest as may beat her, which leaves room for the rest.
-  spec spared = min(medal.rank - 1, hardest_first.size)
-  var group = copy hardest_first
-  for at, rival in hardest_first {
-    invariant if risk.place == 1 and at <= spared { group == hardest_first[at..] }
-    invariant if risk.place == 1 and at >= spared {
-      every each in group { hardest_first[spared..].has(each) }
-    }
-
-    others = group.filter(other => other != rival)
-    prove if risk.place == 1 and at < spared {
-      others == hardest_first[at + 1..] and risk.threats_outside(others) < medal.rank
-    } by {
-      sparing_one_more(risk, hardest_first, at)
-    }
-
-    if risk.is_safe_without(others, medal) { group = others }
-  }
-
+  group = hardest_first[min(medal.rank - 1, hardest_first.size)..]
   prove if risk.is_hopeful_win(medal) { risk.can_hold_off(group) } by {
     the_easiest_can_be_held_off(risk, medal, hardest_first, group)
   }
@@ -178,11 +162,7 @@ fn Risk.gap(self, rival: Int) -> Gap {
 }
 
 fn Risk.is_safe_without(self, rivals: [Int], medal: Medal) -> Bool {
-  claim if @place == 1 and @threats_outside(rivals) < medal.rank { result }
-
-  left = hold_off(@cutoffs, @place, rivals.map(rival => @gap(rival)))
-  prove range_list(0, left.size).count(rival => entry(left, rival) > 1) <= @threats_outside(rivals)
-  is_safe(left, @place, medal)
+  is_safe(hold_off(@cutoffs, @place, rivals.map(rival => @gap(rival))), @place, medal)
 }
 
 // Returns the condition that holds these rivals off here, and at each earlier place that's a risk.

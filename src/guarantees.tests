@@ -78,3 +78,26 @@ test "the guarantees stand up to every order of ten boats" (seed: u64) {
     }
   }
 }
+
+type Cutoff = Int where 0 <= it <= 6
+
+test "every rival who's enough alone is watched, and no group has one to spare" (
+  cutoffs: [Cutoff; 6],
+  place: model.FleetSize,
+  medal: Medal,
+) {
+  risk = Risk { place, cutoffs }
+  groups = rivals_to_watch(risk, medal)
+  for group in groups {
+    expect risk.is_safe_without(group, medal)
+    for spare in group {
+      expect not risk.is_safe_without(group.filter(rival => rival != spare), medal)
+    }
+  }
+
+  if not risk.is_safe_without([], medal) {
+    for rival in 0..6 {
+      expect groups.has([rival]) == risk.is_safe_without([rival], medal)
+    }
+  }
+}

@@ -15,11 +15,6 @@ spec fn Risk.are_hardest_first(self, rivals: [Int]) -> Bool {
     }
 }
 
-spec fn Risk.threats_outside(self, rivals: [Int]) -> Int {
-  range_list(0, @cutoffs.size)
-    .count(rival => entry(@cutoffs, rival) > Int(@place == 1) and not rivals.has(rival))
-}
-
 // How many of these rivals have to finish after `line` to be held off.
 spec fn Risk.count_reaching(self, rivals: [Int], line: Int) -> Int {
   rivals.count(rival => entry(@cutoffs, rival) >= line)
@@ -65,19 +60,6 @@ proof fn winning_is_her_best_chance(finale: Finale, boat: Int, medal: Medal, ris
       orders.line_forces_rivals(places, risk.cutoffs, line)
     }
   }
-}
-
-proof fn sparing_one_more(risk: Risk, hardest_first: [Int], at: Int) {
-  require risk.are_hardest_first(hardest_first), 0 <= at < hardest_first.size
-
-  spec rest = hardest_first[at + 1..]
-  claim hardest_first[at..].filter(other => other != hardest_first[at]) == rest
-  claim risk.threats_outside(rest) <= at + 1
-
-  prove rest.filter(other => other != hardest_first[at]) == rest
-  outside = range_list(0, risk.cutoffs.size)
-    .filter(rival => entry(risk.cutoffs, rival) > Int(risk.place == 1) and not rest.has(rival))
-  pigeonhole(outside, rival => rival, hardest_first[..at + 1])
 }
 
 proof fn the_easiest_can_be_held_off(risk: Risk, medal: Medal, hardest_first: [Int], group: [Int]) {

@@ -28,7 +28,6 @@ pub proof fn line_bounds_rivals(places: [Int], cutoffs: [Int], boat: Int, line: 
     <= line - Int(places[boat] <= line) + cutoffs.count(cutoff => cutoff > line)
 
   boats = range_list(0, places.size)
-  prove boats.all_distinct(each => entry(places, each))
   pigeonhole_in_range(
     boats.filter(each => entry(places, each) <= line),
     each => entry(places, each),

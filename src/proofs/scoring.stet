@@ -8,13 +8,7 @@ proof fn marks_split_alike(scores: [Weighted]) {
   claim racing_rules.discardable_scores(as_marks(scores))
     == scores.filter(score => score.is_discardable).map(score => score.hundredths)
 
-  if scores.last() is some(last) {
-    earlier = scores[..scores.size - 1]
-    marks_split_alike(earlier)
-    prove as_marks(scores)
-      == as_marks(earlier)
-        + [Mark { hundredths: last.hundredths, is_discardable: last.is_discardable }]
-  }
+  if scores.size > 0 { marks_split_alike(scores[..scores.size - 1]) }
 }
 
 pub spec fn Standing.stands_for(self, rules: Rules, series: Series) -> Bool {
@@ -41,7 +35,6 @@ proof fn keys_break_ties(rules: Rules, tiebreaks: [Tiebreak], a: Series, b: Seri
 
   if tiebreaks.first() is some(first) {
     keys_break_ties(rules, tiebreaks[1..], a, b)
-    prove keys(rules, tiebreaks, a)[1..] == keys(rules, tiebreaks[1..], a)
 
     // A tiebreak favors the boat with the lower key.
     prove racing_rules.favors(first, a, b) == (key(rules, first, a) < key(rules, first, b))

@@ -31,6 +31,13 @@ test "two weak rivals are named, where the one strong rival can't be held off" {
   expect find(finale, 3, :silver).map(condition => condition.gaps.map(gap => gap.rival)) == [[1, 2]]
 }
 
+// This doesn't call `asks_no_more`, or a slip there would change the code and its judge alike.
+fn has_every_demand(condition: Condition, other: Condition) -> Bool {
+  leads = Map.of(condition.gaps, gap => (gap.rival, gap.lead))
+  condition.worst_place <= other.worst_place
+    and other.gaps.all(gap => leads.get(gap.rival) is some(lead) and lead >= gap.lead)
+}
+
 test "the guarantees stand up to scoring every order" (seed: u64, size: model.FleetSize) {
   regatta = model.regatta_from(seed, size)
   finale = Finale(regatta)
@@ -43,7 +50,7 @@ test "the guarantees stand up to scoring every order" (seed: u64, size: model.Fl
       for condition in found {
         expect outcomes.any(outcome => outcome.meets(boat, condition))
         expect not losses.any(outcome => outcome.meets(boat, condition))
-        expect found.count(other => asks_no_more(other, condition)) == 1
+        expect found.count(other => has_every_demand(condition, other)) == 1
       }
 
       // The place that's enough by itself is the worst one that could be given.
@@ -66,7 +73,7 @@ test "the guarantees stand up to every order of ten boats" (seed: u64) {
       for condition in found {
         met = orders.count_meeting(boat, condition)
         expect met.sum() > 0 and met[medal.rank..].sum() == 0
-        expect found.count(other => asks_no_more(other, condition)) == 1
+        expect found.count(other => has_every_demand(condition, other)) == 1
       }
 
       // From one place later than the one that's enough by itself, the medal can be lost.

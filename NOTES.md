@@ -1,13 +1,22 @@
 # Notes
 
 ## Open questions
+- **Should a file with more `entries` than boats have to say that the rest don't sail?** Now they're
+  taken not to, as in a medal race, and the report doesn't mention them. Someone who lists only the
+  leaders of a full fleet gets false guarantees: with `entries 24` and four boats on 1, 5, 6 and 7
+  points, the first is told that gold is certain. The file could be refused, or the report could warn.
 - **Should a guarantee survive a retirement or a penalty in the last race?** The spec counts
   "finishing orders", so here every listed boat finishes, in a place of her own. A disqualification,
-  redress, a dead heat or a boat that stays ashore isn't a counted finish. Every report says so.
+  redress, a dead heat or a boat that stays ashore isn't a counted finish. Every report says so. Still,
+  a sailor whose gold is "guaranteed, wherever anyone finishes" can retire and get no medal. The report
+  could say whether she needs to finish, which would take the finale's points for a DNF.
 - **What if the tiebreaks leave two boats level?** They share the better medal and the next one isn't
   awarded, as in gold, gold, bronze. A shared medal counts as won, in guarantees too.
 - **Is a weighted score judged before or after its weight?** After, both for choosing the worst score
   to discard and for tiebreaks.
+- **Is one group of rivals for each place enough?** It's the easiest to hold off. If that has too many
+  boats to name, no group is given, even where holding off two stronger ones would do. Listing every
+  group of up to three would give more ways to a medal, in a longer report.
 
 ## Rules that must always hold
 1. If I'm told that something guarantees me a medal, and I do it, no finishing order takes it away.
@@ -24,7 +33,8 @@
   Sailors are listed by it, and in the file's order where it's equal.
 - A condition names at most three rivals, unless the sailor has to watch more even when she wins.
 - For each place, the report tries each rival who is enough to hold off alone, and one group of the
-  easiest. A condition is left out if another for the same medal asks no more.
+  easiest. A condition is left out if it only tightens or adds to another's demands. One may
+  still imply another, as "1st" does "ahead of Di", or state a place that its gaps already force.
 - A condition's gap to a rival is the strictest that any of its places needs.
 - In a condition, a rival's name is put in quotes if it has a comma, an & or the word "and".
 - Parentheses around a score are ignored, since the finale may change what's discarded.

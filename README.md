@@ -70,10 +70,11 @@ SCP, ZFP, DPI and STP have to. Give scores before their weights.
 Each contender's places are tried one at a time, and the other boats' arrangements are counted in
 bulk. That handles 316 boats that are all in contention, or 1,000 boats and 25 races with ten in
 contention, in about ten seconds. A regatta is refused, and never trimmed, if it has over 1,000
-boats, if boats² × races is over 25 million, or if boats³ × possible contenders is over 10 billion.
+boats, if boats² × races is over 25 million, or if boats³ × contenders is over 10 billion. The finale
+counts as one of the races.
 
 The exit code is 1 for a mistake in the results, 2 for a wrong argument or a file that can't be read,
-3 if output was lost, and 4 if the regatta is too large.
+3 if output was lost, and 4 if the regatta is too large. A closed pipe ends it quietly, with 141.
 
 ## What's proved, and what's tested
 
@@ -95,16 +96,20 @@ sailor (src/outlook.stet). They judge it by a separate, plain statement of the s
   proved. One that failed it would stop the program.
 - A share reads 100% exactly when it's every order, and 0% exactly when it's none.
 
-It's also proved that up to 316 boats and 250 races are never refused as too large. It isn't proved
-that the program never stops with a panic. That a later place never improves a boat's standing is
-checked on every run, and the proofs rely on that check.
+It's also proved that a regatta is refused as too large exactly when it's over one of the three limits
+above, and so never with up to 316 boats and 250 races, counting the finale.
+
+It isn't proved that the program never stops with a panic. The proofs rely on two more things that are
+checked on every run: that a later place never improves a boat's standing, and that the way to the
+podium that makes a boat a contender does give her a medal.
 
 The rest is only tested:
 
-- Reading the file. Generated regattas are written out and read back.
+- Reading the file. Generated regattas are written out and read back. Generated files with a damaged
+  line break are refused, and an oddly typed rule, comment or duplicate never adds a boat.
 - Wording, laying out and printing the report. Generated regattas of up to eleven boats, including
   ten-boat medal races, are run through the command. The printed names, points, shares, counts and
   conditions are read back, and checked against a separate, slow scorer over all the orders.
-- That the advice is as good as it could be, on generated fleets of up to six boats and of ten. A
-  medal that's certain is called so, a place that's enough by itself is the worst one that is, and
-  no condition just adds demands to another.
+- That the advice is useful, on generated fleets of up to six boats and of ten. A medal that's certain
+  is called so, a place that's enough by itself is the worst one that is, and no condition just adds
+  demands to another. A condition that names rivals may still ask for more than is needed.

@@ -205,6 +205,19 @@ test "a ten-boat series' report is true when it's read back" (seed: u64) with sc
   with_tool(() => expect_true_output(model.series_from(seed, 10)))
 }
 
+const four_leaders = "discards 0\nAna: 1\nBo: 5\nCy: 6\nDi: 7\n"
+
+// If all 24 sail, Ana can finish 20th and get no medal.
+test "the leaders of a larger fleet get no report" with scenarios {
+  with_tool(() => {
+    expect run_command("", input: "entries 24\n" + four_leaders) == CommandResult {
+      exit_code: 1,
+      stderr: "medals: the file lists only 4 of the 24 entries. List every boat that sails the "
+        + "finale or, if only these do, add 'finalists 4'\n",
+    }
+  })
+}
+
 test "each failure has its exit code, and prints no report" with scenarios {
   crowd = "discards 0\n" + List.filled_by(1001, number => "B{number}: 1\n").join("")
   with_tool(() => {

@@ -1,4 +1,5 @@
 // These tests run the real main on a simulated machine.
+import random
 import server/scenarios { CommandResult, run_command, start_command }
 import ./model
 import ./read_back
@@ -214,6 +215,59 @@ test "the leaders of a larger fleet get no report" with scenarios {
       exit_code: 1,
       stderr: "medals: the file lists only 4 of the 24 entries. List every boat that sails the "
         + "finale or, if only these do, add 'finalists 4'\n",
+    }
+  })
+}
+
+// Puts the line before, between or after those of the text.
+fn with_line_anywhere(text: Str, line: Str, edit rng: random.Rng) -> Text {
+  var lines = text.lines()
+  lines.insert(rng.below(lines.size + 1), line)
+  lines.join("\n")
+}
+
+fn absence_notice(others: Int) -> Text {
+  match others {
+    0 => ""
+    1 => "1 other entry doesn't sail the finale, and can't win a medal.\n"
+    else => "{others} other entries don't sail the finale, and can't win a medal.\n"
+  }
+}
+
+// Every code in these files gives its own points, so `entries` changes no score either.
+test "boats are left out only if the file and the report say so, and nothing else changes" (
+  seed: u64,
+  size: model.FleetSize,
+) with scenarios {
+  var rng = random.new(seed)
+  plain = model.results_text(model.series_from(seed, size))
+  many = size + 2 + rng.below(2_000)
+  entry_counts: List<Int?> = [none, size, size + 1, many]
+  finalist_counts: List<Int?> = [none, size - 1, size, size + 1, many]
+  with_tool(() => {
+    (first_line, some(rest)) =
+      run_command("", input: plain).stdout.cut('\n') else panic("a whole fleet gets a report")
+    for finalists in finalist_counts {
+      for entries in entry_counts {
+        var input = copy plain
+        if entries is some(count) {
+          input = with_line_anywhere(input, "entries {count}", edit rng)
+        }
+
+        if finalists is some(count) {
+          input = with_line_anywhere(input, "finalists {count}", edit rng)
+        }
+
+        ran = run_command("", input: input)
+        entered = entries else size
+        sailing = finalists else entered
+        if sailing == size {
+          expect ran
+            == CommandResult { stdout: "{first_line}\n{absence_notice(entered - size)}{rest}" }
+        } else {
+          expect ran.exit_code == 1 and ran.stdout == "" and ran.stderr.contains("finalists")
+        }
+      }
     }
   })
 }

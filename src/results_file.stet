@@ -19,6 +19,12 @@ const codes_needing_points: List<Text> = ["RDG", "SCP", "ZFP", "DPI", "STP"]
 const undiscardable_codes: List<Text> = ["DNE", "DGM"]
 
 pub fn parse(text: Str) -> Regatta {
+  // No boat that sails the finale is missing. Every entry sails it, unless `finalists` says not.
+  claim if succeeds and split_lines(text) returns given {
+    sailing = given.number_for("finalists") else given.number_for("entries")
+    sailing is none or sailing == result.boats.size
+  }
+
   lines = split_lines(text)
   first = lines.boats.first()
     else fail Mistake { message: "there are no boats. List each as in 'Ann: 1 4 2'" }
@@ -41,6 +47,11 @@ pub fn parse(text: Str) -> Regatta {
   }
 
   Regatta { rules, boats }
+}
+
+spec fn Lines.number_for(self, rule: Str) -> Int? {
+  line = try @rules.get(rule)
+  line.words.first()?.to_int()
 }
 
 // Names have the same key if they differ only in case, spacing or characters that can't be seen.

@@ -1,10 +1,6 @@
 # Notes
 
 ## Open questions
-- **Should a file with more `entries` than boats have to say that the rest don't sail?** Now they're
-  taken not to, as in a medal race, and the report doesn't mention them. Someone who lists only the
-  leaders of a full fleet gets false guarantees: with `entries 24` and four boats on 1, 5, 6 and 7
-  points, the first is told that gold is certain. The file could be refused, or the report could warn.
 - **Should a guarantee survive a retirement or a penalty in the last race?** The spec counts
   "finishing orders", so here every listed boat finishes, in a place of her own. A disqualification,
   redress, a dead heat or a boat that stays ashore isn't a counted finish. Every report says so. Still,
@@ -27,6 +23,9 @@
 5. A share reads 100% only if it's certain, and 0% only if it's impossible.
 6. I'm told that a medal is out of reach only if no finishing order gives it to me, and I'm never
    given a condition that no order meets.
+7. If my file shows, by `entries`, that there are more boats than I listed, I get no report unless it
+   says that only the listed ones sail the finale, and then the report says so too.
+8. `finalists` never changes anyone's score, counts or conditions.
 
 ## Other rules
 - "Points" is a boat's total so far, with all of the event's discards taken from the races sailed.
@@ -44,6 +43,9 @@
   of them runs out, which takes scores of 0, that boat is ahead.
 - A score is from 0 to 100,000 and a weight from 0.1 to 1,000, both in tenths. The scores of one race
   aren't checked against each other, since ties, redress and split fleets repeat them.
+- A wrong or missing `finalists` is reported only once the boats and the other rules have no mistake,
+  since mending those may change the count.
+- The number of other entries has commas from 1,000 on, as the counts of orders do.
 - Two names that differ only in case, spacing or invisible characters are the same boat, and the file
   is refused. So is a name that, compared in that way, is a rule's word or begins like a comment.
 - Lines that have run together are refused. So a line that begins with a rule's word, in lower case,

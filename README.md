@@ -8,6 +8,10 @@ sailor gold, silver, bronze or nothing, and says what guarantees her a medal.
 
 It reads standard input if there's no file. Here is part of that report:
 
+    Boats: 10. Finishing orders: 3,628,800.
+    14 other entries don't sail the finale, and can't win a medal.
+    …
+
     Sailor  Points   Gold  Silver  Bronze  No medal
     Ana         12  64.1%   27.0%    8.2%      0.8%
     Bruno       17  29.3%   39.9%   22.7%      8.1%
@@ -38,6 +42,7 @@ listed boat finishes are counted,** with no penalty, redress or dead heat.
 
     # A comment is a line that begins with # and a space.
     entries 24
+    finalists 3
     discards 1
     weights 1 1 1 2
     keep finale
@@ -48,7 +53,12 @@ listed boat finishes are counted,** with no penalty, redress or dead heat.
     Chloé: 2  1    RDG=2.5
 
 List every boat that sails the finale, with her score in each race so far. A boat that isn't listed
-takes no place and no medal, as with those who miss a medal race.
+takes no place and no medal, as with those who miss a medal race. So if `entries` is more than the
+boats listed, the file is refused unless `finalists` says that only these sail. The report then says
+how many don't.
+
+**A file with neither `entries` nor `finalists` is taken to list the whole fleet,** whatever its
+scores suggest. If it has only the leaders, nothing warns you, and its guarantees may be false.
 
 | Rule | Meaning | If it's left out |
 |-|-|-|
@@ -57,6 +67,7 @@ takes no place and no medal, as with those who miss a medal race.
 | `keep R…` | Races that can't be discarded, by number or as `finale` | Any race can be |
 | `tiebreaks T…` | How equal totals are split, in order, or `none` | `best-scores latest-scores` |
 | `entries N` | Boats entered in the series. A code such as DNF scores N + 1 | Each code needs its points |
+| `finalists N` | Boats that sail the finale, which has to be the number listed | It's required if `entries` is more than the boats listed |
 
 The tiebreaks are `finale` (the better place in it), `best-scores` (rule A8.1 of the Racing Rules of
 Sailing) and `latest-scores` (A8.2). Boats that are still level share the medal.
@@ -99,6 +110,10 @@ sailor (src/outlook.stet). They judge it by a separate, plain statement of the s
 It's also proved that a regatta is refused as too large exactly when it's over one of the three limits
 above, and so never with up to 316 boats and 250 races, counting the finale.
 
+Once a file has been split into rules and boats, it's proved to be accepted only if it lists as many
+boats as `finalists` gives or, without that line, as `entries` does. The number that don't sail is
+proved to be `entries` less the boats listed. That a right file is accepted is only tested.
+
 It isn't proved that the program never stops with a panic. The proofs rely on two more things that are
 checked on every run: that a later place never improves a boat's standing, and that the way to the
 podium that makes a boat a contender does give her a medal.
@@ -107,6 +122,8 @@ The rest is only tested:
 
 - Reading the file. Generated regattas are written out and read back. Generated files with a damaged
   line break are refused, and an oddly typed rule, comment or duplicate never adds a boat.
+- That the report says how many entries don't sail, and that `finalists` changes nothing else in it.
+  Generated regattas are run with right, wrong and missing `entries` and `finalists` lines.
 - Wording, laying out and printing the report. Generated regattas of up to eleven boats, including
   ten-boat medal races, are run through the command. The printed names, points, shares, counts and
   conditions are read back, and checked against a separate, slow scorer over all the orders.

@@ -1,5 +1,6 @@
 # The top ten of 24 entries sail a medal race, which counts double and can't be discarded.
 entries 24
+finalists 10
 discards 1
 weights 1 1 1 1 1 1 2
 keep finale

@@ -86,6 +86,7 @@ test "a report that was worked out by hand" with scenarios {
 test "a report with discards and weights that was worked out by hand" with scenarios {
   input = """
     entries 9
+    finalists 4
     discards 1
     weights 1 1.5 1 2
     keep finale
@@ -97,6 +98,7 @@ test "a report with discards and weights that was worked out by hand" with scena
     """
   expected = """
     Boats: 4. Finishing orders: 24.
+    5 other entries don't sail the finale, and can't win a medal.
     Races sailed: 3. Discards: 1. The finale counts x2 and can't be discarded.
     Ties: finale, then the medal is shared.
     Every boat is taken to finish, with no penalty, redress or dead heat.
@@ -219,6 +221,18 @@ test "the leaders of a larger fleet get no report" with scenarios {
   })
 }
 
+test "a wrong or mistyped 'finalists' gets no report" with scenarios {
+  (rules, message) = each(
+    ("entries 24\nfinalists 10", "line 2: 'finalists 10' doesn't match the 4 boats listed"),
+    ("finalists 3", "line 1: 'finalists 3' doesn't match the 4 boats listed"),
+    ("Finalists: 4", "line 1: write the rule 'finalists' without a colon"),
+  )
+  with_tool(() => {
+    ran = run_command("", input: "{rules}\n{four_leaders}")
+    expect ran.exit_code == 1 and ran.stdout == "" and ran.stderr.starts_with("medals: {message}")
+  })
+}
+
 // Puts the line before, between or after those of the text.
 fn with_line_anywhere(text: Str, line: Str, edit rng: random.Rng) -> Text {
   var lines = text.lines()
@@ -230,7 +244,7 @@ fn absence_notice(others: Int) -> Text {
   match others {
     0 => ""
     1 => "1 other entry doesn't sail the finale, and can't win a medal.\n"
-    else => "{others} other entries don't sail the finale, and can't win a medal.\n"
+    else => "{others.with_commas()} other entries don't sail the finale, and can't win a medal.\n"
   }
 }
 

@@ -33,12 +33,17 @@ pub fn expect_true_report(report: Str, regatta: Regatta) {
 fn expect_heading(lines: [Str], regatta: Regatta, total: Int) {
   rules = regatta.rules
   expect lines[0] == "Boats: {regatta.boats.size}. Finishing orders: {total.with_commas()}."
-  expect lines[1].starts_with("Races sailed: {rules.sailed.size}. Discards: {rules.discards}.")
-  expect lines[1].contains(" x{F64(rules.finale.weight.units) / 10.0} ")
-  expect lines[1].contains("can't") == (rules.discards == 0 or not rules.finale.is_discardable)
+  if regatta.other_entries > 0 {
+    expect lines[1].starts_with("{regatta.other_entries.with_commas()} other entr")
+  }
+
+  rest = lines[1 + Int(regatta.other_entries > 0)..]
+  expect rest[0].starts_with("Races sailed: {rules.sailed.size}. Discards: {rules.discards}.")
+  expect rest[0].contains(" x{F64(rules.finale.weight.units) / 10.0} ")
+  expect rest[0].contains("can't") == (rules.discards == 0 or not rules.finale.is_discardable)
 
   ties = rules.tiebreaks.map(tiebreak => "{model.word_for(tiebreak)}, then ").join("")
-  expect lines[2] == "Ties: {ties}the medal is shared."
+  expect rest[1] == "Ties: {ties}the medal is shared."
 }
 
 fn cells(line: Str) -> List<Str> {

@@ -22,4 +22,5 @@ pub table Tiebreak | word: Str {
 
 pub data Rules { sailed: List<Race>, finale: Race, discards: Size, tiebreaks: List<Tiebreak> }
 
-pub data Regatta { rules: Rules, boats: List<Boat> }
+// The boats are all those that sail the finale. The other entries don't, and can't win a medal.
+pub data Regatta { rules: Rules, boats: List<Boat>, other_entries: Size = 0 }

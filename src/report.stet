@@ -22,17 +22,24 @@ pub fn overview(regatta: Regatta) -> Text {
 }
 
 fn heading(regatta: Regatta) -> Text {
-  var orders = Integer.from_int(1)
-  for place in 1..=regatta.boats.size { orders = orders.mul_int(place) }
-
   """
-    Boats: {regatta.boats.size}. Finishing orders: {orders.decimal().with_commas()}.
+    {describe_fleet(regatta)}
     {describe_rules(regatta.rules)}
     Every boat is taken to finish, with no penalty, redress or dead heat.
     A share is a fraction of the orders, and not a forecast.
     "Within 2 places of" a rival means at most 2 behind, or anywhere ahead.
 
     """
+}
+
+fn describe_fleet(regatta: Regatta) -> Text {
+  var orders = Integer.from_int(1)
+  for place in 1..=regatta.boats.size { orders = orders.mul_int(place) }
+
+  sailing = "Boats: {regatta.boats.size}. Finishing orders: {orders.decimal().with_commas()}."
+  if regatta.other_entries == 0 { return sailing }
+  others = regatta.other_entries.with_noun("other entry doesn't", "other entries don't")
+  "{sailing}\n{others} sail the finale, and can't win a medal."
 }
 
 fn describe_rules(rules: Rules) -> Text {

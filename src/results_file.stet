@@ -8,7 +8,7 @@ pub data Mistake { line_number: Int? = none, message: Text }
 data Line { number: Int, name: Text, words: List<Text> }
 data Lines { rules: Map<Text, Line>, boats: List<Line> }
 
-const rule_names: List<Text> = ["discards", "weights", "keep", "tiebreaks", "entries"]
+const rule_names: List<Text> = ["discards", "weights", "keep", "tiebreaks", "entries", "finalists"]
 
 // Each scores one more than the number of entries (rule A5.2), unless the file gives its points.
 const penalty_codes: List<Text> = [
@@ -25,11 +25,17 @@ pub fn parse(text: Str) -> Regatta {
     sailing is none or sailing == result.boats.size
   }
 
+  // Every entry is either listed or counted among those that don't sail.
+  claim if succeeds and split_lines(text) returns given {
+    result.boats.size + result.other_entries == (given.number_for("entries") else result.boats.size)
+  }
+
   lines = split_lines(text)
   first = lines.boats.first()
     else fail Mistake { message: "there are no boats. List each as in 'Ann: 1 4 2'" }
   rules = parse_rules(lines.rules, first.words.size)
-  penalty = parse_penalty(lines)
+  entries = lines.rules.get("entries")?.only_number(lines.boats.size, 99_999)
+  penalty = entries.map(penalty_points)
 
   var boats = List<Boat>(), names = Set<Text>()
   for line in lines.boats {
@@ -46,7 +52,9 @@ pub fn parse(text: Str) -> Regatta {
     })
   }
 
-  Regatta { rules, boats }
+  entered = entries else boats.size
+  check_finalists(lines, entered)
+  Regatta { rules, boats, other_entries: entered - boats.size }
 }
 
 spec fn Lines.number_for(self, rule: Str) -> Int? {
@@ -184,12 +192,30 @@ fn parse_tiebreaks(line: Line) -> List<Tiebreak> {
   )
 }
 
+// Only the file can say whether its boats are a medal race, or the leaders of a fleet that all
+// sails.
+fn check_finalists(lines: Lines, entered: Int) {
+  listed = lines.boats.size
+  if lines.rules.get("finalists") is some(line) {
+    if line.words is [word] and word.to_int() == listed { return }
+    rule = ([line.name] + line.words).join(" ")
+    fail line.mistake(
+      "'{rule}' doesn't match the {listed.with_noun("boat", "boats")} listed. "
+        + "List every boat that sails the finale, and count them in one whole number"
+    )
+  }
+
+  if entered > listed {
+    fail Mistake {
+      message: "the file lists only {listed} of the {entered} entries. "
+        + "List every boat that sails the finale or, if only these do, add 'finalists {listed}'",
+    }
+  }
+}
+
 // Returns the points for a penalty code. They aren't guessed from the boats that are listed, since
 // a medal race is sailed by only some of the entries.
-fn parse_penalty(lines: Lines) -> RacePoints? {
-  line = try lines.rules.get("entries")
-  Tenths.units((line.only_number(lines.boats.size, 99_999) + 1) * 10)
-}
+fn penalty_points(entries: Int) -> RacePoints { Tenths.units((entries + 1) * 10) }
 
 // Reads a score such as 4, 2.5, DNF or RDG=3.4. Published results put a discard in parentheses,
 // which are ignored because the finale may change what's discarded.

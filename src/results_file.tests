@@ -24,7 +24,8 @@ test "ties are broken as in Appendix A unless the file says otherwise" {
 }
 
 test "reads every kind of score" {
-  boat = parse("discards 1\nentries 20\n#12 Zoë: 4 (2.5) dnf RDG=3.4 DNE DNE=9").boats[0]
+  boat =
+    parse("discards 1\nentries 20\nfinalists 1\n#12 Zoë: 4 (2.5) dnf RDG=3.4 DNE DNE=9").boats[0]
   expect boat.name == "#12 Zoë"
   expect boat.scores.map(score => score.points.units) == [40, 25, 210, 34, 210, 90]
   expect boat.scores.map(score => score.is_discardable) == [true, true, true, true, false, false]
@@ -33,7 +34,7 @@ test "reads every kind of score" {
 test "each code scores as README.md says" {
   for code in "DNC DNS OCS UFD BFD NSC DNF RET DSQ DNE DGM".words() {
     is_discardable = code != "DNE" and code != "DGM"
-    expect parse("discards 0\nentries 20\nAnn: {code} {code}=7").boats[0].scores
+    expect parse("discards 0\nentries 20\nfinalists 1\nAnn: {code} {code}=7").boats[0].scores
       == [Score { points: 21, is_discardable }, Score { points: 7, is_discardable }]
   }
 
@@ -50,7 +51,7 @@ test "a regatta that's written out reads back the same" (seed: u64, size: model.
 }
 
 test "no rule can be given twice" {
-  rule = each("weights 1 2", "keep 1", "tiebreaks none", "entries 5")
+  rule = each("weights 1 2", "keep 1", "tiebreaks none", "entries 5", "finalists 1")
   expect mistake_in("discards 0\nAnn: 1\n{rule}\n{rule}") == "4: '{rule.cut(' ').0}' is given twice"
 }
 
@@ -93,8 +94,17 @@ test "refuses a mistake in the rules" {
   }
 }
 
+test "'finalists' is just the number of boats listed" {
+  entries = each("", "entries 2", "entries 10")
+  rule = "finalists"
+    + each("", " 0", " 1", " 10", " -2", " 99999999999999999999", " 2.0", " two", " 2 2", " : 2")
+  expect mistake_in("discards 0\nAnn: 1\n{rule}\nBo: 2\n{entries}")
+    == "3: '{rule}' doesn't match the 2 boats listed. "
+      + "List every boat that sails the finale, and count them in one whole number"
+}
+
 test "a damaged file is read or refused, without a panic" (position: u16, new_byte: u8?) {
-  var input = copy "discards 1\nentries 9\nweights 1 1 2\nkeep 3\ntiebreaks finale\nA: 1 DNF\nB: (2) RDG=1.5".bytes
+  var input = copy "discards 1\nentries 9\nfinalists 2\nweights 1 1 2\nkeep 3\ntiebreaks finale\nA: 1 DNF\nB: (2) RDG=1.5".bytes
   index = Int(position) % input.size
   if new_byte is some(byte) { input[index] = byte } else { input.truncate(index) }
   expect not mistake_in(input.utf8_lossy()).is_empty()
@@ -120,6 +130,7 @@ test "a damaged line break never loses a boat or a rule" (seed: u64, size: model
   scores = ["4", "12.5", ".5", "+1", "-0", "(3)", "DNF", "dne", "(OCS)", "RDG=3.4"]
   races = 1 + rng.below(3)
   lines.push("weights{" 1".repeat(races)} 2")
+  lines.push("finalists {size}")
   for boat in 0..size {
     drawn = List.filled_by(races, _ => scores[rng.below(scores.size)])
     lines.push("B{boat}: {drawn.join(" ")}")
@@ -136,7 +147,11 @@ test "a damaged line break never loses a boat or a rule" (seed: u64, size: model
     }
 
     for joint in joints {
-      expect parse(lines[..at].join("\n") + joint + lines[at..].join("\n")) fails Mistake { .. }
+      damaged = lines[..at].join("\n") + joint + lines[at..].join("\n")
+      expect parse(damaged) fails Mistake { .. }
+
+      // A lost boat has to be noticed even where `finalists` doesn't give it away.
+      expect parse(damaged.replace("finalists {size}", "finalists {size - 1}")) fails Mistake { .. }
     }
   }
 }
@@ -144,6 +159,7 @@ test "a damaged line break never loses a boat or a rule" (seed: u64, size: model
 test "a rule, a comment or a boat isn't taken for one more boat because of how it's typed" {
   (line, message) = each(
     ("Keep: 2", "write the rule 'keep' without a colon"),
+    ("Finalists: 2", "write the rule 'finalists' without a colon"),
     ("#\u{a0}Races sailed: 1", "a comment begins with # and a plain space"),
     ("\u{feff}# Races sailed: 1", "a comment begins with # and a plain space"),
     ("Ann  Lee: 1", "Ann  Lee is listed twice"),

@@ -1,18 +1,7 @@
 # Notes
 
 ## Open questions
-- **Should a guarantee survive a retirement or a penalty in the last race?** The spec counts
-  "finishing orders", so here every listed boat finishes, in a place of her own. A disqualification,
-  redress, a dead heat or a boat that stays ashore isn't a counted finish. Every report says so. Still,
-  a sailor whose gold is "guaranteed, wherever anyone finishes" can retire and get no medal. The report
-  could say whether she needs to finish, which would take the finale's points for a DNF.
-- **What if the tiebreaks leave two boats level?** They share the better medal and the next one isn't
-  awarded, as in gold, gold, bronze. A shared medal counts as won, in guarantees too.
-- **Is a weighted score judged before or after its weight?** After, both for choosing the worst score
-  to discard and for tiebreaks.
-- **Is one group of rivals for each place enough?** It's the easiest to hold off. If that has too many
-  boats to name, no group is given, even where holding off two stronger ones would do. Listing every
-  group of up to three would give more ways to a medal, in a longer report.
+None.
 
 ## Rules that must always hold
 1. If I'm told that something guarantees me a medal, and I do it, no finishing order takes it away.
@@ -28,12 +17,20 @@
 8. `finalists` never changes anyone's score, counts or conditions.
 
 ## Other rules
+- In a counted order every listed boat finishes, in a place of her own. A sailor who retires or stays
+  ashore can still lose, so a medal that every order gives her is "guaranteed by finishing, in any
+  place".
+- Boats that the tiebreaks leave level share the better medal, and the next one isn't awarded, as in
+  gold, gold, bronze. A shared medal counts as won, in guarantees too.
+- A weighted score is judged after its weight, both for choosing the worst to discard and for tiebreaks.
 - "Points" is a boat's total so far, with all of the event's discards taken from the races sailed.
   Sailors are listed by it, and in the file's order where it's equal.
 - A condition names at most three rivals, unless the sailor has to watch more even when she wins.
 - For each place, the report tries each rival who is enough to hold off alone, and one group of the
-  easiest. A condition is left out if it only tightens or adds to another's demands. One may
-  still imply another, as "1st" does "ahead of Di", or state a place that its gaps already force.
+  easiest. If that has too many boats to name, no group is given, even where holding off two stronger
+  ones would do. So every report says that there may be other ways.
+- A condition is left out if it only tightens or adds to another's demands. One may still imply
+  another, as "1st" does "ahead of Di", or state a place that its gaps already force.
 - A condition's gap to a rival is the strictest that any of its places needs.
 - In a condition, a rival's name is put in quotes if it has a comma, an & or the word "and".
 - Parentheses around a score are ignored, since the finale may change what's discarded.

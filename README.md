@@ -36,7 +36,8 @@ It reads standard input if there's no file. Here is part of that report:
 
 Each line under "guaranteed by" is enough by itself, whatever the other boats do. There may be other
 ways too. A share counts every order once, so it isn't a forecast. **Only orders in which every
-listed boat finishes are counted,** with no penalty, redress or dead heat.
+listed boat finishes are counted,** with no penalty, redress or dead heat. So a sailor whose medal is
+"guaranteed by finishing, in any place" can still lose it by staying ashore.
 
 ## The results file
 
@@ -102,8 +103,8 @@ sailor (src/outlook.stet). They judge it by a separate, plain statement of the s
   they add up to all the orders.
 - A medal is out of reach exactly when no order gives it or a better one.
 - Each condition is met by some finishing order.
-- No finishing order takes a medal from a sailor who meets one of its conditions, or who has it
-  wherever anyone finishes. Each guarantee is checked on every run, and it's that check that is
+- No finishing order takes a medal from a sailor who meets one of its conditions, or who has it by
+  finishing in any place. Each guarantee is checked on every run, and it's that check that is
   proved. One that failed it would stop the program.
 - A share reads 100% exactly when it's every order, and 0% exactly when it's none.
 

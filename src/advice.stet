@@ -16,7 +16,7 @@ pub fn guarantee_lines(boats: [Boat], goals: [Goal]) -> Text {
   for goal in goals {
     name = goal_name(goal.medal)
     match goal.verdict {
-      :certain => return text + "{name} is guaranteed, wherever anyone finishes.\n"
+      :certain => return text + "{name} is guaranteed by finishing, in any place.\n"
       :out_of_reach => text += "{name} is out of reach.\n"
       :guaranteed_by(ways) => {
         text += "{name} is guaranteed by:\n"

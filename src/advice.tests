@@ -5,6 +5,13 @@ test "ordinals" {
     == "1st 2nd 3rd 4th 11th 12th 13th 21st 102nd 113th"
 }
 
+test "a sailor who has a medal in every order is told that she has to finish" {
+  (medal, name) =
+    each((Medal.gold, "Gold"), (Medal.silver, "Silver or better"), (Medal.bronze, "A medal"))
+  expect guarantee_lines([], [Goal { medal, verdict: :certain }])
+    == "{name} is guaranteed by finishing, in any place.\n"
+}
+
 test "every part of a condition is put into words" {
   boats = ["A", "B", "C", "D", "E"].map(name => Boat { name, scores: [] })
   gaps: List<Gap> = [

@@ -38,7 +38,7 @@ test "a report that was worked out by hand" with scenarios {
       Gold is guaranteed by:
            finishing 3rd or better
         or finishing within 2 places of Bo
-      Silver or better is guaranteed, wherever anyone finishes.
+      Silver or better is guaranteed by finishing, in any place.
 
     Bo
       Gold         18
@@ -48,7 +48,7 @@ test "a report that was worked out by hand" with scenarios {
       All orders  120
       Gold is guaranteed by:
            finishing at least 3 places ahead of Ann
-      Silver or better is guaranteed, wherever anyone finishes.
+      Silver or better is guaranteed by finishing, in any place.
 
     Cy
       Gold          0
@@ -120,7 +120,7 @@ test "a report with discards and weights that was worked out by hand" with scena
       Gold is guaranteed by:
            finishing 2nd or better
         or finishing within 1 place of Bo
-      Silver or better is guaranteed, wherever anyone finishes.
+      Silver or better is guaranteed by finishing, in any place.
 
     Bo
       Gold         6

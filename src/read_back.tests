@@ -93,7 +93,7 @@ fn expect_advice(lines: [Str], sailor: Sailor, orders: Census, names: [Text]) {
     rank = at + 1
     verdict = left.remove(0)
     if sailor.counts[rank..].sum() == 0 {
-      expect verdict == "{goal} is guaranteed, wherever anyone finishes."
+      expect verdict == "{goal} is guaranteed by finishing, in any place."
       break
     }
 

@@ -20,6 +20,7 @@ test "a report that was worked out by hand" with scenarios {
     Ties: finale, then the medal is shared.
     Every boat is taken to finish, with no penalty, redress or dead heat.
     A share is a fraction of the orders, and not a forecast.
+    Each condition is enough by itself, and there may be other ways.
     "Within 2 places of" a rival means at most 2 behind, or anywhere ahead.
 
     Sailor  Points   Gold  Silver  Bronze  No medal
@@ -103,6 +104,7 @@ test "a report with discards and weights that was worked out by hand" with scena
     Ties: finale, then the medal is shared.
     Every boat is taken to finish, with no penalty, redress or dead heat.
     A share is a fraction of the orders, and not a forecast.
+    Each condition is enough by itself, and there may be other ways.
     "Within 2 places of" a rival means at most 2 behind, or anywhere ahead.
 
     Sailor  Points   Gold  Silver  Bronze  No medal

@@ -44,6 +44,7 @@ fn expect_heading(lines: [Str], regatta: Regatta, total: Int) {
 
   ties = rules.tiebreaks.map(tiebreak => "{model.word_for(tiebreak)}, then ").join("")
   expect rest[1] == "Ties: {ties}the medal is shared."
+  expect rest[4] == "Each condition is enough by itself, and there may be other ways."
 }
 
 fn cells(line: Str) -> List<Str> {

@@ -27,6 +27,7 @@ fn heading(regatta: Regatta) -> Text {
     {describe_rules(regatta.rules)}
     Every boat is taken to finish, with no penalty, redress or dead heat.
     A share is a fraction of the orders, and not a forecast.
+    Each condition is enough by itself, and there may be other ways.
     "Within 2 places of" a rival means at most 2 behind, or anywhere ahead.
 
     """

@@ -235,6 +235,234 @@ test "a wrong or mistyped 'finalists' gets no report" with scenarios {
   })
 }
 
+test "the leaders get a report once the file says that only they sail" with scenarios {
+  input = "entries 24\nfinalists 4\n" + four_leaders
+  expected = """
+    Boats: 4. Finishing orders: 24.
+    20 other entries don't sail the finale, and can't win a medal.
+    Races sailed: 1. Discards: 0. The finale counts x1 and can't be discarded.
+    Ties: best-scores, then latest-scores, then the medal is shared.
+    Every boat is taken to finish, with no penalty, redress or dead heat.
+    A share is a fraction of the orders, and not a forecast.
+    Each condition is enough by itself, and there may be other ways.
+    "Within 2 places of" a rival means at most 2 behind, or anywhere ahead.
+
+    Sailor  Points  Gold  Silver  Bronze  No medal
+    Ana          1  100%      0%      0%        0%
+    Bo           5    0%   45.8%   33.3%     20.8%
+    Cy           6    0%   33.3%   33.3%     33.3%
+    Di           7    0%   20.8%   33.3%     45.8%
+
+    Ana
+      Gold        24
+      Silver       0
+      Bronze       0
+      No medal     0
+      All orders  24
+      Gold is guaranteed by finishing, in any place.
+
+    Bo
+      Gold         0
+      Silver      11
+      Bronze       8
+      No medal     5
+      All orders  24
+      Gold is out of reach.
+      Silver or better is guaranteed by:
+           finishing 1st
+        or finishing 2nd or better and ahead of Cy
+        or finishing ahead of Cy and within 1 place of Di
+      A medal is guaranteed by:
+           finishing 2nd or better
+        or finishing ahead of Cy
+        or finishing within 1 place of Di
+
+    Cy
+      Gold         0
+      Silver       8
+      Bronze       8
+      No medal     8
+      All orders  24
+      Gold is out of reach.
+      Silver or better is guaranteed by:
+           finishing 1st
+        or finishing ahead of Bo and ahead of Di
+      A medal is guaranteed by:
+           finishing 2nd or better
+        or finishing ahead of Bo
+        or finishing ahead of Di
+
+    Di
+      Gold         0
+      Silver       5
+      Bronze       8
+      No medal    11
+      All orders  24
+      Gold is out of reach.
+      Silver or better is guaranteed by:
+           finishing 1st and at least 2 places ahead of Bo
+        or finishing at least 2 places ahead of Bo and ahead of Cy
+      A medal is guaranteed by:
+           finishing 1st
+        or finishing at least 2 places ahead of Bo
+        or finishing ahead of Cy
+
+    """
+  with_tool(() => {
+    expect run_command("", input: input) == CommandResult { stdout: expected }
+  })
+}
+
+test "a code scores by the entries, and not by the finalists" with scenarios {
+  input = "entries 4\ndiscards 0\nAna: 1 1\nBo: 2 DNF\nCy: DSQ 2\nfinalists 3\n"
+  expected = """
+    Boats: 3. Finishing orders: 6.
+    1 other entry doesn't sail the finale, and can't win a medal.
+    Races sailed: 2. Discards: 0. The finale counts x1 and can't be discarded.
+    Ties: best-scores, then latest-scores, then the medal is shared.
+    Every boat is taken to finish, with no penalty, redress or dead heat.
+    A share is a fraction of the orders, and not a forecast.
+    Each condition is enough by itself, and there may be other ways.
+    "Within 2 places of" a rival means at most 2 behind, or anywhere ahead.
+
+    Sailor  Points  Gold  Silver  Bronze  No medal
+    Ana          2  100%      0%      0%        0%
+    Bo           7    0%   50.0%   50.0%        0%
+    Cy           7    0%   50.0%   50.0%        0%
+
+    Ana
+      Gold        6
+      Silver      0
+      Bronze      0
+      No medal    0
+      All orders  6
+      Gold is guaranteed by finishing, in any place.
+
+    Bo
+      Gold        0
+      Silver      3
+      Bronze      3
+      No medal    0
+      All orders  6
+      Gold is out of reach.
+      Silver or better is guaranteed by:
+           finishing 1st
+        or finishing ahead of Cy
+      A medal is guaranteed by finishing, in any place.
+
+    Cy
+      Gold        0
+      Silver      3
+      Bronze      3
+      No medal    0
+      All orders  6
+      Gold is out of reach.
+      Silver or better is guaranteed by:
+           finishing 1st
+        or finishing ahead of Bo
+      A medal is guaranteed by finishing, in any place.
+
+    """
+  with_tool(() => {
+    expect run_command("", input: input) == CommandResult { stdout: expected }
+  })
+}
+
+test "a file that lists all its entries needs no 'finalists'" with scenarios {
+  input = "entries 3\ndiscards 0\nAna: 1 2\nBo: 2 1\nCy: 3 DNF\n"
+  expected = """
+    Boats: 3. Finishing orders: 6.
+    Races sailed: 2. Discards: 0. The finale counts x1 and can't be discarded.
+    Ties: best-scores, then latest-scores, then the medal is shared.
+    Every boat is taken to finish, with no penalty, redress or dead heat.
+    A share is a fraction of the orders, and not a forecast.
+    Each condition is enough by itself, and there may be other ways.
+    "Within 2 places of" a rival means at most 2 behind, or anywhere ahead.
+
+    Sailor  Points   Gold  Silver  Bronze  No medal
+    Ana          3  50.0%   50.0%      0%        0%
+    Bo           3  50.0%   50.0%      0%        0%
+    Cy           7     0%      0%    100%        0%
+
+    Ana
+      Gold        3
+      Silver      3
+      Bronze      0
+      No medal    0
+      All orders  6
+      Gold is guaranteed by:
+           finishing 1st
+        or finishing ahead of Bo
+      Silver or better is guaranteed by finishing, in any place.
+
+    Bo
+      Gold        3
+      Silver      3
+      Bronze      0
+      No medal    0
+      All orders  6
+      Gold is guaranteed by:
+           finishing 1st
+        or finishing ahead of Ana
+      Silver or better is guaranteed by finishing, in any place.
+
+    Cy
+      Gold        0
+      Silver      0
+      Bronze      6
+      No medal    0
+      All orders  6
+      Gold is out of reach.
+      Silver or better is out of reach.
+      A medal is guaranteed by finishing, in any place.
+
+    """
+  with_tool(() => {
+    expect run_command("", input: input) == CommandResult { stdout: expected }
+  })
+}
+
+test "'finalists' without 'entries' tells of no other boats" with scenarios {
+  input = "finalists 2\ndiscards 0\nAna: 1\nBo: 2\n"
+  expected = """
+    Boats: 2. Finishing orders: 2.
+    Races sailed: 1. Discards: 0. The finale counts x1 and can't be discarded.
+    Ties: best-scores, then latest-scores, then the medal is shared.
+    Every boat is taken to finish, with no penalty, redress or dead heat.
+    A share is a fraction of the orders, and not a forecast.
+    Each condition is enough by itself, and there may be other ways.
+    "Within 2 places of" a rival means at most 2 behind, or anywhere ahead.
+
+    Sailor  Points   Gold  Silver  Bronze  No medal
+    Ana          1  50.0%   50.0%      0%        0%
+    Bo           2  50.0%   50.0%      0%        0%
+
+    Ana
+      Gold        1
+      Silver      1
+      Bronze      0
+      No medal    0
+      All orders  2
+      Gold is guaranteed by:
+           finishing 1st
+      Silver or better is guaranteed by finishing, in any place.
+
+    Bo
+      Gold        1
+      Silver      1
+      Bronze      0
+      No medal    0
+      All orders  2
+      Gold is guaranteed by:
+           finishing 1st
+      Silver or better is guaranteed by finishing, in any place.
+
+    """
+  with_tool(() => {
+    expect run_command("", input: input) == CommandResult { stdout: expected }
+  })
+}
+
 // Puts the line before, between or after those of the text.
 fn with_line_anywhere(text: Str, line: Str, edit rng: random.Rng) -> Text {
   var lines = text.lines()

@@ -1,7 +1,10 @@
 # Notes
 
 ## Open questions
-None.
+- **Should a name that's nearly a rule's word be refused?** A mistyped `finalists` is caught as the
+  other rules are: with a colon, in another case, or misspelled without a colon. But a word that's
+  misspelled *and* has a colon, as in `finalist: 4` or `discard: 1`, reads as a boat if one race has
+  been sailed. Refusing it would also refuse a boat that's really called Finalist.
 
 ## Rules that must always hold
 1. If I'm told that something guarantees me a medal, and I do it, no finishing order takes it away.
@@ -22,7 +25,8 @@ None.
   place".
 - Boats that the tiebreaks leave level share the better medal, and the next one isn't awarded, as in
   gold, gold, bronze. A shared medal counts as won, in guarantees too.
-- A weighted score is judged after its weight, both for choosing the worst to discard and for tiebreaks.
+- A weighted score is judged after its weight, both for choosing the worst to discard and for
+  tiebreaks.
 - "Points" is a boat's total so far, with all of the event's discards taken from the races sailed.
   Sailors are listed by it, and in the file's order where it's equal.
 - A condition names at most three rivals, unless the sailor has to watch more even when she wins.

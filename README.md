@@ -122,7 +122,8 @@ podium that makes a boat a contender does give her a medal.
 The rest is only tested:
 
 - Reading the file. Generated regattas are written out and read back. Generated files with a damaged
-  line break are refused, and an oddly typed rule, comment or duplicate never adds a boat.
+  line break are refused, and an oddly typed rule, comment or duplicate never adds a boat. That covers
+  case, spacing and invisible characters. A misspelled rule with a colon can still read as a boat.
 - That the report says how many entries don't sail, and that `finalists` changes nothing else in it.
   Generated regattas are run with right, wrong and missing `entries` and `finalists` lines.
 - Wording, laying out and printing the report. Generated regattas of up to eleven boats, including

@@ -1,12 +1,13 @@
 # Notes
 
 ## Open questions
-- **Should a name that's nearly a rule's word be refused?** A mistyped `finalists` is caught as the
-  other rules are: with a colon, in another case, or misspelled without a colon. But a word that's
-  misspelled *and* has a colon, as in `finalist: 4` or `discard: 1`, reads as a boat if one race has
-  been sailed. Refusing it would also refuse a boat that's really called Finalist.
+- **With `--if`, should the limit on boats³ × contenders count only the open boats?** The ticket says
+  that it follows the counted orders. Its contenders do, but its boats are still all those listed, as
+  in the other two limits. So 1,000 boats with 11 contenders are refused, however many are given.
 
 ## Rules that must always hold
+With `--if`, a finishing order is one that agrees with the results that were given.
+
 1. If I'm told that something guarantees me a medal, and I do it, no finishing order takes it away.
 2. If any finishing order puts me on the podium, I'm in the report, or there's no report at all.
 3. My counts of gold, silver, bronze and no medal are exact, and add up to all the finishing orders.
@@ -18,9 +19,14 @@
 7. If my file shows, by `entries`, that there are more boats than I listed, I get no report unless it
    says that only the listed ones sail the finale, and then the report says so too.
 8. `finalists` never changes anyone's score, counts or conditions.
+9. My counts are exactly those of the orders that agree with what I gave. So giving an open boat each
+   place left in turn, and adding up the counts, gives the counts with her open.
+10. Anyone whom such an order puts on the podium is in the report, even if she had no chance without
+    `--if`.
+11. A given boat wins a medal in doubt exactly when its sentence is met.
 
 ## Other rules
-- In a counted order every listed boat finishes, in a place of her own. A sailor who retires or stays
+- In a counted order every open boat finishes, in a place of her own. A sailor who retires or stays
   ashore can still lose, so a medal that every order gives her is "guaranteed by finishing, in any
   place".
 - Boats that the tiebreaks leave level share the better medal, and the next one isn't awarded, as in
@@ -29,15 +35,22 @@
   tiebreaks.
 - "Points" is a boat's total so far, with all of the event's discards taken from the races sailed.
   Sailors are listed by it, and in the file's order where it's equal.
-- A condition names at most three rivals, unless the sailor has to watch more even when she wins.
+- A condition names at most three rivals, unless the sailor has to watch more even in the best place
+  left.
 - For each place, the report tries each rival who is enough to hold off alone, and one group of the
   easiest. If that has too many boats to name, no group is given, even where holding off two stronger
   ones would do. So every report says that there may be other ways.
 - A condition is left out if it only tightens or adds to another's demands. One may still imply
   another, as "1st" does "ahead of Di", or state a place that its gaps already force.
-- A condition's gap to a rival is the strictest that any of its places needs.
+- A condition's gap to a rival is the strictest that any of its places needs. A place needs only
+  to keep the rival out of the places left from which she'd be ahead in the series. So if just 1st, 3rd
+  and 5th are left, "within 1 place of" her may be said, and comes to the same as "ahead of" her.
 - In a condition, a rival's name is put in quotes if it has a comma, an & or the word "and".
 - Parentheses around a score are ignored, since the finale may change what's discarded.
+- In `--if`, a place is just digits, RDG needs its points as it does in the file, and a result can't
+  have parentheses, or spaces inside it.
+- A mistake in the file is reported before one in `--if`, and that before a regatta that's too large.
+  Of two arguments that give the same boat or place, the later is named.
 - A boat with fewer discardable scores than `discards` discards those she has. `discards` can't be
   more than the races sailed, so at least one race counts.
 - So two boats may count different numbers of scores. If `best-scores` finds no difference before one
@@ -48,7 +61,8 @@
   since mending those may change the count.
 - The number of other entries has commas from 1,000 on, as the counts of orders do.
 - Two names that differ only in case, spacing or invisible characters are the same boat, and the file
-  is refused. So is a name that, compared in that way, is a rule's word or begins like a comment.
+  is refused. So is a name that, compared in that way, is a rule's word or begins like a comment. A
+  name that's only nearly a rule's word is a boat.
 - Lines that have run together are refused. So a line that begins with a rule's word, in lower case,
   is that rule, and a colon in a name can't be followed by what begins like a score. A line ends
   with LF or CR LF, and any other line break inside it is refused, even in a comment.

@@ -64,19 +64,34 @@ pub spec fn discardable_scores(marks: [Mark]) -> List<Int> {
   scores_of(marks.filter(mark => mark.is_discardable))
 }
 
-// A boat's whole series: her place in the finale, every score in the order sailed, and those that
-// count.
-pub spec data Series { place: Int, scores: List<Int>, counted: List<Int> }
+// A boat's whole series: her place in the finale if she took one, every score in the order sailed,
+// and those that count.
+pub spec data Series { place: Int?, scores: List<Int>, counted: List<Int> }
 
+// An open boat scores her place. A given boat has the result that she was given.
 pub spec fn series(rules: Rules, boat: Boat, place: Int) -> Series {
-  marks = sailed_marks(rules, boat) + [finale_mark(rules, place)]
+  if boat.given is some(given) {
+    series_with(rules, boat, given.place, given.score.points.units, given.score.is_discardable)
+  } else {
+    series_with(rules, boat, place, 10 * place, true)
+  }
+}
+
+pub spec fn series_with(
+  rules: Rules,
+  boat: Boat,
+  place: Int?,
+  tenths: Int,
+  is_discardable: Bool,
+) -> Series {
+  marks = sailed_marks(rules, boat) + [finale_mark(rules, tenths, is_discardable)]
   Series { place, scores: scores_of(marks), counted: counted(marks, rules.discards) }
 }
 
-pub spec fn finale_mark(rules: Rules, place: Int) -> Mark {
+pub spec fn finale_mark(rules: Rules, tenths: Int, is_discardable: Bool) -> Mark {
   Mark {
-    hundredths: 10 * place * rules.finale.weight.units,
-    is_discardable: rules.finale.is_discardable,
+    hundredths: tenths * rules.finale.weight.units,
+    is_discardable: is_discardable and rules.finale.is_discardable,
   }
 }
 
@@ -95,10 +110,10 @@ pub spec fn wins_tie(tiebreaks: [Tiebreak], a: Series, b: Series) -> Bool {
   favors(first, a, b) or (not favors(first, b, a) and wins_tie(tiebreaks[1..], a, b))
 }
 
-// Two lists are compared at their first difference.
+// Any place beats none. Two lists are compared at their first difference.
 pub spec fn favors(tiebreak: Tiebreak, a: Series, b: Series) -> Bool {
   match tiebreak {
-    :finale => a.place < b.place
+    :finale => a.place is some(own) and not (b.place is some(other) and other <= own)
     :best_scores => a.counted < b.counted
     :latest_scores => a.scores.reversed() < b.scores.reversed()
   }

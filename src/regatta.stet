@@ -8,8 +8,14 @@ pub type Weight = Tenths where 0 < it <= 1_000
 // A boat's result in one race, before the race's weight is applied.
 pub data Score { points: RacePoints, is_discardable: Bool = true }
 
-// A boat has one score for each race sailed, in the order of the races.
-pub data Boat { name: Text, scores: List<Score> }
+pub fn Score.for_place(place: Int) -> Score { Score { points: Tenths.units(place * 10) } }
+
+// A result in the finale that the report supposes. It has a place, a code or both.
+pub data Given { place: Int?, code: Text?, score: Score }
+
+// A boat has one score for each race sailed, in the order of the races. She's *open* unless her
+// result in the finale is given.
+pub data Boat { name: Text, scores: List<Score>, given: Given? = none }
 
 pub data Race { weight: Weight = 1, is_discardable: Bool = true }
 

@@ -2,7 +2,7 @@
 part proofs/scoring
 
 import ./racing_rules { Mark, Series }
-import ./regatta { Boat, Race, RacePoints, Rules, Score, Tenths, Tiebreak }
+import ./regatta { Boat, Race, Rules, Score, Tiebreak }
 
 // Tenths of a point times tenths of a weight are hundredths, so nothing is ever rounded.
 pub type Points = Decimal(2)
@@ -53,9 +53,14 @@ fn counted_scores(scores: [Weighted], discards: Size) -> List<Int> {
   counted
 }
 
-fn tiebreak_scores(tiebreak: Tiebreak, scores: [Weighted], counted: [Int]) -> List<Int> {
+fn tiebreak_scores(
+  tiebreak: Tiebreak,
+  place: Int?,
+  scores: [Weighted],
+  counted: [Int],
+) -> List<Int> {
   match tiebreak {
-    :finale => scores.last_items(1).map(score => score.hundredths)
+    :finale => if place is some(taken) { [0, taken] } else { [1] }  // Any place beats none.
     :best_scores => counted
     :latest_scores => scores.reversed().map(score => score.hundredths)
   }
@@ -69,19 +74,40 @@ pub fn points_so_far(rules: Rules, boat: Boat) -> Points {
   Points.units(counted_scores(sailed_scores(rules, boat), rules.discards).sum())
 }
 
-// Returns the boat's standing if she finishes the finale in this place. It doesn't depend on where
-// anyone else finishes, which is what lets the other boats be counted in bulk.
+// Returns an open boat's standing if she finishes the finale in this place. It doesn't depend on
+// where anyone else finishes, which is what lets the other boats be counted in bulk.
 pub fn standing(rules: Rules, boat: Boat, place: Int) -> Standing {
+  require boat.given is none
+
   claim result.stands_for(rules, racing_rules.series(rules, boat, place))
 
-  points: RacePoints = Tenths.units(place * 10)
-  scores = sailed_scores(rules, boat) + [weigh(Score { points }, rules.finale)]
+  standing_with(rules, boat, place, Score.for_place(place))
+}
+
+pub fn given_standing(rules: Rules, boat: Boat) -> Standing {
+  claim every place: Int {
+    result.stands_for(rules, racing_rules.series(rules, boat, place))
+  }
+
+  given = boat.given else panic("the boat's result is given")
+  standing_with(rules, boat, given.place, given.score)
+}
+
+fn standing_with(rules: Rules, boat: Boat, place: Int?, score: Score) -> Standing {
+  spec tenths = score.points.units
+  claim result.stands_for(
+    rules,
+    racing_rules.series_with(rules, boat, place, tenths, score.is_discardable),
+  )
+
+  scores = sailed_scores(rules, boat) + [weigh(score, rules.finale)]
   prove as_marks(scores)
-    == racing_rules.sailed_marks(rules, boat) + [racing_rules.finale_mark(rules, place)]
+    == racing_rules.sailed_marks(rules, boat)
+      + [racing_rules.finale_mark(rules, tenths, score.is_discardable)]
   counted = counted_scores(scores, rules.discards)
   Standing {
     total: counted.sum(),
-    tiebreak_scores: rules.tiebreaks.map(rule => tiebreak_scores(rule, scores, counted)),
+    tiebreak_scores: rules.tiebreaks.map(rule => tiebreak_scores(rule, place, scores, counted)),
   }
 }
 
@@ -97,5 +123,5 @@ pub proof fn standings_follow_the_rules(
 
   claim (a < b) == racing_rules.is_ahead(rules.tiebreaks, a_series, b_series)
 
-  keys_break_ties(rules, rules.tiebreaks, a_series, b_series)
+  keys_break_ties(rules.tiebreaks, a_series, b_series)
 }

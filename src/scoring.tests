@@ -1,3 +1,5 @@
+import ./regatta { Given, Tenths }
+
 fn boat(places: [Int]) -> Boat {
   Boat { name: "Ann", scores: places.map(place => Score { points: Tenths.units(place * 10) }) }
 }
@@ -69,4 +71,33 @@ test "no other choice of discards gives a lower total" (drawn: [(u8, Bool); 5]) 
 
     expect totals.min() == counted_scores(scores, discards).sum()
   }
+}
+
+fn Boat.with_result(self, place: Int?, score: Score) -> Boat {
+  Boat { ..self, given: Given { place, code: "RDG", score } }
+}
+
+test "a given result is weighted, and discarded unless it or the finale has to count" {
+  ocs = boat([1, 7, 2]).with_result(none, Score { points: 11 })
+  dne = boat([1, 7, 2]).with_result(none, Score { points: 11, is_discardable: false })
+  medal_race = three_races(1, finale: Race { weight: 2, is_discardable: false })
+  expect given_standing(three_races(1), ocs).total == 1000
+  expect given_standing(three_races(1), dne).total == 1400
+  expect given_standing(medal_race, ocs).total == 2500
+}
+
+test "the finale tiebreak goes by place, and the others by points" {
+  penalized = boat([1, 1, 1]).with_result(1, Score { points: 5 })
+  redressed = boat([2, 2, 3]).with_result(none, Score { points: 1 })
+  retired = boat([1, 1, 2]).with_result(none, Score { points: 4 })
+  open = boat([2, 2, 2])
+
+  by_place = three_races(0, [:finale])
+  expect given_standing(by_place, penalized) < standing(by_place, open, 2)
+  expect standing(by_place, open, 2) < given_standing(by_place, redressed)
+  expect given_standing(by_place, redressed) == given_standing(by_place, retired)
+
+  by_points = three_races(0, [:latest_scores])
+  expect given_standing(by_points, redressed) < standing(by_points, open, 2)
+  expect given_standing(by_points, retired) < given_standing(by_points, penalized)
 }

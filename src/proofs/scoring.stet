@@ -12,31 +12,30 @@ proof fn marks_split_alike(scores: [Weighted]) {
 }
 
 pub spec fn Standing.stands_for(self, rules: Rules, series: Series) -> Bool {
-  @total == series.counted.sum() and @tiebreak_scores == keys(rules, rules.tiebreaks, series)
+  @total == series.counted.sum() and @tiebreak_scores == keys(rules.tiebreaks, series)
 }
 
-spec fn keys(rules: Rules, tiebreaks: [Tiebreak], series: Series) -> List<List<Int>> {
-  tiebreaks.map(tiebreak => key(rules, tiebreak, series))
+spec fn keys(tiebreaks: [Tiebreak], series: Series) -> List<List<Int>> {
+  tiebreaks.map(tiebreak => key(tiebreak, series))
 }
 
-spec fn key(rules: Rules, tiebreak: Tiebreak, series: Series) -> List<Int> {
+spec fn key(tiebreak: Tiebreak, series: Series) -> List<Int> {
   match tiebreak {
-    :finale => [racing_rules.finale_mark(rules, series.place).hundredths]
+    :finale => if series.place is some(taken) { [0, taken] } else { [1] }
     :best_scores => series.counted
     :latest_scores => series.scores.reversed()
   }
 }
 
-proof fn keys_break_ties(rules: Rules, tiebreaks: [Tiebreak], a: Series, b: Series) {
+proof fn keys_break_ties(tiebreaks: [Tiebreak], a: Series, b: Series) {
   decreases tiebreaks.size
 
-  claim (keys(rules, tiebreaks, a) < keys(rules, tiebreaks, b))
-    == racing_rules.wins_tie(tiebreaks, a, b)
+  claim (keys(tiebreaks, a) < keys(tiebreaks, b)) == racing_rules.wins_tie(tiebreaks, a, b)
 
   if tiebreaks.first() is some(first) {
-    keys_break_ties(rules, tiebreaks[1..], a, b)
+    keys_break_ties(tiebreaks[1..], a, b)
 
     // A tiebreak favors the boat with the lower key.
-    prove racing_rules.favors(first, a, b) == (key(rules, first, a) < key(rules, first, b))
+    prove racing_rules.favors(first, a, b) == (key(first, a) < key(first, b))
   }
 }

@@ -30,3 +30,8 @@ pub data Rules { sailed: List<Race>, finale: Race, discards: Size, tiebreaks: Li
 
 // The boats are all those that sail the finale. The other entries don't, and can't win a medal.
 pub data Regatta { rules: Rules, boats: List<Boat>, other_entries: Size = 0 }
+
+// Places run from 1 to the number of boats that take one.
+pub fn Regatta.last_place(self) -> Int {
+  @boats.count(boat => boat.given is none or boat.given?.place is not none)
+}

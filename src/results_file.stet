@@ -63,7 +63,7 @@ spec fn Lines.number_for(self, rule: Str) -> Int? {
 }
 
 // Names have the same key if they differ only in case, spacing or characters that can't be seen.
-fn name_key(name: Str) -> Text {
+pub fn name_key(name: Str) -> Text {
   visible = unicode.split_where(name, unicode.is_default_ignorable).join("")
   unicode.name_key(unicode.words(visible).join(" "))
 }
@@ -215,7 +215,7 @@ fn check_finalists(lines: Lines, entered: Int) {
 
 // Returns the points for a penalty code. They aren't guessed from the boats that are listed, since
 // a medal race is sailed by only some of the entries.
-fn penalty_points(entries: Int) -> RacePoints { Tenths.units((entries + 1) * 10) }
+pub fn penalty_points(entries: Int) -> RacePoints { Tenths.units((entries + 1) * 10) }
 
 // Reads a score such as 4, 2.5, DNF or RDG=3.4. Published results put a discard in parentheses,
 // which are ignored because the finale may change what's discarded.
@@ -224,20 +224,32 @@ fn parse_score(line: Line, word: Str, penalty: RacePoints?) -> Score {
   if parse_points(bare) is some(points) { return Score { points } }
 
   upper = bare.upper_ascii()
-  (code, given) = upper.cut('=')
-  not_a_score = line.mistake("'{word}' isn't a score such as 4, 2.5, DNF or RDG=3.4")
-  if not penalty_codes.has(code) and not codes_needing_points.has(code) { fail not_a_score }
+  (code, digits) = upper.cut('=')
+  score_for_code(code, digits, penalty) catch problem {
+    fail line.mistake(match problem {
+      :not_a_score => "'{word}' isn't a score such as 4, 2.5, DNF or RDG=3.4"
+      :needs_points => "{code} needs its points, as in {code}=3.4"
+      :needs_entries => "{code} needs an 'entries' line, or its points, as in {code}=21"
+    })
+  }
+}
 
-  points = if given is some(digits) {
-    parse_points(digits) else fail not_a_score
+pub type BadCode = not_a_score | needs_points | needs_entries
+
+// The code is in capitals, and `digits` are what follows its `=`.
+pub fn score_for_code(code: Str, digits: Str?, penalty: RacePoints?) -> Score {
+  if not penalty_codes.has(code) and not codes_needing_points.has(code) { fail BadCode.not_a_score }
+
+  points = if digits is some(own) {
+    parse_points(own) else fail BadCode.not_a_score
   } else if codes_needing_points.has(code) {
-    fail line.mistake("{code} needs its points, as in {code}=3.4")
+    fail BadCode.needs_points
   } else {
-    penalty else fail line.mistake("{code} needs an 'entries' line, or its points, as in {code}=21")
+    penalty else fail BadCode.needs_entries
   }
 
   Score { points, is_discardable: not undiscardable_codes.has(code) }
 }
 
-fn parse_points(word: Str) -> RacePoints? { RacePoints.of(try Tenths.read(word)) }
+pub fn parse_points(word: Str) -> RacePoints? { RacePoints.of(try Tenths.read(word)) }
 fn parse_weight(word: Str) -> Weight? { Weight.of(try Tenths.read(word)) }

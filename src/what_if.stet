@@ -1,0 +1,70 @@
+// Reads the `--if NAME:RESULT` arguments, which give some boats' results in the finale.
+import unicode
+import ./regatta { Given, RacePoints, Regatta, Score }
+import ./results_file { name_key }
+
+pub data BadArgument { argument: Text, message: Text }
+
+const codes_needing_place: List<Text> = ["SCP", "ZFP", "DPI", "STP"]
+
+pub fn suppose(take regatta: Regatta, arguments: [Text]) -> Regatta {
+  names = regatta.boats.map(boat => name_key(boat.name))
+  penalty = results_file.penalty_points(regatta.boats.size)
+  var argument_by_place = Map<Int, Text>()
+  for argument in arguments {
+    (name, some(word)) = argument.cut_last(':')
+      else fail BadArgument { argument, message: "expected NAME:RESULT, as in Ann:3" }
+    at = names.find(name_key(name))
+      else fail BadArgument { argument, message: "no boat has that name" }
+    given = parse_result(unicode.trim(word), penalty) else fail BadArgument {
+      argument,
+      message: "expected a result such as 3, OCS, DNF=21, RDG=2.5 or 3/SCP=5",
+    }
+
+    if regatta.boats[at].given is not none {
+      fail BadArgument { argument, message: "{regatta.boats[at].name} is given twice" }
+    }
+
+    if given.place is some(place) {
+      if argument_by_place.has(place) {
+        fail BadArgument { argument, message: "place {place} is given twice" }
+      }
+
+      argument_by_place[place] = argument
+    }
+
+    regatta.boats[at].given = given
+  }
+
+  // A later argument may take a boat out of the race, so the range isn't known until now.
+  last = regatta.last_place()
+  for place, argument in argument_by_place {
+    if not (1 <= place <= last) {
+      fail BadArgument { argument, message: "the places run from 1 to {last}" }
+    }
+  }
+
+  regatta
+}
+
+fn parse_result(word: Str, penalty: RacePoints) -> Given? {
+  if word.parse_digits(10) is some(place) {
+    return Given { place, code: none, score: Score { points: try results_file.parse_points(word) } }
+  }
+
+  if word.cut('/') is (place, some(code)) {
+    parse_code(try place.parse_digits(10), code, penalty)
+  } else {
+    parse_code(none, word, penalty)
+  }
+}
+
+fn parse_code(place: Int?, word: Str, penalty: RacePoints) -> Given? {
+  upper = word.upper_ascii()
+  (code, digits) = upper.cut('=')
+
+  // Redress is the only code that can go with a place or without one.
+  if code != "RDG" and codes_needing_place.has(code) != (place is not none) { return none }
+  score = results_file.score_for_code(code, digits, penalty) catch _ { return none }
+  Given { place, code, score }
+}

@@ -8,13 +8,21 @@ import ./regatta { Regatta, Rules }
 // How many orders give gold, silver, bronze and no medal.
 pub type Counts = [Int; 4]
 
-// `sheets[boat][place - 1]` has the boat's scores if she finishes in that place.
-pub type Census { rules: Rules, sheets: List<List<Sheet>> }
+// `sheets[boat][place]` has the boat's scores if she finishes in that place. An open boat has one
+// for each place left, and a given boat for her own, which is 0 if she takes none.
+pub type Census { rules: Rules, sheets: List<Map<Int, Sheet>> }
 
 pub fn Census.new(regatta: Regatta) -> Census {
-  sheets = regatta.boats.map(
-    boat => List.filled_by(regatta.boats.size, at => model.score_sheet(regatta.rules, boat, at + 1))
-  )
+  sheets = regatta.boats.map(boat => {
+    places: List<Int> = if boat.given is some(given) {
+      [given.place else 0]
+    } else {
+      model.places_left(regatta)
+    }
+
+    Map.of(places, place => (place, model.score_sheet(regatta.rules, boat, place)))
+  })
+
   Census { rules: regatta.rules, sheets }
 }
 
@@ -25,39 +33,44 @@ pub fn Census.count(self, boat: Int) -> Counts {
 // Counts only the orders in which the boat meets the condition.
 pub fn Census.count_meeting(self, boat: Int, condition: Condition) -> Counts {
   var counts = [0; 4]
-  for place in 1..=condition.worst_place {
+  for place, _ in @sheets[boat] {
+    if place > condition.worst_place { continue }
     for ahead, count in @count_at(boat, place, condition.gaps) { counts[ahead] += count }
   }
 
   counts
 }
 
+// A set of places has a bit for each, so any number of boats can go without one.
+fn bit_for(place: Int) -> Int { (1 << place) >> 1 }
+
 fn Census.count_at(self, boat: Int, place: Int, gaps: [Gap]) -> Counts {
   size = @sheets.size
 
-  // A set of places has a bit for each. `ways[set]` counts the ways that the boats so far fill it.
-  var ways = List.filled(1 << size, [0; 4]), sets: List<Int> = [1 << (place - 1)]
+  // `ways[set]` counts the ways that the boats so far fill that set of places.
+  var ways = List.filled(1 << size, [0; 4]), sets: List<Int> = [bit_for(place)]
   ways[sets[0]][0] = 1
   for rival in 0..size {
     if rival == boat { continue }
 
-    var larger_sets = List<Int>()
-    for at, sheet in @sheets[rival] {
-      if gaps.any(gap => gap.rival == rival and at + 1 < place + gap.lead) { continue }
+    var next_ways = List.filled(1 << size, [0; 4]), next_sets = List<Int>()
+    for rival_place, sheet in @sheets[rival] {
+      if gaps.any(gap => gap.rival == rival and rival_place < place + gap.lead) { continue }
 
-      beats = Int(model.is_ahead(@rules, sheet, @sheets[boat][place - 1]))
+      beats = Int(model.is_ahead(@rules, sheet, @sheets[boat][place]))
       for set in sets {
-        larger = set | (1 << at)
-        if larger == set { continue }
-        if ways[larger] == [0; 4] { larger_sets.push(larger) }
-        for ahead in 0..4 { ways[larger][min(ahead + beats, 3)] += ways[set][ahead] }
+        if (set & bit_for(rival_place)) != 0 { continue }
+        next = set | bit_for(rival_place)
+        if next_ways[next] == [0; 4] { next_sets.push(next) }
+        for ahead in 0..4 { next_ways[next][min(ahead + beats, 3)] += ways[set][ahead] }
       }
     }
 
-    sets = larger_sets
+    ways = next_ways
+    sets = next_sets
   }
 
-  ways[ways.size - 1]
+  if sets is [full] { ways[full] } else { [0; 4] }
 }
 
 type Lead = Int where -5 <= it <= 5
@@ -67,7 +80,7 @@ test "the census agrees with listing every order" (
   size: model.FleetSize,
   leads: [Lead?; 3],
 ) {
-  regatta = model.regatta_from(seed, size)
+  regatta = each(model.regatta_from(seed, size), model.what_if_from(seed, size))
   census = Census(regatta)
   outcomes = model.all_outcomes(regatta)
   for boat in 0..size {

@@ -2,7 +2,7 @@
 // It's written from the racing rules, and calls none of the code's scoring or counting.
 import random
 import ./conditions { Condition }
-import ./regatta { Boat, Race, Regatta, Rules, Score, Tenths, Tiebreak }
+import ./regatta { Boat, Given, Race, Regatta, Rules, Score, Tenths, Tiebreak }
 
 pub type FleetSize = Int where 1 <= it <= 6
 
@@ -54,6 +54,41 @@ pub fn series_from(seed: u64, size: Int) -> Regatta {
   regatta
 }
 
+// Gives the results of some of the boats, which may be none or all of them. Most results are near
+// what a place would score, so that given boats stay in doubt, and tie with others.
+pub fn what_if_from(seed: u64, size: Int) -> Regatta {
+  var rng = random.new(seed), fleet = List.filled_by(size, boat => boat)
+  var regatta = if rng.below(2) == 0 {
+    regatta_from(rng.next(), size)
+  } else {
+    series_from(rng.next(), size)
+  }
+
+  rng.shuffle(edit fleet)
+  fleet.truncate(if rng.below(3) == 0 { rng.below(size + 1) } else { 1 + rng.below(3) })
+
+  unplaced = fleet.filter(_ => rng.below(3) == 0)
+  var places = List.filled_by(size - unplaced.size, at => at + 1)
+  rng.shuffle(edit places)
+  for boat in fleet {
+    place = if unplaced.has(boat) { none } else { places.pop() }
+    regatta.boats[boat].given = random_result(edit rng, place, size)
+  }
+
+  regatta
+}
+
+fn random_result(edit rng: random.Rng, place: Int?, size: Int) -> Given {
+  if place is some(taken) and rng.below(2) == 0 {
+    return Given { place, code: none, score: Score { points: Tenths.units(10 * taken) } }
+  }
+
+  codes = if place is none { ["OCS", "DNE", "RDG"] } else { ["SCP", "DPI", "RDG"] }
+  code = codes[rng.below(3)]
+  points = Tenths.units(10 * rng.below(size + 2) + if rng.below(6) == 0 { 5 } else { 0 })
+  Given { place, code, score: Score { points, is_discardable: code != "DNE" } }
+}
+
 fn random_race(edit rng: random.Rng) -> Race {
   Race {
     weight: Tenths.units([10, 10, 10, 15, 20][rng.below(5)]),
@@ -91,11 +126,14 @@ pub fn results_text(regatta: Regatta) -> Text {
 
 pub fn word_for(tiebreak: Tiebreak) -> Text { tiebreak.name.replace("_", "-") }
 
-pub data Sheet { all: List<Int>, counted: List<Int> }
+pub data Sheet { place: Int? = none, all: List<Int>, counted: List<Int> }
 
+// A place of 0 is none.
 pub fn score_sheet(rules: Rules, boat: Boat, place: Int) -> Sheet {
-  finale = Score { points: Tenths.units(10 * place) }
-  score_races(rules.sailed + [rules.finale], boat.scores + [finale], rules.discards)
+  finale = boat.given?.score else Score { points: Tenths.units(10 * place) }
+  var sheet = score_races(rules.sailed + [rules.finale], boat.scores + [finale], rules.discards)
+  if place > 0 { sheet.place = place }
+  sheet
 }
 
 // These are hundredths of a point.
@@ -117,10 +155,11 @@ fn score_races(races: [Race], scores: [Score], discards: Int) -> Sheet {
 
 pub fn is_ahead(rules: Rules, a: Sheet, b: Sheet) -> Bool {
   if a.counted.sum() != b.counted.sum() { return a.counted.sum() < b.counted.sum() }
-  last = a.all.size - 1
   for tiebreak in rules.tiebreaks {
     match tiebreak {
-      :finale => if a.all[last] != b.all[last] { return a.all[last] < b.all[last] }
+      :finale => if a.place != b.place {
+        return (a.place else Int.max_value()) < (b.place else Int.max_value())
+      }
       :best_scores => if a.counted != b.counted { return a.counted < b.counted }
       :latest_scores => for race in reverse 0..a.all.size {
         if a.all[race] != b.all[race] { return a.all[race] < b.all[race] }
@@ -145,9 +184,23 @@ pub fn outcome_of(regatta: Regatta, places: [Int]) -> Outcome {
   }
 }
 
+pub fn places_left(regatta: Regatta) -> List<Int> {
+  given = regatta.boats.filter_map(boat => boat.given)
+  List
+    .filled_by(regatta.boats.size - given.count(each => each.place is none), at => at + 1)
+    .filter(place => given.all(each => each.place != place))
+}
+
 pub fn all_outcomes(regatta: Regatta) -> List<Outcome> {
-  permutations(List.filled_by(regatta.boats.size, boat => boat + 1))
-    .map(places => outcome_of(regatta, places))
+  permutations(places_left(regatta)).map(left => outcome_of(regatta, hand_out(regatta, left)))
+}
+
+fn hand_out(regatta: Regatta, take left: List<Int>) -> List<Int> {
+  regatta.boats.map(boat => if boat.given is some(given) {
+    given.place else 0
+  } else {
+    left.remove(0)
+  })
 }
 
 fn permutations(places: [Int]) -> List<List<Int>> {

@@ -31,9 +31,9 @@ pub fn Condition.guarantees(self, finale: Finale, boat: Int, medal: Medal) -> Bo
   require 0 <= boat < finale.size(), 0 <= @worst_place <= finale.size()
 
   claim if result {
-    every places: List<Int> {
-      if is_order(places, finale.size()) and @is_met(boat, places) {
-        finale.rank(boat, places) <= medal.rank
+    every slots: List<Int> {
+      if is_order(slots, finale.size()) and @is_met(boat, slots) {
+        finale.rank(boat, slots) <= medal.rank
       }
     }
   }
@@ -45,35 +45,32 @@ pub fn Condition.guarantees(self, finale: Finale, boat: Int, medal: Medal) -> Bo
   true
 }
 
-fn Condition.guarantees_at(self, finale: Finale, boat: Int, place: Int, medal: Medal) -> Bool {
-  require 0 <= boat < finale.size(), 1 <= place <= finale.size()
+fn Condition.guarantees_at(self, finale: Finale, boat: Int, slot: Int, medal: Medal) -> Bool {
+  require 0 <= boat < finale.size(), 1 <= slot <= finale.size()
 
-  claim every places: List<Int> {
-    if result
-        and is_order(places, finale.size())
-        and @is_met(boat, places)
-        and places[boat] == place {
-      finale.rank(boat, places) <= medal.rank
+  claim every slots: List<Int> {
+    if result and is_order(slots, finale.size()) and @is_met(boat, slots) and slots[boat] == slot {
+      finale.rank(boat, slots) <= medal.rank
     }
   }
 
-  threats = hold_off(finale.cutoffs(boat, place), place, @gaps)
-  if not is_safe(threats, place, medal) { return false }
+  threats = hold_off(finale.cutoffs(boat, slot), slot, @gaps)
+  if not is_safe(threats, slot, medal) { return false }
 
-  prove every places: List<Int> {
-    if is_order(places, finale.size()) and @is_met(boat, places) and places[boat] == place {
-      finale.rank(boat, places) <= medal.rank
+  prove every slots: List<Int> {
+    if is_order(slots, finale.size()) and @is_met(boat, slots) and slots[boat] == slot {
+      finale.rank(boat, slots) <= medal.rank
     }
   } by {
-    prove every rival in 0..places.size {
-      finale.beats(rival, places[rival], boat, place) == (places[rival] <= threats[rival])
+    prove every rival in 0..slots.size {
+      finale.beats(rival, slots[rival], boat, slot) == (slots[rival] <= threats[rival])
     }
 
     prove every line in 0..=medal.rank {
-      within_cutoffs(places, threats)
-        <= line - Int(place <= line) + threats.count(cutoff => cutoff > line)
+      within_cutoffs(slots, threats)
+        <= line - Int(slot <= line) + threats.count(cutoff => cutoff > line)
     } by {
-      orders.line_bounds_rivals(places, threats, boat, line)
+      orders.line_bounds_rivals(slots, threats, boat, line)
     }
   }
 
@@ -81,39 +78,39 @@ fn Condition.guarantees_at(self, finale: Finale, boat: Int, place: Int, medal: M
 }
 
 // Clears the cutoff of each rival whom a gap keeps behind it.
-pub fn hold_off(cutoffs: [Int], place: Int, gaps: [Gap]) -> List<Int> {
-  claim only_clears_held(result, cutoffs, place, gaps)
+pub fn hold_off(cutoffs: [Int], slot: Int, gaps: [Gap]) -> List<Int> {
+  claim only_clears_held(result, cutoffs, slot, gaps)
   claim every gap in gaps {
-    if place + gap.lead > entry(cutoffs, gap.rival) { entry(result, gap.rival) == 0 }
+    if slot + gap.lead > entry(cutoffs, gap.rival) { entry(result, gap.rival) == 0 }
   }
 
   var left = copy cutoffs
   for gap in gaps {
-    if place + gap.lead > cutoffs[gap.rival] { left[gap.rival] = 0 }
+    if slot + gap.lead > cutoffs[gap.rival] { left[gap.rival] = 0 }
   }
 
   left
 }
 
-spec fn only_clears_held(left: [Int], cutoffs: [Int], place: Int, gaps: [Gap]) -> Bool {
+spec fn only_clears_held(left: [Int], cutoffs: [Int], slot: Int, gaps: [Gap]) -> Bool {
   left.size == cutoffs.size and every rival in 0..left.size {
     left[rival] == cutoffs[rival]
       or (left[rival] == 0
-        and any gap in gaps { gap.rival == rival and place + gap.lead > cutoffs[rival] })
+        and any gap in gaps { gap.rival == rival and slot + gap.lead > cutoffs[rival] })
   }
 }
 
-// True if too few rivals can make their cutoffs at once to take the medal from a boat in `place`.
+// True if too few rivals can make their cutoffs at once to take the medal from a boat in `slot`.
 //
-// Draw a line after any place. The rivals who beat her are at most one for each other place before
+// Draw a line after any slot. The rivals who beat her are at most one for each other slot before
 // the line, and those whose cutoffs are beyond it. For some line that bound is exact.
-pub fn is_safe(cutoffs: [Int], place: Int, medal: Medal) -> Bool {
+pub fn is_safe(cutoffs: [Int], slot: Int, medal: Medal) -> Bool {
   claim result == any line in 0..=medal.rank {
-    line - Int(place <= line) + cutoffs.count(cutoff => cutoff > line) < medal.rank
+    line - Int(slot <= line) + cutoffs.count(cutoff => cutoff > line) < medal.rank
   }
 
   for line in 0..=medal.rank {
-    before_line = if place <= line { line - 1 } else { line }
+    before_line = if slot <= line { line - 1 } else { line }
     if before_line + cutoffs.count(cutoff => cutoff > line) < medal.rank { return true }
   }
 

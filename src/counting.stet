@@ -1,4 +1,4 @@
-// Counts the finishing orders that give a boat each medal. Her own places are tried one at a time,
+// Counts the finishing orders that give a boat each medal. Her own slots are tried one at a time,
 // and for each the other boats' arrangements are counted in bulk.
 import big { Integer }
 import ./finale { Finale, Medal }
@@ -32,7 +32,7 @@ fn Tally.plus(self, other: Tally) -> Tally {
   }
 }
 
-// Adds one rival, which makes `size` rivals in `size` places. No earlier rival has a later cutoff.
+// Adds one rival, which makes `size` rivals in `size` slots. No earlier rival has a later cutoff.
 //
 // Each arrangement with k rivals ahead grows into `size` new ones, of which `cutoff - k` have one
 // more ahead and the rest still have k. This is the recurrence for the hit numbers of a Ferrers
@@ -61,17 +61,16 @@ pub spec fn Tally.exact_total(self) -> Int {
 // True if each count is what scoring every finishing order, one by one, would give.
 pub spec fn Tally.is_exact(self, finale: Finale, boat: Int) -> Bool {
   all = all_orders(finale.size())
-  @gold.value() == all.count(places => finale.rank(boat, places) == 1)
-    and @silver.value() == all.count(places => finale.rank(boat, places) == 2)
-    and @bronze.value() == all.count(places => finale.rank(boat, places) == 3)
-    and @no_medal.value() == all.count(places => finale.rank(boat, places) > 3)
+  @gold.value() == all.count(slots => finale.rank(boat, slots) == 1)
+    and @silver.value() == all.count(slots => finale.rank(boat, slots) == 2)
+    and @bronze.value() == all.count(slots => finale.rank(boat, slots) == 3)
+    and @no_medal.value() == all.count(slots => finale.rank(boat, slots) > 3)
 }
 
-// How many orders give the boat this medal from a place in `first..=last`.
+// How many orders give the boat this medal from a slot in `first..=last`.
 spec fn medal_orders(finale: Finale, boat: Int, medal: Medal, first: Int, last: Int) -> Int {
-  all_orders(finale.size()).count(
-    places => first <= entry(places, boat) <= last and finale.rank(boat, places) == medal.rank
-  )
+  all_orders(finale.size())
+    .count(slots => first <= entry(slots, boat) <= last and finale.rank(boat, slots) == medal.rank)
 }
 
 // Tallies all the arrangements of rivals who have these cutoffs.
@@ -94,28 +93,28 @@ fn tally_rivals(cutoffs: [Int]) -> Tally {
   tally
 }
 
-// Tallies the orders in which the boat finishes in this place.
-fn tally_at_place(finale: Finale, boat: Int, place: Int) -> Tally {
-  require 0 <= boat < finale.size(), 1 <= place <= finale.size()
+// Tallies the orders in which the boat finishes in this slot.
+fn tally_at_slot(finale: Finale, boat: Int, slot: Int) -> Tally {
+  require 0 <= boat < finale.size(), 1 <= slot <= finale.size()
 
   claim every medal: Medal {
-    result.exact_count(medal) == medal_orders(finale, boat, medal, place, place)
+    result.exact_count(medal) == medal_orders(finale, boat, medal, slot, slot)
   }
 
   claim result.exact_total() == factorial(finale.size() - 1)
 
-  var rivals = finale.cutoffs(boat, place)
+  var rivals = finale.cutoffs(boat, slot)
   spec cutoffs = rivals
   _ = rivals.remove(boat)
   rivals.sort()
   prove every medal: Medal {
-    medal_orders(finale, boat, medal, place, place) == bulk(close_up(rivals, place), medal.rank - 1)
+    medal_orders(finale, boat, medal, slot, slot) == bulk(close_up(rivals, slot), medal.rank - 1)
   } by {
-    bulk_counts_medals(finale, boat, place, medal, cutoffs, rivals)
+    bulk_counts_medals(finale, boat, slot, medal, cutoffs, rivals)
   }
 
-  // The rivals share the other places, which are numbered again without hers.
-  tally_rivals(rivals.map(cutoff => if cutoff >= place { cutoff - 1 } else { cutoff }))
+  // The rivals share the other slots, which are numbered again without hers.
+  tally_rivals(rivals.map(cutoff => if cutoff >= slot { cutoff - 1 } else { cutoff }))
 }
 
 pub fn tally_boat(finale: Finale, boat: Int) -> Tally {
@@ -134,49 +133,49 @@ pub fn tally_boat(finale: Finale, boat: Int) -> Tally {
 
     invariant tally.exact_total() == done * factorial(finale.size() - 1)
 
-    tally = tally.plus(tally_at_place(finale, boat, done + 1))
+    tally = tally.plus(tally_at_slot(finale, boat, done + 1))
   }
 
-  proof all_places_are_all_orders(tally, finale, boat)
+  proof all_slots_are_all_orders(tally, finale, boat)
   tally
 }
 
 proof fn bulk_counts_medals(
   finale: Finale,
   boat: Int,
-  place: Int,
+  slot: Int,
   medal: Medal,
   cutoffs: [Int],
   sorted: [Int],
 ) {
-  require 0 <= boat < finale.size(), 1 <= place <= finale.size()
-  require finale.are_cutoffs(cutoffs, boat, place)
+  require 0 <= boat < finale.size(), 1 <= slot <= finale.size()
+  require finale.are_cutoffs(cutoffs, boat, slot)
   require is_permutation(sorted, cutoffs.without(boat)), recurrence.is_ascending(sorted)
 
-  claim medal_orders(finale, boat, medal, place, place)
-    == bulk(close_up(sorted, place), medal.rank - 1)
+  claim medal_orders(finale, boat, medal, slot, slot)
+    == bulk(close_up(sorted, slot), medal.rank - 1)
 
   orders.lists_each_order_once(finale.size())
-  prove not finale.beats(boat, place, boat, place) and cutoffs[boat] < place
-  prove every places in all_orders(finale.size()) {
-    if entry(places, boat) == place {
-      finale.rank(boat, places) == 1 + within_cutoffs(places, cutoffs)
+  prove not finale.beats(boat, slot, boat, slot) and cutoffs[boat] < slot
+  prove every slots in all_orders(finale.size()) {
+    if entry(slots, boat) == slot {
+      finale.rank(boat, slots) == 1 + within_cutoffs(slots, cutoffs)
     }
   }
 
   // From here on only the cutoffs matter: take the boat out, and count her rivals in bulk.
-  prove medal_orders(finale, boat, medal, place, place)
-    == ways_at(cutoffs, medal.rank - 1, boat, place)
-  orders.fixing_a_place(cutoffs, medal.rank - 1, boat, place)
-  recurrence.closing_up_keeps_sorted(cutoffs.without(boat), sorted, place)
+  prove medal_orders(finale, boat, medal, slot, slot)
+    == ways_at(cutoffs, medal.rank - 1, boat, slot)
+  orders.fixing_a_place(cutoffs, medal.rank - 1, boat, slot)
+  recurrence.closing_up_keeps_sorted(cutoffs.without(boat), sorted, slot)
   recurrence.bulk_is_exact(
-    close_up(cutoffs.without(boat), place),
-    close_up(sorted, place),
+    close_up(cutoffs.without(boat), slot),
+    close_up(sorted, slot),
     medal.rank - 1,
   )
 }
 
-proof fn all_places_are_all_orders(tally: Tally, finale: Finale, boat: Int) {
+proof fn all_slots_are_all_orders(tally: Tally, finale: Finale, boat: Int) {
   require 0 <= boat < finale.size(), tally.exact_total() == factorial(finale.size())
   require every medal: Medal {
     tally.exact_count(medal) == medal_orders(finale, boat, medal, 1, finale.size())
@@ -186,8 +185,8 @@ proof fn all_places_are_all_orders(tally: Tally, finale: Finale, boat: Int) {
 
   all = all_orders(finale.size())
   orders.lists_each_order_once(finale.size())
-  prove tally.exact_count(:gold) == all.count(places => finale.rank(boat, places) == 1)
-  prove tally.exact_count(:silver) == all.count(places => finale.rank(boat, places) == 2)
-  prove tally.exact_count(:bronze) == all.count(places => finale.rank(boat, places) == 3)
-  prove every places in all { finale.rank(boat, places) >= 1 }
+  prove tally.exact_count(:gold) == all.count(slots => finale.rank(boat, slots) == 1)
+  prove tally.exact_count(:silver) == all.count(slots => finale.rank(boat, slots) == 2)
+  prove tally.exact_count(:bronze) == all.count(slots => finale.rank(boat, slots) == 3)
+  prove every slots in all { finale.rank(boat, slots) >= 1 }
 }

@@ -17,7 +17,7 @@ test "the bulk counts match scoring every order" (seed: u64, size: model.FleetSi
     expect tally_boat(finale, boat).counts() == counted_one_by_one(outcomes, boat)
     for place in 1..=size {
       there = outcomes.filter(outcome => outcome.places[boat] == place)
-      expect tally_at_place(finale, boat, place).counts() == counted_one_by_one(there, boat)
+      expect tally_at_slot(finale, boat, place).counts() == counted_one_by_one(there, boat)
     }
   }
 }

@@ -1,8 +1,11 @@
-// The last race, reduced to who ends the series ahead of whom from which places.
-// Boats are indexes into the regatta's list, and places count from 1.
+// The last race, reduced to who ends the series ahead of whom from which slots.
+// The open boats are numbered first, from 0, and then the given ones. A *rival* is an open boat,
+// and an order lists each open boat's slot.
 part proofs/finale
 
+import ./counted_orders { given_boats, open_boats, whole_order }
 import ./orders { all_orders, entry }
+import ./places_left { PlacesLeft }
 import ./racing_rules
 import ./regatta { Regatta }
 import ./scoring { Standing }
@@ -14,35 +17,64 @@ pub table Medal | rank: Int {
   bronze        | 3
 }
 
-// `levels[boat][place - 1]` stands for the boat's final standing if she finishes in that place.
+// This is every given boat's slot.
+pub const no_slot = 0
+
+// `levels[boat][slot - 1]` stands for an open boat's final standing if she finishes in that slot.
 // A lower level is ahead, and finishing later never improves it.
-pub type Finale { levels: List<List<Int>> }
-  where levels.all(row => row.size == levels.size and row.is_sorted())
+pub type Finale {
+  pub readonly fleet: List<Int>,  // each boat's index in the regatta's list
+  pub readonly left: PlacesLeft,
+  levels: List<List<Int>>,
+  given_levels: List<Int>,
+}
+  where levels.all(row => row.size == levels.size and row.is_sorted()),
+    left.places.size == levels.size and fleet.size == levels.size + given_levels.size
 
 pub fn Finale.new(regatta: Regatta) -> Finale {
   claim result.follows_rules(regatta)
 
-  size = regatta.boats.size
-  standings = List.filled_by(
-    size * size,
-    cell => scoring.standing(regatta.rules, regatta.boats[cell / size], cell % size + 1),
-  )
+  listed = List.filled_by(regatta.boats.size, boat => boat)
+  open = listed.filter(boat => regatta.boats[boat].given is none)
+  given = listed.filter(boat => regatta.boats[boat].given is not none)
+  left = PlacesLeft(regatta)
+  size = open.size
+  standings = List.filled_by(size * size + given.size, cell => if cell < size * size {
+    scoring.standing(
+      regatta.rules,
+      regatta.boats[open[cell / size]],
+      left.place_of(cell % size + 1),
+    )
+  } else {
+    scoring.given_standing(regatta.rules, regatta.boats[given[cell - size * size]])
+  })
+
   cells = levels_of(standings)
   finale = Finale {
+    fleet: open + given,
+    left,
     levels: List.filled_by(size, boat => List.filled_by(size, at => cells[boat * size + at])),
+    given_levels: cells[size * size..],
   }
 
   proof table_follows_rules(finale, regatta, standings, cells)
   finale
 }
 
-// True if the table ranks every boat in every finishing order just as the event's rules do.
+// True if the table ranks every boat in every counted order just as the event's rules do.
 pub spec fn Finale.follows_rules(self, regatta: Regatta) -> Bool {
-  @size() == regatta.boats.size and every places in all_orders(@size()) {
-    every boat in 0..@size() {
-      @rank(boat, places) == racing_rules.rank(regatta, boat, places)
+  @has_lineup_of(regatta) and every slots in all_orders(@size()) {
+    every boat in 0..@fleet.size {
+      @rank(boat, slots)
+        == racing_rules.rank(regatta, entry(@fleet, boat), whole_order(regatta, slots))
     }
   }
+}
+
+pub spec fn Finale.has_lineup_of(self, regatta: Regatta) -> Bool {
+  @fleet == open_boats(regatta) + given_boats(regatta)
+    and @size() == open_boats(regatta).size
+    and @left.places == counted_orders.places_left(regatta)
 }
 
 // Returns a number for each standing, which compares as that standing does.
@@ -84,49 +116,70 @@ spec fn are_levels(levels: [Int], standings: [Standing]) -> Bool {
   }
 }
 
+// There are this many open boats, and as many slots.
 pub fn Finale.size(self) -> Size { @levels.size }
 
-// True if `rival`, finishing in `rival_place`, ends the series ahead of `boat` finishing in
-// `place`.
-pub spec fn Finale.beats(self, rival: Int, rival_place: Int, boat: Int, place: Int) -> Bool {
-  rival != boat and @level(rival, rival_place) < @level(boat, place)
+pub fn Finale.is_given(self, boat: Int) -> Bool { @size() <= boat < @fleet.size }
+
+// True if `rival`, finishing in `rival_slot`, ends the series ahead of `boat` finishing in
+// `slot`.
+pub spec fn Finale.beats(self, rival: Int, rival_slot: Int, boat: Int, slot: Int) -> Bool {
+  rival != boat and @level(rival, rival_slot) < @level(boat, slot)
 }
 
-// The boat's rank in the series, if the fleet finishes in these places.
-pub spec fn Finale.rank(self, boat: Int, places: [Int]) -> Int {
-  1 + range_list(0, places.size)
-    .count(rival => @beats(rival, entry(places, rival), boat, entry(places, boat)))
+// The boat's rank in the series, if the open boats finish in these slots.
+pub spec fn Finale.rank(self, boat: Int, slots: [Int]) -> Int {
+  1
+    + @given_beating(boat, entry(slots, boat))
+    + range_list(0, slots.size)
+      .count(rival => @beats(rival, entry(slots, rival), boat, entry(slots, boat)))
+}
+
+pub spec fn Finale.given_beating(self, boat: Int, slot: Int) -> Int {
+  @given_levels.count(level => level < @level(boat, slot))
 }
 
 // True if some finishing order gives the boat this medal or a better one.
 pub spec fn Finale.can_win(self, boat: Int, medal: Medal) -> Bool {
-  any places in all_orders(@size()) { @rank(boat, places) <= medal.rank }
+  any slots in all_orders(@size()) { @rank(boat, slots) <= medal.rank }
 }
 
-spec fn Finale.level(self, boat: Int, place: Int) -> Int {
-  if 0 <= boat < @levels.size and 1 <= place <= @levels[boat].size {
-    @levels[boat][place - 1]
+spec fn Finale.level(self, boat: Int, slot: Int) -> Int {
+  if 0 <= boat < @levels.size and 1 <= slot <= @levels[boat].size {
+    @levels[boat][slot - 1]
   } else {
-    0
+    entry(@given_levels, boat - @levels.size)
   }
 }
 
-// A rival's *cutoff* is the last place from which she beats `boat` finishing in `place`,
+fn Finale.own_level(self, boat: Int, slot: Int) -> Int {
+  claim result == @level(boat, slot)
+
+  if @is_given(boat) { @given_levels[boat - @size()] } else { @levels[boat][slot - 1] }
+}
+
+// Returns how many given boats end the series ahead of `boat` finishing in `slot`.
+pub fn Finale.given_ahead(self, boat: Int, slot: Int) -> Size {
+  claim result == @given_beating(boat, slot)
+
+  own = @own_level(boat, slot)
+  @given_levels.count(level => level < own)
+}
+
+// A rival's *cutoff* is the last slot from which she beats `boat` finishing in `slot`,
 // or 0 if there's none.
-pub spec fn Finale.are_cutoffs(self, cutoffs: [Int], boat: Int, place: Int) -> Bool {
+pub spec fn Finale.are_cutoffs(self, cutoffs: [Int], boat: Int, slot: Int) -> Bool {
   cutoffs.size == @size() and every rival, cutoff in cutoffs {
-    0 <= cutoff <= @size() and every rival_place in 1..=@size() {
-      @beats(rival, rival_place, boat, place) == (rival_place <= cutoff)
+    0 <= cutoff <= @size() and every rival_slot in 1..=@size() {
+      @beats(rival, rival_slot, boat, slot) == (rival_slot <= cutoff)
     }
   }
 }
 
-pub fn Finale.cutoffs(self, boat: Int, place: Int) -> List<Int> {
-  require 0 <= boat < @size(), 1 <= place <= @size()
+pub fn Finale.cutoffs(self, boat: Int, slot: Int) -> List<Int> {
+  claim @are_cutoffs(result, boat, slot)
 
-  claim @are_cutoffs(result, boat, place)
-
-  own = @levels[boat][place - 1]
+  own = @own_level(boat, slot)
   List.filled_by(@size(), rival => if rival == boat {
     0
   } else {

@@ -11,13 +11,16 @@ test "a lead of 5 points is worth two places of a double-points race" {
 fn expect_model_ranks(regatta: Regatta) {
   finale = Finale(regatta)
   for outcome in model.all_outcomes(regatta) {
-    for boat, place in outcome.places {
-      var rank = 1
-      for rival, cutoff in finale.cutoffs(boat, place) {
-        if outcome.places[rival] <= cutoff { rank += 1 }
+    slots = finale.fleet.map(listed => finale.left.slots_up_to(outcome.places[listed]))
+    expect slots.size == regatta.boats.size
+    for boat, listed in finale.fleet {
+      slot = if finale.is_given(boat) { no_slot } else { slots[boat] }
+      var rank = 1 + finale.given_ahead(boat, slot)
+      for rival, cutoff in finale.cutoffs(boat, slot) {
+        if slots[rival] <= cutoff { rank += 1 }
       }
 
-      expect rank == outcome.ranks[boat]
+      expect rank == outcome.ranks[listed]
     }
   }
 }
@@ -25,6 +28,7 @@ fn expect_model_ranks(regatta: Regatta) {
 test "the cutoffs give the model's ranks in every order" (seed: u64, size: model.FleetSize) {
   expect_model_ranks(model.regatta_from(seed, size))
   expect_model_ranks(model.series_from(seed, size))
+  expect_model_ranks(model.what_if_from(seed, size))
 }
 
 test "boats that count different numbers of scores are ranked as the model would" {

@@ -8,8 +8,8 @@ import ./orders { all_orders, entry, is_order }
 // Nobody can watch more boats than this. A sailor who has to win the finale is told of them all.
 const max_rivals = 3
 
-// A place from which the boat can lose the medal, and her rivals' cutoffs there.
-data Risk { place: Int, cutoffs: List<Int> }
+// A slot from which the boat can lose the medal, and her rivals' cutoffs there.
+data Risk { slot: Int, cutoffs: List<Int> }
 
 // Returns conditions that each guarantee this medal or a better one, in order of their worst place.
 pub fn find(finale: Finale, boat: Int, medal: Medal) -> List<Condition> {
@@ -17,9 +17,9 @@ pub fn find(finale: Finale, boat: Int, medal: Medal) -> List<Condition> {
 
   // No finishing order takes the medal from a boat that meets one of these.
   claim every condition in result {
-    every places: List<Int> {
-      if is_order(places, finale.size()) and condition.is_met(boat, places) {
-        finale.rank(boat, places) <= medal.rank
+    every slots: List<Int> {
+      if is_order(slots, finale.size()) and condition.is_met(boat, slots) {
+        finale.rank(boat, slots) <= medal.rank
       }
     }
   }
@@ -38,13 +38,13 @@ pub fn find(finale: Finale, boat: Int, medal: Medal) -> List<Condition> {
   found
 }
 
-// Winning the finale is a boat's best chance, so no other place has to be tried.
+// Winning the finale is a boat's best chance, so no other slot has to be tried.
 pub fn is_in_reach(finale: Finale, boat: Int, medal: Medal) -> Bool {
   require 0 <= boat < finale.size()
 
   claim result == finale.can_win(boat, medal)
 
-  win = Risk { place: 1, cutoffs: finale.cutoffs(boat, 1) }
+  win = Risk { slot: 1, cutoffs: finale.cutoffs(boat, 1) }
   prove not finale.beats(boat, 1, boat, 1) and win.cutoffs[boat] == 0
   proof winning_is_her_best_chance(finale, boat, medal, win)
   proof orders.lists_each_order_once(finale.size())
@@ -67,13 +67,13 @@ fn propose(finale: Finale, boat: Int, medal: Medal) -> List<Condition> {
   claim if finale.can_win(boat, medal) { not result.is_empty() }
 
   var found = List<Condition>(), risks = List<Risk>()
-  for place in 1..=finale.size() {
-    invariant place == 1 or not found.is_empty()
+  for slot in 1..=finale.size() {
+    invariant slot == 1 or not found.is_empty()
 
-    here = Risk { place, cutoffs: finale.cutoffs(boat, place) }
-    if not is_safe(here.cutoffs, place, medal) { risks.push(here) }
+    here = Risk { slot, cutoffs: finale.cutoffs(boat, slot) }
+    if not is_safe(here.cutoffs, slot, medal) { risks.push(here) }
 
-    prove not finale.beats(boat, 1, boat, place) and here.cutoffs[boat] == 0
+    prove not finale.beats(boat, 1, boat, slot) and here.cutoffs[boat] == 0
     proof winning_is_her_best_chance(finale, boat, medal, here)
     choices = conditions_up_to(here, risks, medal)
     if choices.is_empty() { break }
@@ -85,9 +85,9 @@ fn propose(finale: Finale, boat: Int, medal: Medal) -> List<Condition> {
   found
 }
 
-// Returns the conditions whose worst place is this one. `risks` are those of the places so far.
+// Returns the conditions whose worst place is this slot's. `risks` are those of the slots so far.
 fn conditions_up_to(here: Risk, risks: [Risk], medal: Medal) -> List<Condition> {
-  require 1 <= here.place <= here.cutoffs.size
+  require 1 <= here.slot <= here.cutoffs.size
 
   claim every boat, cutoff in here.cutoffs {
     every condition in result {
@@ -102,7 +102,7 @@ fn conditions_up_to(here: Risk, risks: [Risk], medal: Medal) -> List<Condition> 
     .filter(condition => condition.is_possible(here.cutoffs.size))
 }
 
-// Returns groups of rivals, such that holding off any one group makes this place safe. These are
+// Returns groups of rivals, such that holding off any one group makes this slot safe. These are
 // all the single rivals who are enough, and one group of the easiest.
 fn rivals_to_watch(risk: Risk, medal: Medal) -> List<List<Int>> {
   claim every group in result { risk.are_different_threats(group) }
@@ -124,7 +124,7 @@ fn rivals_to_watch(risk: Risk, medal: Medal) -> List<List<Int>> {
   }
 
   group = easiest_group(risk, hardest_first, medal)
-  if group.size <= max_rivals or risk.place == 1 { choices.push_unique(group) }
+  if group.size <= max_rivals or risk.slot == 1 { choices.push_unique(group) }
   choices
 }
 
@@ -152,37 +152,37 @@ fn easiest_group(risk: Risk, hardest_first: [Int], medal: Medal) -> List<Int> {
 
 // A rival who has to win is no threat when the boat herself wins.
 fn Risk.is_threat(self, rival: Int) -> Bool {
-  @cutoffs[rival] > if @place == 1 { 1 } else { 0 }
+  @cutoffs[rival] > if @slot == 1 { 1 } else { 0 }
 }
 
 // Returns the least gap that holds the rival off. Boats can't share a place, so a lead of 0 is 1.
 fn Risk.gap(self, rival: Int) -> Gap {
-  lead = @cutoffs[rival] + 1 - @place
+  lead = @cutoffs[rival] + 1 - @slot
   Gap { rival, lead: if lead == 0 { 1 } else { lead } }
 }
 
 fn Risk.is_safe_without(self, rivals: [Int], medal: Medal) -> Bool {
-  is_safe(hold_off(@cutoffs, @place, rivals.map(rival => @gap(rival))), @place, medal)
+  is_safe(hold_off(@cutoffs, @slot, rivals.map(rival => @gap(rival))), @slot, medal)
 }
 
-// Returns the condition that holds these rivals off here, and at each earlier place that's a risk.
+// Returns the condition that holds these rivals off here, and at each earlier slot that's a risk.
 fn holding_off(here: Risk, risks: [Risk], rivals: [Int]) -> Condition {
-  require 1 <= here.place <= here.cutoffs.size
+  require 1 <= here.slot <= here.cutoffs.size
 
-  claim result.worst_place == here.place and result.gaps.size == rivals.size
+  claim result.worst_place == here.slot and result.gaps.size == rivals.size
   claim every at, gap in result.gaps { gap.rival == rivals[at] }
-  claim if here.place == 1 and risks.all(risk => risk == here) and here.can_hold_off(rivals) {
+  claim if here.slot == 1 and risks.all(risk => risk == here) and here.can_hold_off(rivals) {
     result.has_room_behind(here.cutoffs.size)
   }
 
-  Condition { worst_place: here.place, gaps: rivals.map(rival => covering_gap(risks, rival)) }
+  Condition { worst_place: here.slot, gaps: rivals.map(rival => covering_gap(risks, rival)) }
 }
 
-// Returns one gap that holds the rival off at all these places. Discards and tiebreaks can make the
-// gap that's needed differ from place to place.
+// Returns one gap that holds the rival off at all these slots. Discards and tiebreaks can make the
+// gap that's needed differ from slot to slot.
 fn covering_gap(risks: [Risk], rival: Int) -> Gap {
   claim result.rival == rival
-  claim any risk in risks { risk.place != 1 or result.lead == entry(risk.cutoffs, rival) }
+  claim any risk in risks { risk.slot != 1 or result.lead == entry(risk.cutoffs, rival) }
 
   gaps = risks.filter_map(risk => if risk.is_threat(rival) { some(risk.gap(rival)) } else { none })
   gaps.max_by(gap => gap.lead) else panic("a rival is only watched if she's a threat")

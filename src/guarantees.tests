@@ -90,10 +90,10 @@ type Cutoff = Int where 0 <= it <= 6
 
 test "every rival who's enough alone is watched, and no group has one to spare" (
   cutoffs: [Cutoff; 6],
-  place: model.FleetSize,
+  slot: model.FleetSize,
   medal: Medal,
 ) {
-  risk = Risk { place, cutoffs }
+  risk = Risk { slot, cutoffs }
   groups = rivals_to_watch(risk, medal)
   for group in groups {
     expect risk.is_safe_without(group, medal)

@@ -18,36 +18,36 @@ proof fn table_follows_rules(
   }
 
   require every boat in 0..size {
-    every place in 1..=size {
-      finale.level(boat, place) == entry(cells, cell_of(size, boat, place))
+    every slot in 1..=size {
+      finale.level(boat, slot) == entry(cells, cell_of(size, boat, slot))
     }
   }
 
   claim finale.follows_rules(regatta)
 
   orders.lists_each_order_once(size)
-  prove every places in all_orders(size) {
+  prove every slots in all_orders(size) {
     every boat in 0..size {
       every rival in 0..size {
-        finale.beats(rival, entry(places, rival), boat, entry(places, boat))
-          == racing_rules.beats(regatta, rival, entry(places, rival), boat, entry(places, boat))
+        finale.beats(rival, entry(slots, rival), boat, entry(slots, boat))
+          == racing_rules.beats(regatta, rival, entry(slots, rival), boat, entry(slots, boat))
       }
     }
   } by {
     scoring.standings_follow_the_rules(
       rules,
-      standings[cell_of(size, rival, places[rival])],
-      racing_rules.series(rules, regatta.boats[rival], places[rival]),
-      standings[cell_of(size, boat, places[boat])],
-      racing_rules.series(rules, regatta.boats[boat], places[boat]),
+      standings[cell_of(size, rival, slots[rival])],
+      racing_rules.series(rules, regatta.boats[rival], slots[rival]),
+      standings[cell_of(size, boat, slots[boat])],
+      racing_rules.series(rules, regatta.boats[boat], slots[boat]),
     )
   }
 }
 
-spec fn cell_of(size: Int, boat: Int, place: Int) -> Int {
-  claim if 0 <= boat < size and 1 <= place <= size {
-    0 <= result < size * size and result / size == boat and result % size + 1 == place
+spec fn cell_of(size: Int, boat: Int, slot: Int) -> Int {
+  claim if 0 <= boat < size and 1 <= slot <= size {
+    0 <= result < size * size and result / size == boat and result % size + 1 == slot
   }
 
-  boat * size + place - 1
+  boat * size + slot - 1
 }

@@ -4,14 +4,14 @@ part of guarantees
 
 spec fn Risk.are_different_threats(self, rivals: [Int]) -> Bool {
   rivals.all_distinct(rival => rival)
-    and every rival in rivals { entry(@cutoffs, rival) > Int(@place == 1) }
+    and every rival in rivals { entry(@cutoffs, rival) > Int(@slot == 1) }
 }
 
 spec fn Risk.are_hardest_first(self, rivals: [Int]) -> Bool {
   @are_different_threats(rivals)
     and rivals.sorted((a, b) => entry(@cutoffs, a) > entry(@cutoffs, b))
     and every rival, cutoff in @cutoffs {
-      if cutoff > Int(@place == 1) { rivals.has(rival) }
+      if cutoff > Int(@slot == 1) { rivals.has(rival) }
     }
 }
 
@@ -20,7 +20,7 @@ spec fn Risk.count_reaching(self, rivals: [Int], line: Int) -> Int {
   rivals.count(rival => entry(@cutoffs, rival) >= line)
 }
 
-// True if there are enough places for these rivals all to miss their cutoffs behind a winner.
+// True if there are enough slots for these rivals all to miss their cutoffs behind a winner.
 spec fn Risk.can_hold_off(self, rivals: [Int]) -> Bool {
   every rival in rivals {
     entry(@cutoffs, rival) > 1
@@ -28,36 +28,36 @@ spec fn Risk.can_hold_off(self, rivals: [Int]) -> Bool {
   }
 }
 
-// True if this is first place, and a lack of later places doesn't force too many rivals ahead.
+// True if this is the first slot, and a lack of later slots doesn't force too many rivals ahead.
 spec fn Risk.is_hopeful_win(self, medal: Medal) -> Bool {
-  @place == 1 and every line in @cutoffs {
+  @slot == 1 and every line in @cutoffs {
     @count_reaching(range_list(0, @cutoffs.size), line) < @cutoffs.size - line + medal.rank
   }
 }
 
 proof fn winning_is_her_best_chance(finale: Finale, boat: Int, medal: Medal, risk: Risk) {
-  require 0 <= boat < finale.size(), finale.are_cutoffs(risk.cutoffs, boat, risk.place)
+  require 0 <= boat < finale.size(), finale.are_cutoffs(risk.cutoffs, boat, risk.slot)
 
-  claim if risk.place == 1 and finale.can_win(boat, medal) { risk.is_hopeful_win(medal) }
+  claim if risk.slot == 1 and finale.can_win(boat, medal) { risk.is_hopeful_win(medal) }
 
   size = finale.size()
   fleet = range_list(0, size)
   orders.lists_each_order_once(size)
-  if risk.place == 1
+  if risk.slot == 1
       and all_orders(size).first_where(order => finale.rank(boat, order) <= medal.rank)
-        is some(places) {
+        is some(slots) {
     prove every rival in 0..size {
-      if places[rival] <= risk.cutoffs[rival] {
-        finale.beats(rival, places[rival], boat, 1)
-          and finale.beats(rival, places[rival], boat, places[boat])
+      if slots[rival] <= risk.cutoffs[rival] {
+        finale.beats(rival, slots[rival], boat, 1)
+          and finale.beats(rival, slots[rival], boat, slots[boat])
       }
     }
 
-    prove orders.within_cutoffs(places, risk.cutoffs) < medal.rank
+    prove orders.within_cutoffs(slots, risk.cutoffs) < medal.rank
     prove every line in risk.cutoffs {
       risk.count_reaching(fleet, line) < size - line + medal.rank
     } by {
-      orders.line_forces_rivals(places, risk.cutoffs, line)
+      orders.line_forces_rivals(slots, risk.cutoffs, line)
     }
   }
 }

@@ -1,7 +1,7 @@
 // Counts the finishing orders that give a boat each medal. Her own slots are tried one at a time,
 // and for each the other boats' arrangements are counted in bulk.
 import big { Integer }
-import ./finale { Finale, Medal }
+import ./finale { Finale, Medal, no_slot }
 import ./orders { all_orders, close_up, entry, factorial, ways_at, within_cutoffs }
 import ./recurrence { bulk }
 
@@ -46,6 +46,17 @@ fn Tally.with_rival(self, size: Int, cutoff: Int) -> Tally {
   }
 }
 
+// Adds this many boats that are ahead in every order.
+fn Tally.behind(self, boats: Size) -> Tally {
+  zero = Integer.from_int(0)
+  match boats {
+    0 => self
+    1 => Tally { gold: zero, silver: @gold, bronze: @silver, no_medal: @no_medal.add(@bronze) }
+    2 => Tally { gold: zero, silver: zero, bronze: @gold, no_medal: @total().sub(@gold) }
+    else => Tally { gold: zero, silver: zero, bronze: zero, no_medal: @total() }
+  }
+}
+
 spec fn Tally.exact_count(self, medal: Medal) -> Int {
   match medal {
     :gold => @gold.value()
@@ -73,11 +84,15 @@ spec fn medal_orders(finale: Finale, boat: Int, medal: Medal, first: Int, last: 
     .count(slots => first <= entry(slots, boat) <= last and finale.rank(boat, slots) == medal.rank)
 }
 
-// Tallies all the arrangements of rivals who have these cutoffs.
-fn tally_rivals(cutoffs: [Int]) -> Tally {
+// Tallies all the arrangements of rivals who have these cutoffs, for a boat whom `given_ahead`
+// other boats always beat.
+fn tally_rivals(cutoffs: [Int], given_ahead: Size) -> Tally {
   require cutoffs.is_sorted()
 
-  claim every medal: Medal { result.exact_count(medal) == bulk(cutoffs, medal.rank - 1) }
+  claim every medal: Medal {
+    result.exact_count(medal) == bulk(cutoffs, medal.rank - 1 - given_ahead)
+  }
+
   claim result.exact_total() == factorial(cutoffs.size)
 
   var tally = Tally.all_gold(1)
@@ -90,7 +105,7 @@ fn tally_rivals(cutoffs: [Int]) -> Tally {
     tally = tally.with_rival(at + 1, cutoff)
   }
 
-  tally
+  tally.behind(given_ahead)
 }
 
 // Tallies the orders in which the boat finishes in this slot.
@@ -107,23 +122,27 @@ fn tally_at_slot(finale: Finale, boat: Int, slot: Int) -> Tally {
   spec cutoffs = rivals
   _ = rivals.remove(boat)
   rivals.sort()
+  given_ahead = finale.given_ahead(boat, slot)
   prove every medal: Medal {
-    medal_orders(finale, boat, medal, slot, slot) == bulk(close_up(rivals, slot), medal.rank - 1)
+    medal_orders(finale, boat, medal, slot, slot)
+      == bulk(close_up(rivals, slot), medal.rank - 1 - given_ahead)
   } by {
     bulk_counts_medals(finale, boat, slot, medal, cutoffs, rivals)
   }
 
   // The rivals share the other slots, which are numbered again without hers.
-  tally_rivals(rivals.map(cutoff => if cutoff >= slot { cutoff - 1 } else { cutoff }))
+  tally_rivals(rivals.map(cutoff => if cutoff >= slot { cutoff - 1 } else { cutoff }), given_ahead)
 }
 
 pub fn tally_boat(finale: Finale, boat: Int) -> Tally {
-  require 0 <= boat < finale.size()
+  require 0 <= boat < finale.fleet.size
 
   claim result.is_exact(finale, boat)
 
   // No finishing order is lost or counted twice.
   claim result.total().value() == factorial(finale.size())
+
+  if finale.is_given(boat) { return tally_given(finale, boat) }
 
   var tally = Tally.all_gold(0)
   for done in 0..finale.size() {
@@ -140,6 +159,16 @@ pub fn tally_boat(finale: Finale, boat: Int) -> Tally {
   tally
 }
 
+// A given boat has only one result to try, and leaves every slot to her rivals.
+fn tally_given(finale: Finale, boat: Int) -> Tally {
+  require finale.is_given(boat)
+
+  claim result.is_exact(finale, boat) and result.exact_total() == factorial(finale.size())
+
+  cutoffs = finale.cutoffs(boat, no_slot)
+  tally_rivals(cutoffs.sorted(), finale.given_ahead(boat, no_slot))
+}
+
 proof fn bulk_counts_medals(
   finale: Finale,
   boat: Int,
@@ -152,27 +181,23 @@ proof fn bulk_counts_medals(
   require finale.are_cutoffs(cutoffs, boat, slot)
   require is_permutation(sorted, cutoffs.without(boat)), recurrence.is_ascending(sorted)
 
-  claim medal_orders(finale, boat, medal, slot, slot)
-    == bulk(close_up(sorted, slot), medal.rank - 1)
+  spec ahead = medal.rank - 1 - finale.given_beating(boat, slot)
+  claim medal_orders(finale, boat, medal, slot, slot) == bulk(close_up(sorted, slot), ahead)
 
   orders.lists_each_order_once(finale.size())
   prove not finale.beats(boat, slot, boat, slot) and cutoffs[boat] < slot
   prove every slots in all_orders(finale.size()) {
     if entry(slots, boat) == slot {
-      finale.rank(boat, slots) == 1 + within_cutoffs(slots, cutoffs)
+      finale.rank(boat, slots)
+        == 1 + finale.given_beating(boat, slot) + within_cutoffs(slots, cutoffs)
     }
   }
 
   // From here on only the cutoffs matter: take the boat out, and count her rivals in bulk.
-  prove medal_orders(finale, boat, medal, slot, slot)
-    == ways_at(cutoffs, medal.rank - 1, boat, slot)
-  orders.fixing_a_place(cutoffs, medal.rank - 1, boat, slot)
+  prove medal_orders(finale, boat, medal, slot, slot) == ways_at(cutoffs, ahead, boat, slot)
+  orders.fixing_a_place(cutoffs, ahead, boat, slot)
   recurrence.closing_up_keeps_sorted(cutoffs.without(boat), sorted, slot)
-  recurrence.bulk_is_exact(
-    close_up(cutoffs.without(boat), slot),
-    close_up(sorted, slot),
-    medal.rank - 1,
-  )
+  recurrence.bulk_is_exact(close_up(cutoffs.without(boat), slot), close_up(sorted, slot), ahead)
 }
 
 proof fn all_slots_are_all_orders(tally: Tally, finale: Finale, boat: Int) {

@@ -1,5 +1,7 @@
 import ./model
+import ./regatta { Regatta }
 import ./results_file
+import ./what_if
 
 fn Tally.counts(self) -> List<Integer> { [@gold, @silver, @bronze, @no_medal] }
 
@@ -28,4 +30,43 @@ test "one of 40 level boats takes each medal in 39! orders" {
     else panic("that's a number")
   tally = tally_boat(Finale(results_file.parse("discards 0\n{boats}")), 7)
   expect tally.counts() == [one_place, one_place, one_place, one_place.mul_int(37)]
+}
+
+test "the bulk counts match scoring every order that agrees with the given results" (
+  seed: u64,
+  size: model.FleetSize,
+) {
+  regatta = model.what_if_from(seed, size)
+  finale = Finale(regatta)
+  outcomes = model.all_outcomes(regatta)
+  for boat, listed in finale.fleet {
+    expect tally_boat(finale, boat).counts() == counted_one_by_one(outcomes, listed)
+  }
+}
+
+fn tallies_by_boat(regatta: Regatta) -> Map<Int, Tally> {
+  finale = Finale(regatta)
+  Map.of_pairs(
+    List.filled_by(finale.fleet.size, boat => (finale.fleet[boat], tally_boat(finale, boat)))
+  )
+}
+
+type LargerFleetSize = Int where 1 <= it <= 24
+
+test "giving an open boat each place left adds up to the counts with her open" (
+  seed: u64,
+  size: LargerFleetSize,
+) {
+  regatta = model.what_if_from(seed, size)
+  open = regatta.boats.first_where(boat => boat.given is none) else return
+  parts = model.places_left(regatta)
+    .map(place => tallies_by_boat(what_if.suppose(regatta, ["{open.name}:{place}"])))
+  for boat, whole in tallies_by_boat(regatta) {
+    var sum = Tally.all_gold(0)
+    for tallies in parts {
+      sum = sum.plus(tallies.get(boat) else panic("every boat has a tally"))
+    }
+
+    expect sum.counts() == whole.counts()
+  }
 }

@@ -40,7 +40,8 @@ With `--if`, a finishing order is one that agrees with the results that were giv
 - For each place, the report tries each rival who is enough to hold off alone, and one group of the
   easiest. If that has too many boats to name, no group is given, even where holding off two stronger
   ones would do. So every report says that there may be other ways.
-- A condition is left out if it only tightens or adds to another's demands. One may still imply
+- A condition is left out if it only tightens or adds to another's demands, taking two gaps as the same
+  if only given places lie between them. One may still imply
   another, as "1st" does "ahead of Di", or state a place that its gaps already force.
 - A condition's gap to a rival is the strictest that any of its places needs. A place needs only
   to keep the rival out of the places left from which she'd be ahead in the series. So if just 1st, 3rd

@@ -1,8 +1,9 @@
 // What a sailor can be told to do in the finale, and the check that it guarantees her a medal.
 part proofs/conditions
 
-import ./finale { Finale, Medal }
+import ./finale { Finale, Medal, OpenRank }
 import ./orders { all_orders, entry, is_order, within_cutoffs }
+import ./places_left { PlacesLeft }
 
 // Finish at least `lead` places ahead of the rival. A lead of -2 allows up to two places behind.
 pub data Gap { rival: Int, lead: Int }
@@ -19,6 +20,10 @@ pub spec fn Condition.can_be_met(self, boat: Int, fleet_size: Int) -> Bool {
   any places in all_orders(fleet_size) { @is_met(boat, places) }
 }
 
+pub spec fn Condition.can_be_met_in(self, boat: Int, left: PlacesLeft) -> Bool {
+  any slots in all_orders(left.size()) { @is_met(boat, left.places_for(slots)) }
+}
+
 // True if the place is one of the fleet's, and each gap is to a different one of the boat's rivals.
 pub spec fn Condition.is_well_formed(self, boat: Int, fleet_size: Int) -> Bool {
   1 <= @worst_place <= fleet_size
@@ -26,19 +31,39 @@ pub spec fn Condition.is_well_formed(self, boat: Int, fleet_size: Int) -> Bool {
     and every gap in @gaps { 0 <= gap.rival < fleet_size and gap.rival != boat }
 }
 
+// Returns the same condition, with each rival replaced by her entry in `numbers`.
+pub fn Condition.renumbered(self, numbers: [Int]) -> Condition {
+  Condition { ..self, gaps: @gaps.map(gap => Gap { ..gap, rival: numbers[gap.rival] }) }
+}
+
+// Returns what the condition asks of a boat in this slot, counted in slots and not in places.
+fn Condition.in_slots(self, left: PlacesLeft, slot: Int) -> Condition {
+  claim result.worst_place == slot and result.gaps.size == @gaps.size
+  claim every at, gap in result.gaps {
+    gap.rival == @gaps[at].rival
+      and left.is_first_from(slot + gap.lead, entry(left.places, slot - 1) + @gaps[at].lead)
+  }
+
+  place = left.place_of(slot)
+  Condition {
+    worst_place: slot,
+    gaps: @gaps.map(gap => Gap { ..gap, lead: left.slots_up_to(place + gap.lead - 1) + 1 - slot }),
+  }
+}
+
 // True if every order that meets the condition gives the boat this medal or a better one.
 pub fn Condition.guarantees(self, finale: Finale, boat: Int, medal: Medal) -> Bool {
-  require 0 <= boat < finale.size(), 0 <= @worst_place <= finale.size()
+  require 0 <= boat < finale.size()
 
   claim if result {
     every slots: List<Int> {
-      if is_order(slots, finale.size()) and @is_met(boat, slots) {
+      if is_order(slots, finale.size()) and @is_met(boat, finale.left.places_for(slots)) {
         finale.rank(boat, slots) <= medal.rank
       }
     }
   }
 
-  for done in 0..@worst_place {
+  for done in 0..finale.left.slots_up_to(@worst_place) {
     if not @guarantees_at(finale, boat, done + 1, medal) { return false }
   }
 
@@ -49,16 +74,22 @@ fn Condition.guarantees_at(self, finale: Finale, boat: Int, slot: Int, medal: Me
   require 0 <= boat < finale.size(), 1 <= slot <= finale.size()
 
   claim every slots: List<Int> {
-    if result and is_order(slots, finale.size()) and @is_met(boat, slots) and slots[boat] == slot {
+    if result
+        and is_order(slots, finale.size())
+        and @is_met(boat, finale.left.places_for(slots))
+        and slots[boat] == slot {
       finale.rank(boat, slots) <= medal.rank
     }
   }
 
-  threats = hold_off(finale.cutoffs(boat, slot), slot, @gaps)
-  if not is_safe(threats, slot, medal) { return false }
+  threats = hold_off(finale.cutoffs(boat, slot), slot, @in_slots(finale.left, slot).gaps)
+  rank = finale.rank_needed(boat, slot, medal)
+  if not is_safe(threats, slot, rank) { return false }
 
   prove every slots: List<Int> {
-    if is_order(slots, finale.size()) and @is_met(boat, slots) and slots[boat] == slot {
+    if is_order(slots, finale.size())
+        and @is_met(boat, finale.left.places_for(slots))
+        and slots[boat] == slot {
       finale.rank(boat, slots) <= medal.rank
     }
   } by {
@@ -66,7 +97,7 @@ fn Condition.guarantees_at(self, finale: Finale, boat: Int, slot: Int, medal: Me
       finale.beats(rival, slots[rival], boat, slot) == (slots[rival] <= threats[rival])
     }
 
-    prove every line in 0..=medal.rank {
+    prove every line in 0..=rank {
       within_cutoffs(slots, threats)
         <= line - Int(slot <= line) + threats.count(cutoff => cutoff > line)
     } by {
@@ -78,7 +109,7 @@ fn Condition.guarantees_at(self, finale: Finale, boat: Int, slot: Int, medal: Me
 }
 
 // Clears the cutoff of each rival whom a gap keeps behind it.
-pub fn hold_off(cutoffs: [Int], slot: Int, gaps: [Gap]) -> List<Int> {
+fn hold_off(cutoffs: [Int], slot: Int, gaps: [Gap]) -> List<Int> {
   claim only_clears_held(result, cutoffs, slot, gaps)
   claim every gap in gaps {
     if slot + gap.lead > entry(cutoffs, gap.rival) { entry(result, gap.rival) == 0 }
@@ -100,25 +131,30 @@ spec fn only_clears_held(left: [Int], cutoffs: [Int], slot: Int, gaps: [Gap]) ->
   }
 }
 
-// True if too few rivals can make their cutoffs at once to take the medal from a boat in `slot`.
+// True if too few rivals can make their cutoffs at once to take `rank` from a boat in `slot`.
 //
 // Draw a line after any slot. The rivals who beat her are at most one for each other slot before
 // the line, and those whose cutoffs are beyond it. For some line that bound is exact.
-pub fn is_safe(cutoffs: [Int], slot: Int, medal: Medal) -> Bool {
-  claim result == any line in 0..=medal.rank {
-    line - Int(slot <= line) + cutoffs.count(cutoff => cutoff > line) < medal.rank
+pub fn is_safe(cutoffs: [Int], slot: Int, rank: OpenRank) -> Bool {
+  claim result == any line in 0..=rank {
+    line - Int(slot <= line) + cutoffs.count(cutoff => cutoff > line) < rank
   }
 
-  for line in 0..=medal.rank {
+  for line in 0..=rank {
     before_line = if slot <= line { line - 1 } else { line }
-    if before_line + cutoffs.count(cutoff => cutoff > line) < medal.rank { return true }
+    if before_line + cutoffs.count(cutoff => cutoff > line) < rank { return true }
   }
 
   false
 }
 
+// True if the places left have room for every gap while the boat is in her worst place.
+pub fn Condition.is_possible_in(self, left: PlacesLeft) -> Bool {
+  @in_slots(left, left.slots_up_to(@worst_place)).is_possible(left.size())
+}
+
 // True if the fleet has room for every gap while the boat is in her worst place.
-pub fn Condition.is_possible(self, fleet_size: Int) -> Bool {
+fn Condition.is_possible(self, fleet_size: Int) -> Bool {
   claim every boat in 0..fleet_size {
     if result and @is_well_formed(boat, fleet_size) { @can_be_met(boat, fleet_size) }
   }

@@ -4,9 +4,9 @@ import ./results_file
 type Lead = Int where -5 <= it <= 5
 
 test "three rivals who each have to win take only one medal between them" {
-  expect is_safe([0, 1, 1, 1], 4, :silver)
-  expect not is_safe([0, 1, 1, 1], 4, :gold)
-  expect not is_safe([0, 1, 2, 3], 4, :bronze)
+  expect is_safe([0, 1, 1, 1], 4, 2)
+  expect not is_safe([0, 1, 1, 1], 4, 1)
+  expect not is_safe([0, 1, 2, 3], 4, 3)
 }
 
 test "a gap guarantees gold, and one more place doesn't" {

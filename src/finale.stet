@@ -17,6 +17,9 @@ pub table Medal | rank: Int {
   bronze        | 3
 }
 
+// A rank among just the open boats. One below 1 can't be had.
+pub type OpenRank = Int where it <= 3
+
 // This is every given boat's slot.
 pub const no_slot = 0
 
@@ -164,6 +167,10 @@ pub fn Finale.given_ahead(self, boat: Int, slot: Int) -> Size {
 
   own = @own_level(boat, slot)
   @given_levels.count(level => level < own)
+}
+
+pub fn Finale.rank_needed(self, boat: Int, slot: Int, medal: Medal) -> OpenRank {
+  medal.rank - @given_ahead(boat, slot)
 }
 
 // A rival's *cutoff* is the last slot from which she beats `boat` finishing in `slot`,

@@ -1,15 +1,21 @@
 // Chooses the conditions that are worth telling a sailor.
 part proofs/guarantees
 
-import ./conditions { Condition, Gap, hold_off, is_safe }
-import ./finale { Finale, Medal }
+import ./conditions { Condition, Gap, is_safe }
+import ./finale { Finale, Medal, OpenRank }
 import ./orders { all_orders, entry, is_order }
+import ./places_left { PlacesLeft }
 
-// Nobody can watch more boats than this. A sailor who has to win the finale is told of them all.
+// Nobody can watch more boats than this. A sailor who needs the first slot is told of them all.
 const max_rivals = 3
 
-// A slot from which the boat can lose the medal, and her rivals' cutoffs there.
-data Risk { slot: Int, cutoffs: List<Int> }
+// A slot from which the boat can lose the medal, her rivals' cutoffs there, and the rank that she
+// needs.
+data Risk { slot: Int, cutoffs: List<Int>, rank: OpenRank }
+
+fn Risk.new(finale: Finale, boat: Int, slot: Int, medal: Medal) -> Risk {
+  Risk { slot, cutoffs: finale.cutoffs(boat, slot), rank: finale.rank_needed(boat, slot, medal) }
+}
 
 // Returns conditions that each guarantee this medal or a better one, in order of their worst place.
 pub fn find(finale: Finale, boat: Int, medal: Medal) -> List<Condition> {
@@ -18,14 +24,14 @@ pub fn find(finale: Finale, boat: Int, medal: Medal) -> List<Condition> {
   // No finishing order takes the medal from a boat that meets one of these.
   claim every condition in result {
     every slots: List<Int> {
-      if is_order(slots, finale.size()) and condition.is_met(boat, slots) {
+      if is_order(slots, finale.size()) and condition.is_met(boat, finale.left.places_for(slots)) {
         finale.rank(boat, slots) <= medal.rank
       }
     }
   }
 
   // None of them asks for the impossible.
-  claim every condition in result { condition.can_be_met(boat, finale.size()) }
+  claim every condition in result { condition.can_be_met_in(boat, finale.left) }
 
   // There are none exactly when the medal is out of reach.
   claim result.is_empty() == not finale.can_win(boat, medal)
@@ -38,17 +44,17 @@ pub fn find(finale: Finale, boat: Int, medal: Medal) -> List<Condition> {
   found
 }
 
-// Winning the finale is a boat's best chance, so no other slot has to be tried.
+// The first slot is a boat's best chance, so no other has to be tried.
 pub fn is_in_reach(finale: Finale, boat: Int, medal: Medal) -> Bool {
   require 0 <= boat < finale.size()
 
   claim result == finale.can_win(boat, medal)
 
-  win = Risk { slot: 1, cutoffs: finale.cutoffs(boat, 1) }
+  win = Risk(finale, boat, 1, medal)
   prove not finale.beats(boat, 1, boat, 1) and win.cutoffs[boat] == 0
   proof winning_is_her_best_chance(finale, boat, medal, win)
   proof orders.lists_each_order_once(finale.size())
-  choices = conditions_up_to(win, [win], medal)
+  choices = conditions_up_to(win, [win], finale.left)
   condition = choices.first() else return false
   check_guarantee(condition, finale, boat, medal)
   true
@@ -63,22 +69,22 @@ fn check_guarantee(condition: Condition, finale: Finale, boat: Int, medal: Medal
 fn propose(finale: Finale, boat: Int, medal: Medal) -> List<Condition> {
   require 0 <= boat < finale.size()
 
-  claim every condition in result { condition.can_be_met(boat, finale.size()) }
+  claim every condition in result { condition.can_be_met_in(boat, finale.left) }
   claim if finale.can_win(boat, medal) { not result.is_empty() }
 
   var found = List<Condition>(), risks = List<Risk>()
   for slot in 1..=finale.size() {
     invariant slot == 1 or not found.is_empty()
 
-    here = Risk { slot, cutoffs: finale.cutoffs(boat, slot) }
-    if not is_safe(here.cutoffs, slot, medal) { risks.push(here) }
+    here = Risk(finale, boat, slot, medal)
+    if not is_safe(here.cutoffs, slot, here.rank) { risks.push(here) }
 
     prove not finale.beats(boat, 1, boat, slot) and here.cutoffs[boat] == 0
     proof winning_is_her_best_chance(finale, boat, medal, here)
-    choices = conditions_up_to(here, risks, medal)
+    choices = conditions_up_to(here, risks, finale.left)
     if choices.is_empty() { break }
 
-    found.retain(earlier => not choices.any(choice => asks_no_more(choice, earlier)))
+    found.retain(earlier => not choices.any(choice => asks_no_more(choice, earlier, finale.left)))
     found.extend(choices)
   }
 
@@ -86,44 +92,45 @@ fn propose(finale: Finale, boat: Int, medal: Medal) -> List<Condition> {
 }
 
 // Returns the conditions whose worst place is this slot's. `risks` are those of the slots so far.
-fn conditions_up_to(here: Risk, risks: [Risk], medal: Medal) -> List<Condition> {
+fn conditions_up_to(here: Risk, risks: [Risk], left: PlacesLeft) -> List<Condition> {
   require 1 <= here.slot <= here.cutoffs.size
 
   claim every boat, cutoff in here.cutoffs {
     every condition in result {
-      if cutoff == 0 { condition.can_be_met(boat, here.cutoffs.size) }
+      if cutoff == 0 { condition.can_be_met_in(boat, left) }
     }
   }
 
-  claim if here.is_hopeful_win(medal) and risks.all(risk => risk == here) { not result.is_empty() }
+  claim if here.is_hopeful_win() and risks.all(risk => risk == here) { not result.is_empty() }
 
-  rivals_to_watch(here, medal)
-    .map(rivals => holding_off(here, risks, rivals))
-    .filter(condition => condition.is_possible(here.cutoffs.size))
+  rivals_to_watch(here)
+    .map(rivals => holding_off(here, risks, rivals, left))
+    .filter(condition => condition.is_possible_in(left))
 }
 
 // Returns groups of rivals, such that holding off any one group makes this slot safe. These are
 // all the single rivals who are enough, and one group of the easiest.
-fn rivals_to_watch(risk: Risk, medal: Medal) -> List<List<Int>> {
+fn rivals_to_watch(risk: Risk) -> List<List<Int>> {
   claim every group in result { risk.are_different_threats(group) }
-  claim if risk.is_hopeful_win(medal) {
+  claim if risk.is_hopeful_win() {
     any group in result { risk.can_hold_off(group) }
   }
 
   // Each trial looks at the whole fleet, so their number mustn't grow with it.
-  claim is_safe.calls.size <= 1 + medal.rank
+  claim is_safe.calls.size <= 1 + max(risk.rank, 0)
 
-  if risk.is_safe_without([], medal) { return [[]] }
+  if risk.rank < 1 { return [] }  // The given boats alone take the medal.
+  if risk.is_safe_without([]) { return [[]] }
 
-  // If any `medal.rank` rivals can beat her at once, the hardest can, so one of those has to be
+  // If any `risk.rank` rivals can beat her at once, the hardest can, so one of those has to be
   // held off.
   hardest_first = risk.threats_hardest_first()
   var choices = List<List<Int>>()
-  for rival in hardest_first.first_items(medal.rank) {
-    if risk.is_safe_without([rival], medal) { choices.push([rival]) }
+  for rival in hardest_first.first_items(risk.rank) {
+    if risk.is_safe_without([rival]) { choices.push([rival]) }
   }
 
-  group = easiest_group(risk, hardest_first, medal)
+  group = easiest_group(risk, hardest_first)
   if group.size <= max_rivals or risk.slot == 1 { choices.push_unique(group) }
   choices
 }
@@ -136,61 +143,71 @@ fn Risk.threats_hardest_first(self) -> List<Int> {
 }
 
 // Lets go as many of the hardest as may beat her, which leaves the most room for the rest.
-fn easiest_group(risk: Risk, hardest_first: [Int], medal: Medal) -> List<Int> {
+fn easiest_group(risk: Risk, hardest_first: [Int]) -> List<Int> {
+  require risk.rank >= 1
   proved require risk.are_hardest_first(hardest_first)
 
   claim risk.are_different_threats(result)
-  claim if risk.is_hopeful_win(medal) { risk.can_hold_off(result) }
+  claim if risk.is_hopeful_win() { risk.can_hold_off(result) }
 
-  group = hardest_first[min(medal.rank - 1, hardest_first.size)..]
-  prove if risk.is_hopeful_win(medal) { risk.can_hold_off(group) } by {
-    the_easiest_can_be_held_off(risk, medal, hardest_first, group)
+  group = hardest_first[min(risk.rank - 1, hardest_first.size)..]
+  prove if risk.is_hopeful_win() { risk.can_hold_off(group) } by {
+    the_easiest_can_be_held_off(risk, hardest_first, group)
   }
 
   group
 }
 
-// A rival who has to win is no threat when the boat herself wins.
+// A rival who needs the first slot is no threat when the boat herself has it.
 fn Risk.is_threat(self, rival: Int) -> Bool {
   @cutoffs[rival] > if @slot == 1 { 1 } else { 0 }
 }
 
 // Returns the least gap that holds the rival off. Boats can't share a place, so a lead of 0 is 1.
-fn Risk.gap(self, rival: Int) -> Gap {
-  lead = @cutoffs[rival] + 1 - @slot
+fn Risk.gap(self, rival: Int, left: PlacesLeft) -> Gap {
+  lead = left.place_of(@cutoffs[rival]) + 1 - left.place_of(@slot)
   Gap { rival, lead: if lead == 0 { 1 } else { lead } }
 }
 
-fn Risk.is_safe_without(self, rivals: [Int], medal: Medal) -> Bool {
-  is_safe(hold_off(@cutoffs, @slot, rivals.map(rival => @gap(rival))), @slot, medal)
+fn Risk.is_safe_without(self, rivals: [Int]) -> Bool {
+  var cutoffs = copy @cutoffs
+  for rival in rivals { cutoffs[rival] = 0 }
+  is_safe(cutoffs, @slot, @rank)
 }
 
 // Returns the condition that holds these rivals off here, and at each earlier slot that's a risk.
-fn holding_off(here: Risk, risks: [Risk], rivals: [Int]) -> Condition {
+fn holding_off(here: Risk, risks: [Risk], rivals: [Int], left: PlacesLeft) -> Condition {
   require 1 <= here.slot <= here.cutoffs.size
 
-  claim result.worst_place == here.slot and result.gaps.size == rivals.size
+  claim result.worst_place == left.place_of(here.slot) and result.gaps.size == rivals.size
   claim every at, gap in result.gaps { gap.rival == rivals[at] }
   claim if here.slot == 1 and risks.all(risk => risk == here) and here.can_hold_off(rivals) {
     result.has_room_behind(here.cutoffs.size)
   }
 
-  Condition { worst_place: here.slot, gaps: rivals.map(rival => covering_gap(risks, rival)) }
+  Condition {
+    worst_place: left.place_of(here.slot),
+    gaps: rivals.map(rival => covering_gap(risks, rival, left)),
+  }
 }
 
-// Returns one gap that holds the rival off at all these slots. Discards and tiebreaks can make the
-// gap that's needed differ from slot to slot.
-fn covering_gap(risks: [Risk], rival: Int) -> Gap {
+// Returns one gap that holds the rival off at all these slots. Discards, tiebreaks and given places
+// can make the gap that's needed differ from slot to slot.
+fn covering_gap(risks: [Risk], rival: Int, left: PlacesLeft) -> Gap {
   claim result.rival == rival
   claim any risk in risks { risk.slot != 1 or result.lead == entry(risk.cutoffs, rival) }
 
-  gaps = risks.filter_map(risk => if risk.is_threat(rival) { some(risk.gap(rival)) } else { none })
+  gaps =
+    risks.filter_map(risk => if risk.is_threat(rival) { some(risk.gap(rival, left)) } else { none })
   gaps.max_by(gap => gap.lead) else panic("a rival is only watched if she's a threat")
 }
 
-fn asks_no_more(a: Condition, b: Condition) -> Bool {
-  a.worst_place >= b.worst_place
-    and a.gaps.all(easy => b.gaps.any(hard => hard.rival == easy.rival and hard.lead >= easy.lead))
+// Two gaps come to the same if only given places lie between them.
+fn asks_no_more(a: Condition, b: Condition, left: PlacesLeft) -> Bool {
+  a.worst_place >= b.worst_place and a.gaps.all(easy => {
+    hard = b.gaps.first_where(gap => gap.rival == easy.rival) else return false
+    not left.allows_lead(b.worst_place, hard.lead, easy.lead)
+  })
 }
 
 // A boat that's 3 places ahead of a rival can't be last, so her place may not need stating.
@@ -200,9 +217,9 @@ fn without_needless_place(
   boat: Int,
   medal: Medal,
 ) -> Condition {
-  claim if condition.can_be_met(boat, finale.size()) { result.can_be_met(boat, finale.size()) }
+  claim if condition.can_be_met_in(boat, finale.left) { result.can_be_met_in(boat, finale.left) }
 
   proof orders.lists_each_order_once(finale.size())
-  anywhere = Condition { ..condition, worst_place: finale.size() }
+  anywhere = Condition { ..condition, worst_place: finale.left.last() }
   if anywhere.guarantees(finale, boat, medal) { anywhere } else { condition }
 }

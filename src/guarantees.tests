@@ -1,6 +1,7 @@
 import ./census { Census }
 import ./model
 import ./results_file
+import ./what_if
 
 test "a leader can finish well or stay close to her rival" {
   finale = Finale(results_file.parse("discards 0\nweights 1 2\nA: 1\nB: 6\nC: 20\nD: 21\nE: 22"))
@@ -29,6 +30,33 @@ test "a sailor who needn't win is told of three rivals, but not of four" {
 test "two weak rivals are named, where the one strong rival can't be held off" {
   finale = Finale(results_file.parse("discards 0\nA: 1\nB: 10\nC: 10\nD: 11.5"))
   expect find(finale, 3, :silver).map(condition => condition.gaps.map(gap => gap.rival)) == [[1, 2]]
+}
+
+fn finale_with(results: Str, arguments: [Text]) -> Finale {
+  Finale(what_if.suppose(results_file.parse(results), arguments))
+}
+
+// A in 4th loses to B in 1st, though no open boat is between them.
+test "a gap counts the given boats that are between two open ones" {
+  finale = finale_with("discards 0\nweights 1 2\nA: 1\nB: 6\nC: 20\nD: 21\nE: 22", ["D:2", "E:3"])
+  expect find(finale, 0, :gold) == [
+    Condition { worst_place: 1, gaps: [] },
+    Condition { worst_place: 5, gaps: [Gap { rival: 1, lead: -2 }] },
+  ]
+}
+
+// With 2nd taken, "3rd or better and within 1 place of B" is just one way to be ahead of her.
+test "a gap that's only easier by a given place isn't another condition" {
+  finale = finale_with("discards 0\nA: 1\nB: 1\nC: 20\nD: 21\nE: 22", ["E:2"])
+  expect find(finale, 0, :gold) == [
+    Condition { worst_place: 1, gaps: [] },
+    Condition { worst_place: 5, gaps: [Gap { rival: 1, lead: 1 }] },
+  ]
+}
+
+test "a given boat is held off by a place, and isn't named" {
+  finale = finale_with("discards 0\nA: 1\nB: 20\nC: 20\nD: 20\nE: 2.5", ["E:2"])
+  expect find(finale, 0, :gold) == [Condition { worst_place: 3, gaps: [] }]
 }
 
 // This doesn't call `asks_no_more`, or a slip there would change the code and its judge alike.
@@ -86,6 +114,40 @@ test "the guarantees stand up to every order of ten boats" (seed: u64) {
   }
 }
 
+type LargerFleetSize = Int where 1 <= it <= 10
+
+test "the guarantees stand up to every order that agrees with the given results" (
+  seed: u64,
+  size: LargerFleetSize,
+) {
+  regatta = model.what_if_from(seed, size)
+  finale = Finale(regatta)
+  orders = Census(regatta)
+  left = model.places_left(regatta)
+  for boat, listed in finale.fleet[..finale.size()] {
+    for medal in Medal.all {
+      found = find(finale, boat, medal).map(condition => condition.renumbered(finale.fleet))
+      expect found.is_empty() == (orders.count(listed)[..medal.rank].sum() == 0)
+      expect is_in_reach(finale, boat, medal) == not found.is_empty()
+      for condition in found {
+        met = orders.count_meeting(listed, condition)
+        expect met.sum() > 0 and met[medal.rank..].sum() == 0
+        expect found.count(other => has_every_demand(condition, other)) == 1
+        expect left.has(condition.worst_place)
+        expect condition.gaps.all(gap => regatta.boats[gap.rival].given is none)
+      }
+
+      last_safe = left.last_where(
+        place => orders.count_meeting(listed, Condition {
+          worst_place: place,
+          gaps: [],
+        })[medal.rank..].sum() == 0
+      )
+      expect found.first_where(condition => condition.gaps.is_empty())?.worst_place == last_safe
+    }
+  }
+}
+
 type Cutoff = Int where 0 <= it <= 6
 
 test "every rival who's enough alone is watched, and no group has one to spare" (
@@ -93,18 +155,16 @@ test "every rival who's enough alone is watched, and no group has one to spare" 
   slot: model.FleetSize,
   medal: Medal,
 ) {
-  risk = Risk { slot, cutoffs }
-  groups = rivals_to_watch(risk, medal)
+  risk = Risk { slot, cutoffs, rank: medal.rank }
+  groups = rivals_to_watch(risk)
   for group in groups {
-    expect risk.is_safe_without(group, medal)
+    expect risk.is_safe_without(group)
     for spare in group {
-      expect not risk.is_safe_without(group.filter(rival => rival != spare), medal)
+      expect not risk.is_safe_without(group.filter(rival => rival != spare))
     }
   }
 
-  if not risk.is_safe_without([], medal) {
-    for rival in 0..6 {
-      expect groups.has([rival]) == risk.is_safe_without([rival], medal)
-    }
+  if not risk.is_safe_without([]) {
+    for rival in 0..6 { expect groups.has([rival]) == risk.is_safe_without([rival]) }
   }
 }

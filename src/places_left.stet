@@ -32,6 +32,25 @@ pub fn PlacesLeft.slots_up_to(self, place: Int) -> Int {
   @places.partition_point(each => each <= place)
 }
 
+// True if a boat in `worst_place` or better can lead another by at least `low`, but less than
+// `high`.
+pub fn PlacesLeft.allows_lead(self, worst_place: Int, low: Int, high: Int) -> Bool {
+  if low >= high { return false }
+
+  for own in reverse @places[..@slots_up_to(worst_place)] {
+    in_range = @slots_up_to(own + high - 1) - @slots_up_to(own + low - 1)
+    has_own = low <= 0 < high
+    if in_range > Int(has_own) { return true }
+  }
+
+  false
+}
+
+// True if the slots from this one on are just those in this place or a worse one.
+pub spec fn PlacesLeft.is_first_from(self, slot: Int, place: Int) -> Bool {
+  1 <= slot <= @size() + 1 and every at, each in @places { (each >= place) == (at + 1 >= slot) }
+}
+
 // The open boats' places, if they finish in these slots.
 pub spec fn PlacesLeft.places_for(self, slots: [Int]) -> List<Int> {
   slots.map(slot => entry(@places, slot - 1))

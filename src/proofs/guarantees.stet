@@ -29,16 +29,17 @@ spec fn Risk.can_hold_off(self, rivals: [Int]) -> Bool {
 }
 
 // True if this is the first slot, and a lack of later slots doesn't force too many rivals ahead.
-spec fn Risk.is_hopeful_win(self, medal: Medal) -> Bool {
-  @slot == 1 and every line in @cutoffs {
-    @count_reaching(range_list(0, @cutoffs.size), line) < @cutoffs.size - line + medal.rank
+spec fn Risk.is_hopeful_win(self) -> Bool {
+  @slot == 1 and @rank >= 1 and every line in @cutoffs {
+    @count_reaching(range_list(0, @cutoffs.size), line) < @cutoffs.size - line + @rank
   }
 }
 
 proof fn winning_is_her_best_chance(finale: Finale, boat: Int, medal: Medal, risk: Risk) {
   require 0 <= boat < finale.size(), finale.are_cutoffs(risk.cutoffs, boat, risk.slot)
+  require risk.rank == medal.rank - finale.given_beating(boat, risk.slot)
 
-  claim if risk.slot == 1 and finale.can_win(boat, medal) { risk.is_hopeful_win(medal) }
+  claim if risk.slot == 1 and finale.can_win(boat, medal) { risk.is_hopeful_win() }
 
   size = finale.size()
   fleet = range_list(0, size)
@@ -53,19 +54,19 @@ proof fn winning_is_her_best_chance(finale: Finale, boat: Int, medal: Medal, ris
       }
     }
 
-    prove orders.within_cutoffs(slots, risk.cutoffs) < medal.rank
+    prove orders.within_cutoffs(slots, risk.cutoffs) < risk.rank
     prove every line in risk.cutoffs {
-      risk.count_reaching(fleet, line) < size - line + medal.rank
+      risk.count_reaching(fleet, line) < size - line + risk.rank
     } by {
       orders.line_forces_rivals(slots, risk.cutoffs, line)
     }
   }
 }
 
-proof fn the_easiest_can_be_held_off(risk: Risk, medal: Medal, hardest_first: [Int], group: [Int]) {
-  spec spared = min(medal.rank - 1, hardest_first.size)
+proof fn the_easiest_can_be_held_off(risk: Risk, hardest_first: [Int], group: [Int]) {
+  spec spared = min(risk.rank - 1, hardest_first.size)
 
-  require risk.is_hopeful_win(medal), risk.are_hardest_first(hardest_first)
+  require risk.is_hopeful_win(), risk.are_hardest_first(hardest_first)
   require risk.are_different_threats(group),
     every rival in group { hardest_first[spared..].has(rival) }
 

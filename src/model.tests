@@ -214,3 +214,19 @@ pub fn Outcome.meets(self, boat: Int, condition: Condition) -> Bool {
   @places[boat] <= condition.worst_place
     and condition.gaps.all(gap => @places[gap.rival] >= @places[boat] + gap.lead)
 }
+
+// The open boats that beat a given boat from some places left but not all, with the last such
+// place.
+pub fn threats_to(regatta: Regatta, boat: Int) -> List<(Int, Int)> {
+  rules = regatta.rules
+  left = places_left(regatta)
+  own = score_sheet(rules, regatta.boats[boat], regatta.boats[boat].given?.place else 0)
+  var threats = List<(Int, Int)>()
+  for rival, other in regatta.boats {
+    if other.given is not none { continue }
+    beating = left.filter(place => is_ahead(rules, score_sheet(rules, other, place), own))
+    if beating.size < left.size and beating.last() is some(last) { threats.push((rival, last)) }
+  }
+
+  threats
+}

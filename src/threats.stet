@@ -1,0 +1,34 @@
+// Finds who may yet beat a given boat, who can do no more about it herself.
+import ./finale { Finale, no_slot }
+import ./orders { all_orders, entry }
+
+// An open boat that beats her by finishing in `last_place` or better, but not from every place
+// left.
+pub data Threat { rival: Int, last_place: Int }
+
+pub data Opposition { always_ahead: Size, threats: List<Threat> }
+
+pub spec fn carried_out(threats: [Threat], places: [Int]) -> Int {
+  threats.count(threat => entry(places, threat.rival) <= threat.last_place)
+}
+
+pub fn find(finale: Finale, boat: Int) -> Opposition {
+  require finale.is_given(boat)
+
+  claim every slots in all_orders(finale.size()) {
+    finale.rank(boat, slots)
+      == 1 + result.always_ahead + carried_out(result.threats, finale.left.places_for(slots))
+  }
+
+  claim every threat in result.threats { 0 <= threat.rival < finale.size() }
+
+  size = finale.size()
+  cutoffs = finale.cutoffs(boat, no_slot)
+  rivals = List.filled_by(size, rival => rival)
+  Opposition {
+    always_ahead: finale.given_ahead(boat, no_slot) + rivals.count(rival => cutoffs[rival] == size),
+    threats: rivals
+      .filter(rival => 0 < cutoffs[rival] < size)
+      .map(rival => Threat { rival, last_place: finale.left.place_of(cutoffs[rival]) }),
+  }
+}

@@ -44,7 +44,7 @@ pub spec fn can_reach_podium(finale: Finale, boat: Int) -> Bool {
 
 pub fn find(finale: Finale, work_limit: Int = max_work) -> List<Contender> {
   claim if succeeds {
-    every boat in 0..finale.size() {
+    every boat in 0..finale.fleet.size {
       can_reach_podium(finale, boat) == any contender in result { contender.boat == boat }
     }
   }
@@ -56,15 +56,26 @@ pub fn find(finale: Finale, work_limit: Int = max_work) -> List<Contender> {
   claim if succeeds { result.all_distinct(contender => contender.boat) }
 
   // Only a boat that can reach the podium counts toward the limit.
-  spec contending = range_list(0, finale.size()).count(boat => can_reach_podium(finale, boat))
-  claim succeeds == (finale.size().power(3) * contending <= work_limit)
+  spec contending = range_list(0, finale.fleet.size).count(boat => can_reach_podium(finale, boat))
+  claim succeeds == (finale.fleet.size.power(3) * contending <= work_limit)
 
-  size = finale.size()
+  size = finale.fleet.size
   fleet = List.filled_by(size, boat => boat)
-  in_reach = fleet.filter(boat => guarantees.is_in_reach(finale, boat, :bronze))
+  in_reach = fleet.filter(boat => is_in_contention(finale, boat))
   prove fleet == range_list(0, size)
   prove in_reach.size == contending
   if size.pow(3) * in_reach.size > work_limit { fail TooLarge.open_race(size, in_reach.size) }
 
   in_reach.map(boat => Contender { boat, tally: counting.tally_boat(finale, boat) })
+}
+
+// Counting a given boat's orders is no more work than counting one of an open boat's slots.
+fn is_in_contention(finale: Finale, boat: Int) -> Bool {
+  claim result == can_reach_podium(finale, boat)
+
+  if finale.is_given(boat) {
+    not counting.tally_boat(finale, boat).count_or_better(:bronze).is_zero()
+  } else {
+    guarantees.is_in_reach(finale, boat, :bronze)
+  }
 }

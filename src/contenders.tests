@@ -1,5 +1,6 @@
 import ./model
 import ./results_file
+import ./what_if
 
 fn level_fleet(boats: Int, sailed: Int) -> Regatta {
   lines = List.filled_by(boats, number => "B{number}:{" 1".repeat(sailed)}")
@@ -10,12 +11,13 @@ test "the contenders are the boats that some order puts on the podium" (
   seed: u64,
   size: model.FleetSize,
 ) {
-  regatta = model.regatta_from(seed, size)
+  regatta = each(model.regatta_from(seed, size), model.what_if_from(seed, size))
   outcomes = model.all_outcomes(regatta)
   expected = List
     .filled_by(size, boat => boat)
     .filter(boat => outcomes.any(outcome => outcome.ranks[boat] <= 3))
-  expect find(Finale(regatta)).map(contender => contender.boat) == expected
+  finale = Finale(regatta)
+  expect find(finale).map(contender => finale.fleet[contender.boat]).sorted() == expected
 }
 
 test "a boat that needs two rivals both to finish last isn't a contender" {
@@ -32,6 +34,16 @@ test "too much counting is refused, and nobody is left out to make it fit" {
 test "a boat that can't reach the podium doesn't make a regatta too large" {
   finale = Finale(results_file.parse("discards 0\nA: 1\nB: 2\nC: 10\nD: 10\nE: 13.5"))
   expect find(finale, work_limit: 500).size == 4
+  expect find(finale, work_limit: 499) fails :open_race(5, 4)
+}
+
+test "a given result can bring a boat into contention, and the limit counts her" {
+  regatta = results_file.parse("discards 0\nA: 1\nB: 2\nC: 3\nD: 20\nE: 20")
+  expect find(Finale(regatta), work_limit: 375).size == 3
+
+  finale = Finale(what_if.suppose(regatta, ["A:DSQ=40", "B:1"]))
+  expect find(finale, work_limit: 500).map(contender => finale.fleet[contender.boat])
+    == [2, 3, 4, 1]
   expect find(finale, work_limit: 499) fails :open_race(5, 4)
 }
 

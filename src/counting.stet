@@ -21,6 +21,14 @@ pub fn Tally.count(self, medal: Medal) -> Integer {
   }
 }
 
+pub fn Tally.count_or_better(self, medal: Medal) -> Integer {
+  match medal {
+    :gold => @gold
+    :silver => @gold.add(@silver)
+    :bronze => @gold.add(@silver).add(@bronze)
+  }
+}
+
 pub fn Tally.total(self) -> Integer { @gold.add(@silver).add(@bronze).add(@no_medal) }
 
 fn Tally.plus(self, other: Tally) -> Tally {

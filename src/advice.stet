@@ -3,7 +3,9 @@ import unicode
 import ./conditions { Condition, Gap }
 import ./finale { Medal }
 import ./outlook { Goal }
+import ./places_left { PlacesLeft }
 import ./regatta { Boat }
+import ./threats { Threat }
 
 table goal_name(medal: Medal) -> Str {
   :gold   => "Gold"
@@ -11,17 +13,27 @@ table goal_name(medal: Medal) -> Str {
   :bronze => "A medal"
 }
 
-pub fn guarantee_lines(boats: [Boat], goals: [Goal]) -> Text {
+pub fn guarantee_lines(boats: [Boat], left: PlacesLeft, threats: [Threat], goals: [Goal]) -> Text {
   var text = ""
+  if goals.any(goal => goal.verdict is :in_doubt(_)) {
+    text += "These may yet beat her:\n"
+    for threat in threats {
+      text += "  {boats[threat.rival].name}, by finishing {place_or_better(threat.last_place)}\n"
+    }
+  }
+
   for goal in goals {
     name = goal_name(goal.medal)
     match goal.verdict {
       :certain => return text + "{name} is guaranteed by finishing, in any place.\n"
+      :secured => return text + "{name} is guaranteed by this result.\n"
+      :in_doubt(most) => text += "{name} is guaranteed if {at_most_of_them(most)}.\n"
       :out_of_reach => text += "{name} is out of reach.\n"
       :guaranteed_by(ways) => {
         text += "{name} is guaranteed by:\n"
         for at, condition in ways {
-          text += "  {if at == 0 { "  " } else { "or" }} finishing {describe(boats, condition)}\n"
+          demands = describe(boats, left.last(), condition)
+          text += "  {if at == 0 { "  " } else { "or" }} finishing {demands}\n"
         }
       }
     }
@@ -30,9 +42,17 @@ pub fn guarantee_lines(boats: [Boat], goals: [Goal]) -> Text {
   text
 }
 
-fn describe(boats: [Boat], condition: Condition) -> Text {
+fn at_most_of_them(most: Int) -> Text {
+  match most {
+    0 => "none of them does"
+    1 => "at most 1 of them does"
+    else => "at most {most} of them do"
+  }
+}
+
+fn describe(boats: [Boat], last_place: Int, condition: Condition) -> Text {
   var parts = condition.gaps.map(gap => describe_gap(gap, as_one_name(boats[gap.rival].name)))
-  if condition.worst_place < boats.size { parts.insert(0, place_or_better(condition.worst_place)) }
+  if condition.worst_place < last_place { parts.insert(0, place_or_better(condition.worst_place)) }
   last = parts.pop() else panic("a condition asks for something")
   if parts.is_empty() { last } else { "{parts.join(", ")} and {last}" }
 }

@@ -2,6 +2,7 @@
 // program's promises, and each is about the results and the event's rules.
 import ./conditions { Condition }
 import ./contenders { Contender }
+import ./counted_orders { is_open, orders_of }
 import ./counting { Tally }
 import ./finale { Finale, Medal }
 import ./guarantees
@@ -9,12 +10,27 @@ import ./orders { all_orders, factorial }
 import ./racing_rules { rank }
 import ./regatta { Regatta }
 import ./scoring { Points }
+import ./threats { Threat }
 
 // What a sailor is told about winning a medal or a better one.
-pub type Verdict = certain | out_of_reach | guaranteed_by(List<Condition>)
+pub type Verdict =
+  | out_of_reach
+  | certain                         // An open boat has it from any place,
+  | guaranteed_by(List<Condition>)  // or by meeting one of these.
+  | secured                         // A given boat has it by her result,
+  | in_doubt(most_threats: Int)     // or if no more of her threats than this beat her.
+
 pub data Goal { medal: Medal, verdict: Verdict }
 
-pub data Outlook { boat: Int, name: Text, points: Points, tally: Tally, goals: List<Goal> }
+// Boats and rivals here are indexes into the regatta's list. Only a given boat has threats.
+pub data Outlook {
+  boat: Int,
+  name: Text,
+  points: Points,
+  tally: Tally,
+  threats: List<Threat>,
+  goals: List<Goal>,
+}
 
 pub fn for_contenders(regatta: Regatta) -> List<Outlook> {
   spec size = regatta.boats.size
@@ -42,8 +58,8 @@ pub fn for_contenders(regatta: Regatta) -> List<Outlook> {
   claim if size <= 316 and regatta.rules.sailed.size < 250 { succeeds }
 
   finale = contenders.prepare_finale(regatta)
-  prove every boat in 0..size {
-    contenders.can_reach_podium(finale, boat) == is_contender(regatta, boat)
+  prove every boat, listed in finale.fleet {
+    contenders.can_reach_podium(finale, boat) == is_contender(regatta, listed)
   }
 
   prove range_list(0, size).count(boat => contenders.can_reach_podium(finale, boat)) == contending
@@ -52,14 +68,14 @@ pub fn for_contenders(regatta: Regatta) -> List<Outlook> {
 }
 
 spec fn is_contender(regatta: Regatta, boat: Int) -> Bool {
-  any places in all_orders(regatta.boats.size) { rank(regatta, boat, places) <= 3 }
+  any places in orders_of(regatta) { rank(regatta, boat, places) <= 3 }
 }
 
 pub spec fn Outlook.is_true(self, regatta: Regatta) -> Bool {
   @has_own_name_and_points(regatta)
     and are_exact_counts(@tally, regatta, @boat)
     and @goals.map(goal => goal.medal) == [Medal.gold, :silver, :bronze]
-    and every goal in @goals { goal.is_true(regatta, @boat) }
+    and every goal in @goals { goal.is_true(regatta, @boat, @threats) }
 }
 
 spec fn Outlook.has_own_name_and_points(self, regatta: Regatta) -> Bool {
@@ -74,55 +90,92 @@ spec fn are_exact_counts(tally: Tally, regatta: Regatta, boat: Int) -> Bool {
     and tally.silver.value() == all.count(places => rank(regatta, boat, places) == 2)
     and tally.bronze.value() == all.count(places => rank(regatta, boat, places) == 3)
     and tally.no_medal.value() == all.count(places => rank(regatta, boat, places) > 3)
-    and tally.exact_total() == factorial(regatta.boats.size)
+    and tally.exact_total() == factorial(counted_orders.open_boats(regatta).size)
 }
 
-spec fn Goal.is_true(self, regatta: Regatta, boat: Int) -> Bool {
-  all = all_orders(regatta.boats.size)
+spec fn Goal.is_true(self, regatta: Regatta, boat: Int, her_threats: [Threat]) -> Bool {
+  all = orders_of(regatta)
+  always = every places in all { rank(regatta, boat, places) <= @medal.rank }
+  ever = any places in all { rank(regatta, boat, places) <= @medal.rank }
   match @verdict {
-    :certain => every places in all { rank(regatta, boat, places) <= @medal.rank }
-    :out_of_reach => every places in all { rank(regatta, boat, places) > @medal.rank }
-    :guaranteed_by(ways) => not ways.is_empty() and every way in ways {
-      way.can_be_met(boat, regatta.boats.size) and every places in all {
-        if way.is_met(boat, places) { rank(regatta, boat, places) <= @medal.rank }
-      }
+    :out_of_reach => not ever
+    :certain => is_open(regatta, boat) and always
+    :guaranteed_by(ways) => is_open(regatta, boat)
+      and not ways.is_empty()
+      and every way in ways { is_guarantee(way, regatta, boat, @medal) }
+    :secured => not is_open(regatta, boat) and always
+    :in_doubt(most) => not is_open(regatta, boat) and ever and not always and every places in all {
+      (rank(regatta, boat, places) <= @medal.rank)
+        == (threats.carried_out(her_threats, places) <= most)
     }
   }
 }
 
-fn outlook_of(regatta: Regatta, finale: Finale, contender: Contender) -> Outlook {
-  require 0 <= contender.boat < finale.size()
-  proved require finale.follows_rules(regatta), contender.tally.is_exact(finale, contender.boat)
-
-  claim result.boat == contender.boat and result.is_true(regatta)
-
-  proof counts_follow_rules(contender.tally, regatta, finale, contender.boat)
-  boat = regatta.boats[contender.boat]
-  Outlook {
-    boat: contender.boat,
-    name: boat.name,
-    points: scoring.points_so_far(regatta.rules, boat),
-    tally: contender.tally,
-    goals: Medal.all.map(medal => goal_of(finale, contender.boat, medal)),
+spec fn is_guarantee(way: Condition, regatta: Regatta, boat: Int, medal: Medal) -> Bool {
+  all = orders_of(regatta)
+  all.any(places => way.is_met(boat, places)) and every places in all {
+    if way.is_met(boat, places) { rank(regatta, boat, places) <= medal.rank }
   }
 }
 
-fn goal_of(finale: Finale, boat: Int, medal: Medal) -> Goal {
+fn outlook_of(regatta: Regatta, finale: Finale, contender: Contender) -> Outlook {
+  require 0 <= contender.boat < finale.fleet.size
+  proved require finale.follows_rules(regatta), contender.tally.is_exact(finale, contender.boat)
+
+  claim result.boat == finale.fleet[contender.boat] and result.is_true(regatta)
+
+  listed = finale.fleet[contender.boat]
+  boat = regatta.boats[listed]
+  var outlook = Outlook {
+    boat: listed,
+    name: boat.name,
+    points: scoring.points_so_far(regatta.rules, boat),
+    tally: contender.tally,
+    threats: [],
+    goals: [],
+  }
+
+  if finale.is_given(contender.boat) {
+    against = threats.find(finale, contender.boat)
+    outlook.threats =
+      against.threats.map(threat => Threat { ..threat, rival: finale.fleet[threat.rival] })
+    outlook.goals = Medal.all.map(medal => given_goal(contender.tally, against.always_ahead, medal))
+  } else {
+    outlook.goals = Medal.all.map(medal => open_goal(finale, contender.boat, medal))
+  }
+
+  outlook
+}
+
+fn open_goal(finale: Finale, boat: Int, medal: Medal) -> Goal {
   require 0 <= boat < finale.size()
 
   claim result.medal == medal
   claim every regatta: Regatta {
-    if finale.follows_rules(regatta) { result.is_true(regatta, boat) }
+    if finale.follows_rules(regatta) { result.is_true(regatta, finale.fleet[boat], []) }
   }
 
   proof orders.lists_each_order_once(finale.size())
   found = guarantees.find(finale, boat, medal)
   verdict: Verdict = if found.is_empty() {
     :out_of_reach
-  } else if found.has(Condition { worst_place: finale.size(), gaps: [] }) {
+  } else if found.has(Condition { worst_place: finale.left.last(), gaps: [] }) {
     :certain
   } else {
-    :guaranteed_by(found)
+    :guaranteed_by(found.map(way => way.renumbered(finale.fleet)))
+  }
+
+  Goal { medal, verdict }
+}
+
+fn given_goal(tally: Tally, always_ahead: Size, medal: Medal) -> Goal {
+  wins = tally.count_or_better(medal)
+  verdict: Verdict = if wins.is_zero() {
+    :out_of_reach
+  } else if wins.compare(tally.total()) == 0 {
+    :secured
+  } else {
+    :in_doubt(medal.rank - 1 - always_ahead)
   }
 
   Goal { medal, verdict }

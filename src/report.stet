@@ -5,16 +5,19 @@ import ./advice
 import ./counting { Tally }
 import ./finale { Medal }
 import ./outlook { Outlook }
+import ./places_left { PlacesLeft }
 import ./regatta { Regatta, Rules }
 
 const result_names: List<Text> = ["Gold", "Silver", "Bronze", "No medal"]
 
 pub fn overview(regatta: Regatta) -> Text {
-  leaders_first = outlook.for_contenders(regatta).sorted_by(sailor => sailor.points)
+  leaders_first = outlook.for_contenders(regatta).sorted_by(sailor => (sailor.points, sailor.boat))
+  left = PlacesLeft(regatta)
 
   var sections: List<Text> = [heading(regatta), share_table(regatta, leaders_first)]
   for sailor in leaders_first {
-    details = count_table(sailor.tally) + advice.guarantee_lines(regatta.boats, sailor.goals)
+    details = count_table(sailor.tally)
+      + advice.guarantee_lines(regatta.boats, left, sailor.threats, sailor.goals)
     sections.push("{sailor.name}\n{indent(details)}")
   }
 

@@ -1,4 +1,4 @@
-// medals [FILE]
+// medals [--if NAME:RESULT]... [FILE]
 //
 // Reads a regatta's results and rules, and prints who needs what in the last race.
 import cli
@@ -6,13 +6,18 @@ import io
 import system
 import ./report
 import ./results_file
+import ./what_if
 
 // Counts the last-race finishes that give each sailor a medal, and says what guarantees one.
 data Options {
   file: cli.FileOrDash?,  // the results and the event's rules, or standard input
+
+  // suppose a boat's result in the finale: a place (3), a code (OCS, DNF=21, RDG=2.5) or a place
+  // with other points (3/SCP=5). Give it once for each such boat
+  given: List<cli.AnyText>,
 }
 
-Options is cli.Cli { file as "FILE" }
+Options is cli.Cli { file as "FILE", given as "--if NAME:RESULT" }
 
 table Failure  | exit_code: u8 {
   mistake      | 1
@@ -30,9 +35,13 @@ fn run(options: Options) {
 
   text = input.utf8()
     else fail Stopped { failure: :mistake, message: "the results aren't UTF-8 text" }
-  regatta = results_file.parse(text) catch e {
+  sailed = results_file.parse(text) catch e {
     line = e.line_number.map(number => "line {number}: ") else ""
     fail Stopped { failure: :mistake, message: line + e.message }
+  }
+
+  regatta = what_if.suppose(sailed, options.given.map(argument => argument.text())) catch e {
+    fail Stopped { failure: :bad_argument, message: "--if {e.argument}: {e.message}" }
   }
 
   output = report.overview(regatta) catch e {

@@ -516,6 +516,282 @@ test "boats are left out only if the file and the report say so, and nothing els
   })
 }
 
+const four_finalists = "entries 24\nfinalists 4\ndiscards 0\nweights 1 1 2\nkeep finale\n"
+  + "tiebreaks finale\nAna: 1 1\nBo: 2 4\nCy: 4 6\nDi: 9 8\n"
+
+test "the leader may stay ashore" with scenarios {
+  input = "discards 1\nAna: 1 1 1\nBo: 2 3 2\nCy: 3 2 3\n"
+  expected = """
+    Boats: 3. Finishing orders: 2.
+    Races sailed: 3. Discards: 1. The finale counts x1 and can be discarded.
+    Ties: best-scores, then latest-scores, then the medal is shared.
+    All of this report supposes these results in the finale:
+      Ana: DNC=4
+    Every other boat is taken to finish, with no penalty, redress or dead heat.
+    A share is a fraction of the orders, and not a forecast.
+    Each condition is enough by itself, and there may be other ways.
+    "Within 2 places of" a rival means at most 2 behind, or anywhere ahead.
+
+    Sailor  Points  Gold  Silver  Bronze  No medal
+    Ana          2  100%      0%      0%        0%
+    Bo           4    0%   50.0%   50.0%        0%
+    Cy           5    0%   50.0%   50.0%        0%
+
+    Ana
+      Gold        2
+      Silver      0
+      Bronze      0
+      No medal    0
+      All orders  2
+      Gold is guaranteed by this result.
+
+    Bo
+      Gold        0
+      Silver      1
+      Bronze      1
+      No medal    0
+      All orders  2
+      Gold is out of reach.
+      Silver or better is guaranteed by:
+           finishing 1st
+      A medal is guaranteed by finishing, in any place.
+
+    Cy
+      Gold        0
+      Silver      1
+      Bronze      1
+      No medal    0
+      All orders  2
+      Gold is out of reach.
+      Silver or better is guaranteed by:
+           finishing 1st
+      A medal is guaranteed by finishing, in any place.
+
+    """
+  with_tool(() => {
+    expect run_command("--if Ana:DNC", input: input) == CommandResult { stdout: expected }
+  })
+}
+
+test "given results are weighted, and scored by the boats listed" with scenarios {
+  input = four_finalists
+  expected = """
+    Boats: 4. Finishing orders: 2.
+    20 other entries don't sail the finale, and can't win a medal.
+    Races sailed: 2. Discards: 0. The finale counts x2 and can't be discarded.
+    Ties: finale, then the medal is shared.
+    All of this report supposes these results in the finale:
+      Ana: OCS=5
+      Di: 2
+    Every other boat is taken to finish, with no penalty, redress or dead heat.
+    A share is a fraction of the orders, and not a forecast.
+    Each condition is enough by itself, and there may be other ways.
+    "Within 2 places of" a rival means at most 2 behind, or anywhere ahead.
+
+    Sailor  Points   Gold  Silver  Bronze  No medal
+    Ana          2     0%   50.0%   50.0%        0%
+    Bo           6  50.0%   50.0%      0%        0%
+    Cy          10  50.0%      0%   50.0%        0%
+    1 other boat can't reach the podium.
+
+    Ana
+      Gold        0
+      Silver      1
+      Bronze      1
+      No medal    0
+      All orders  2
+      These may yet beat her:
+        Cy, by finishing 1st
+      Gold is out of reach.
+      Silver or better is guaranteed if none of them does.
+      A medal is guaranteed by this result.
+
+    Bo
+      Gold        1
+      Silver      1
+      Bronze      0
+      No medal    0
+      All orders  2
+      Gold is guaranteed by:
+           finishing 1st
+      Silver or better is guaranteed by finishing, in any place.
+
+    Cy
+      Gold        1
+      Silver      0
+      Bronze      1
+      No medal    0
+      All orders  2
+      Gold is guaranteed by:
+           finishing 1st
+      Silver or better is guaranteed by:
+           finishing 1st
+      A medal is guaranteed by finishing, in any place.
+
+    """
+  with_tool(() => {
+    expect run_command("--if di:2 --if 'Ana: ocs'", input: input)
+      == CommandResult { stdout: expected }
+  })
+}
+
+test "a given result puts outsiders on the podium" with scenarios {
+  input = "entries 12\nfinalists 5\ndiscards 0\nAna: 1\nBo: 2\nCy: 3\nDi: 9\nEd: 9\n"
+  expected = """
+    Boats: 5. Finishing orders: 2.
+    7 other entries don't sail the finale, and can't win a medal.
+    Races sailed: 1. Discards: 0. The finale counts x1 and can't be discarded.
+    Ties: best-scores, then latest-scores, then the medal is shared.
+    All of this report supposes these results in the finale:
+      Ana: 1
+      Bo: 3
+      Cy: DSQ=13
+    Every other boat is taken to finish, with no penalty, redress or dead heat.
+    A share is a fraction of the orders, and not a forecast.
+    Each condition is enough by itself, and there may be other ways.
+    "Within 2 places of" a rival means at most 2 behind, or anywhere ahead.
+
+    Sailor  Points  Gold  Silver  Bronze  No medal
+    Ana          1  100%      0%      0%        0%
+    Bo           2    0%    100%      0%        0%
+    Di           9    0%      0%   50.0%     50.0%
+    Ed           9    0%      0%   50.0%     50.0%
+    1 other boat can't reach the podium.
+
+    Ana
+      Gold        2
+      Silver      0
+      Bronze      0
+      No medal    0
+      All orders  2
+      Gold is guaranteed by this result.
+
+    Bo
+      Gold        0
+      Silver      2
+      Bronze      0
+      No medal    0
+      All orders  2
+      Gold is out of reach.
+      Silver or better is guaranteed by this result.
+
+    Di
+      Gold        0
+      Silver      0
+      Bronze      1
+      No medal    1
+      All orders  2
+      Gold is out of reach.
+      Silver or better is out of reach.
+      A medal is guaranteed by:
+           finishing 2nd or better
+
+    Ed
+      Gold        0
+      Silver      0
+      Bronze      1
+      No medal    1
+      All orders  2
+      Gold is out of reach.
+      Silver or better is out of reach.
+      A medal is guaranteed by:
+           finishing 2nd or better
+
+    """
+  with_tool(() => {
+    expect run_command("--if Cy:DSQ=13 --if Ana:1 --if Bo:3", input: input)
+      == CommandResult { stdout: expected }
+  })
+}
+
+test "one open boat has one order" with scenarios {
+  input = "discards 1\ntiebreaks finale\nAna: 1 1\nBo: 2 4\nCy: 4 2\nDi: 3 3\nEd: 5 5\n"
+  expected = """
+    Boats: 5. Finishing orders: 1.
+    Races sailed: 2. Discards: 1. The finale counts x1 and can be discarded.
+    Ties: finale, then the medal is shared.
+    All of this report supposes these results in the finale:
+      Ana: DNE=6
+      Bo: DNF=6
+      Cy: 1/SCP=4
+      Di: 2/RDG=2.5
+    Every other boat is taken to finish, with no penalty, redress or dead heat.
+    A share is a fraction of the orders, and not a forecast.
+    Each condition is enough by itself, and there may be other ways.
+    "Within 2 places of" a rival means at most 2 behind, or anywhere ahead.
+
+    Sailor  Points  Gold  Silver  Bronze  No medal
+    Bo           2    0%      0%    100%        0%
+    Cy           2    0%    100%      0%        0%
+    Di           3  100%      0%      0%        0%
+    2 other boats can't reach the podium.
+
+    Bo
+      Gold        0
+      Silver      0
+      Bronze      1
+      No medal    0
+      All orders  1
+      Gold is out of reach.
+      Silver or better is out of reach.
+      A medal is guaranteed by this result.
+
+    Cy
+      Gold        0
+      Silver      1
+      Bronze      0
+      No medal    0
+      All orders  1
+      Gold is out of reach.
+      Silver or better is guaranteed by this result.
+
+    Di
+      Gold        1
+      Silver      0
+      Bronze      0
+      No medal    0
+      All orders  1
+      Gold is guaranteed by this result.
+
+    """
+  with_tool(() => {
+    expect run_command("--if Ana:DNE --if Bo:DNF --if Cy:1/SCP=4 --if Di:2/RDG=2.5", input: input)
+      == CommandResult { stdout: expected }
+  })
+}
+
+test "the sample medal race's leader is in doubt once she's OCS" with scenarios {
+  expected = """
+    All orders  362,880
+      These may yet beat her:
+        Bruno, by finishing 8th or better
+        Chloé, by finishing 5th or better
+        Dev, by finishing 3rd or better
+      Gold is guaranteed if none of them does.
+      Silver or better is guaranteed if at most 1 of them does.
+      A medal is guaranteed if at most 2 of them do.
+
+    Bruno
+    """
+  with_tool(() => {
+    expect run_command("--if Ana:OCS", input: medal_race).stdout.contains(expected)
+  })
+}
+
+test "a wrong --if is named, and gets no report" with scenarios {
+  (arguments, message) = each(
+    ("--if Ana:DNF --if Bo:4", "Bo:4: the places run from 1 to 3"),
+    ("--if Ana:2 --if Bo:2/SCP=4", "Bo:2/SCP=4: place 2 is given twice"),
+    ("--if Zoe:1", "Zoe:1: no boat has that name"),
+    ("--if -Zoe:1", "-Zoe:1: no boat has that name"),
+    ("--if Bo:SCP=5", "Bo:SCP=5: expected a result such as 3, OCS, DNF=21, RDG=2.5 or 3/SCP=5"),
+  )
+  with_tool(() => {
+    expect run_command(arguments, input: four_finalists)
+      == CommandResult { exit_code: 2, stderr: "medals: --if {message}\n" }
+  })
+}
+
 test "each failure has its exit code, and prints no report" with scenarios {
   crowd = "discards 0\n" + List.filled_by(1001, number => "B{number}: 1\n").join("")
   with_tool(() => {

@@ -6,7 +6,8 @@ import ./counting { Tally }
 import ./finale { Medal }
 import ./outlook { Outlook }
 import ./places_left { PlacesLeft }
-import ./regatta { Regatta, Rules }
+import ./regatta { Boat, Regatta, Rules }
+import ./what_if
 
 const result_names: List<Text> = ["Gold", "Silver", "Bronze", "No medal"]
 
@@ -14,7 +15,7 @@ pub fn overview(regatta: Regatta) -> Text {
   leaders_first = outlook.for_contenders(regatta).sorted_by(sailor => (sailor.points, sailor.boat))
   left = PlacesLeft(regatta)
 
-  var sections: List<Text> = [heading(regatta), share_table(regatta, leaders_first)]
+  var sections: List<Text> = [heading(regatta, left), share_table(regatta, leaders_first)]
   for sailor in leaders_first {
     details = count_table(sailor.tally)
       + advice.guarantee_lines(regatta.boats, left, sailor.threats, sailor.goals)
@@ -24,11 +25,11 @@ pub fn overview(regatta: Regatta) -> Text {
   sections.join("\n")
 }
 
-fn heading(regatta: Regatta) -> Text {
+fn heading(regatta: Regatta, left: PlacesLeft) -> Text {
   """
-    {describe_fleet(regatta)}
+    {describe_fleet(regatta, left)}
     {describe_rules(regatta.rules)}
-    Every boat is taken to finish, with no penalty, redress or dead heat.
+    {describe_supposed(regatta.boats)}
     A share is a fraction of the orders, and not a forecast.
     Each condition is enough by itself, and there may be other ways.
     "Within 2 places of" a rival means at most 2 behind, or anywhere ahead.
@@ -36,9 +37,9 @@ fn heading(regatta: Regatta) -> Text {
     """
 }
 
-fn describe_fleet(regatta: Regatta) -> Text {
+fn describe_fleet(regatta: Regatta, left: PlacesLeft) -> Text {
   var orders = Integer.from_int(1)
-  for place in 1..=regatta.boats.size { orders = orders.mul_int(place) }
+  for slot in 1..=left.size() { orders = orders.mul_int(slot) }
 
   sailing = "Boats: {regatta.boats.size}. Finishing orders: {orders.decimal().with_commas()}."
   if regatta.other_entries == 0 { return sailing }
@@ -54,6 +55,13 @@ fn describe_rules(rules: Rules) -> Text {
     Races sailed: {rules.sailed.size}. Discards: {rules.discards}. The finale counts x{weight} and {can} be discarded.
     Ties: {ties}.
     """
+}
+
+fn describe_supposed(boats: [Boat]) -> Text {
+  finishes = "is taken to finish, with no penalty, redress or dead heat."
+  given = boats.filter_map(boat => "  {boat.name}: {what_if.result_text(try boat.given)}\n")
+  if given.is_empty() { return "Every boat {finishes}" }
+  "All of this report supposes these results in the finale:\n{given.join("")}Every other boat {finishes}"
 }
 
 fn share_table(regatta: Regatta, listed: [Outlook]) -> Text {

@@ -68,3 +68,14 @@ fn parse_code(place: Int?, word: Str, penalty: RacePoints) -> Given? {
   score = results_file.score_for_code(code, digits, penalty) catch _ { return none }
   Given { place, code, score }
 }
+
+// Writes a result as an argument would give it, with a code's points spelled out.
+pub fn result_text(given: Given) -> Text {
+  var parts = List<Text>()
+  if given.place is some(place) { parts.push("{place}") }
+  if given.code is some(code) {
+    parts.push("{code}={given.score.points.text().without_trailing_zeros()}")
+  }
+
+  parts.join("/")
+}

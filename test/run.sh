@@ -22,6 +22,9 @@ printf 'discards 0\nAnn: 1\nBo: 2.5\nCy: 9\n' > in
 expect_exit 0 "$PROGRAM" in
 expect_text out 'Ann          1  83.3%   16.7%'
 
+expect_exit 0 "$PROGRAM" --if 'ann: 3/scp=4' in
+expect_text out '  Ann: 3/SCP=4'
+
 expect_exit 2 "$PROGRAM" missing
 expect_text err 'no such file or folder'
 
@@ -32,3 +35,4 @@ fi
 
 expect_exit 0 "$PROGRAM" --help
 expect_text out usage
+expect_text out '--if NAME:RESULT'

@@ -1,5 +1,6 @@
 // These tests run the real main on a simulated machine.
 import random
+import shlex
 import server/scenarios { CommandResult, run_command, start_command }
 import ./model
 import ./read_back
@@ -194,7 +195,9 @@ const names: List<Text> = [
 
 fn expect_true_output(take regatta: Regatta) {
   for at, edit boat in regatta.boats { boat.name = names[at] }
-  ran = run_command("", input: model.results_text(regatta))
+  arguments =
+    regatta.boats.filter_map(boat => "--if={boat.name}:{model.result_text(try boat.given)}")
+  ran = run_command(shlex.join(arguments), input: model.results_text(regatta))
   expect ran.exit_code == 0 and ran.stderr == ""
   read_back.expect_true_report(ran.stdout, regatta)
 }
@@ -208,6 +211,11 @@ test "a close regatta's report is true when it's read back" (seed: u64, size: Na
 
 test "a ten-boat series' report is true when it's read back" (seed: u64) with scenarios {
   with_tool(() => expect_true_output(model.series_from(seed, 10)))
+}
+
+test "a report with given results is true when it's read back" (seed: u64, size: NamedFleetSize)
+    with scenarios {
+  with_tool(() => expect_true_output(model.what_if_from(seed, size)))
 }
 
 const four_leaders = "discards 0\nAna: 1\nBo: 5\nCy: 6\nDi: 7\n"

@@ -124,6 +124,15 @@ pub fn results_text(regatta: Regatta) -> Text {
   text
 }
 
+pub fn result_text(given: Given) -> Text {
+  points = F64(given.score.points.units) / 10.0
+  match (given.place, given.code) {
+    (some(place), some(code)) => "{place}/{code}={points}"
+    (none, some(code)) => "{code}={points}"
+    (_, none) => "{points}"
+  }
+}
+
 pub fn word_for(tiebreak: Tiebreak) -> Text { tiebreak.name.replace("_", "-") }
 
 pub data Sheet { place: Int? = none, all: List<Int>, counted: List<Int> }
@@ -195,7 +204,7 @@ pub fn all_outcomes(regatta: Regatta) -> List<Outcome> {
   permutations(places_left(regatta)).map(left => outcome_of(regatta, hand_out(regatta, left)))
 }
 
-fn hand_out(regatta: Regatta, take left: List<Int>) -> List<Int> {
+pub fn hand_out(regatta: Regatta, take left: List<Int>) -> List<Int> {
   regatta.boats.map(boat => if boat.given is some(given) {
     given.place else 0
   } else {

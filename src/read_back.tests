@@ -26,7 +26,11 @@ pub fn expect_true_report(report: Str, regatta: Regatta) {
     lines = sections[2 + at]
     expect lines[0] == sailor.name
     expect_counts(lines[1..6], sailor.counts)
-    expect_advice(lines[6..], sailor, orders, names)
+    if regatta.boats[sailor.boat].given is none {
+      expect_advice(lines[6..], sailor, orders, regatta)
+    } else {
+      expect lines[6..].join("\n") == given_advice(sailor, regatta).join("\n")
+    }
   }
 }
 
@@ -44,7 +48,21 @@ fn expect_heading(lines: [Str], regatta: Regatta, total: Int) {
 
   ties = rules.tiebreaks.map(tiebreak => "{model.word_for(tiebreak)}, then ").join("")
   expect rest[1] == "Ties: {ties}the medal is shared."
-  expect rest[4] == "Each condition is enough by itself, and there may be other ways."
+
+  supposed = supposed_lines(regatta)
+  expect rest[2..2 + supposed.size].join("\n") == supposed.join("\n")
+  expect rest[3 + supposed.size]
+    == "Each condition is enough by itself, and there may be other ways."
+}
+
+fn supposed_lines(regatta: Regatta) -> List<Text> {
+  var lines = regatta.boats.filter_map(boat => "  {boat.name}: {model.result_text(try boat.given)}")
+  if lines.is_empty() {
+    return ["Every boat is taken to finish, with no penalty, redress or dead heat."]
+  }
+
+  lines.insert(0, "All of this report supposes these results in the finale:")
+  lines + ["Every other boat is taken to finish, with no penalty, redress or dead heat."]
 }
 
 fn cells(line: Str) -> List<Str> {
@@ -88,9 +106,54 @@ fn expect_counts(lines: [Str], counts: Counts) {
   }
 }
 
-fn expect_advice(lines: [Str], sailor: Sailor, orders: Census, names: [Text]) {
+const goal_names: List<Text> = ["Gold", "Silver or better", "A medal"]
+
+fn given_advice(sailor: Sailor, regatta: Regatta) -> List<Text> {
+  // Only her threats can change her rank, so any one order shows what it is without them.
+  threats = model.threats_to(regatta, sailor.boat)
+  outcome = model.outcome_of(regatta, model.hand_out(regatta, model.places_left(regatta)))
+  best_rank =
+    outcome.ranks[sailor.boat] - threats.count(((rival, last)) => outcome.places[rival] <= last)
+
+  var lines = List<Text>()
+  if sailor.counts.count(count => count > 0) > 1 {
+    lines.push("  These may yet beat her:")
+    for (rival, last) in threats {
+      place = match last {
+        1 => "1st"
+        2 => "2nd or better"
+        3 => "3rd or better"
+        else => "{last}th or better"
+      }
+
+      lines.push("    {regatta.boats[rival].name}, by finishing {place}")
+    }
+  }
+
+  allowances = ["none of them does", "at most 1 of them does", "at most 2 of them do"]
+  for at, goal in goal_names {
+    rank = at + 1
+    if sailor.counts[rank..].sum() == 0 {
+      return lines + ["  {goal} is guaranteed by this result."]
+    }
+
+    lines.push(
+      if sailor.counts[..rank].sum() == 0 {
+        "  {goal} is out of reach."
+      } else {
+        "  {goal} is guaranteed if {allowances[rank - best_rank]}."
+      }
+    )
+  }
+
+  lines
+}
+
+fn expect_advice(lines: [Str], sailor: Sailor, orders: Census, regatta: Regatta) {
+  names = regatta.boats.map(boat => boat.name)
+  places = model.places_left(regatta)
   var left = lines.map(line => line.trim())
-  for at, goal in ["Gold", "Silver or better", "A medal"] {
+  for at, goal in goal_names {
     rank = at + 1
     verdict = left.remove(0)
     if sailor.counts[rank..].sum() == 0 {
@@ -113,8 +176,14 @@ fn expect_advice(lines: [Str], sailor: Sailor, orders: Census, names: [Text]) {
 
     expect not ways.is_empty()
     for way in ways {
-      met = orders.count_meeting(sailor.boat, read_condition(way, sailor.boat, names))
+      condition = read_condition(way, sailor.boat, names)
+      met = orders.count_meeting(sailor.boat, condition)
       expect met.sum() > 0 and met[rank..].sum() == 0
+
+      // It names only open rivals, and a place left that isn't the last.
+      expect condition.gaps.all(gap => regatta.boats[gap.rival].given is none)
+      expect condition.worst_place == names.size
+        or places[..places.size - 1].has(condition.worst_place)
     }
   }
 

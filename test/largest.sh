@@ -25,7 +25,7 @@ expect_contenders() {
 
 expect_refused() {
   code=0
-  "$PROGRAM" > out 2> err || code=$?
+  "$PROGRAM" "$@" > out 2> err || code=$?
   [ "$code" = 4 ] && [ ! -s out ] || { echo "expected a refusal, but got exit code $code"; exit 1; }
 }
 
@@ -38,6 +38,11 @@ fleet 317 2 317 | expect_refused
 fleet 1000 24 10 | "$PROGRAM" > out
 expect_contenders 10
 fleet 1000 24 11 | expect_refused
+
+# The limit counts the contenders that the given results leave, whether they're given or open.
+fleet 1000 2 11 | "$PROGRAM" --if B1:DNE > out
+expect_contenders 10
+fleet 1000 2 11 | expect_refused --if B1:1
 
 # Runs 316 boats, of which one has the scores $2 and the rest have $3, with the tiebreaks $1.
 # Choosing their conditions mustn't take much longer than counting does, on this machine.
@@ -53,3 +58,14 @@ expect_quick_advice() {
 
 # Wherever a boat finishes, every rival is a threat, but it's enough to hold off the odd one.
 expect_quick_advice none '1 5' '2 2'
+
+# Given results mustn't slow it either, even where they leave only every other place.
+for given in 40 315; do
+  arguments=$(awk -v given="$given" 'BEGIN {
+    for (at = 1; at <= given; at++) print "--if B" (at + 1) ":" (2 * at) % 317 "/SCP=400"
+  }')
+  limit=$((3 * level_seconds))
+  (ulimit -t "$limit"; "$PROGRAM" $arguments in > out) \
+    || { echo "$given given: no report in ${limit}s of CPU"; exit 1; }
+  [ "$(grep -c '/SCP=400$' out)" = "$given" ] || { echo "expected $given given boats"; exit 1; }
+done

@@ -16,33 +16,45 @@ pub spec fn Condition.is_met(self, boat: Int, places: [Int]) -> Bool {
   own <= @worst_place and every gap in @gaps { entry(places, gap.rival) - own >= gap.lead }
 }
 
-pub spec fn Condition.can_be_met(self, boat: Int, fleet_size: Int) -> Bool {
-  any places in all_orders(fleet_size) { @is_met(boat, places) }
+// True if some order of a whole fleet meets the condition with the boat in its worst place.
+spec fn Condition.can_be_met(self, boat: Int, fleet_size: Int) -> Bool {
+  any places in all_orders(fleet_size) {
+    @is_met(boat, places) and entry(places, boat) == @worst_place
+  }
 }
 
+// True if the condition names only open rivals, and some order of the open boats meets it.
 pub spec fn Condition.can_be_met_in(self, boat: Int, left: PlacesLeft) -> Bool {
-  any slots in all_orders(left.size()) { @is_met(boat, left.places_for(slots)) }
+  @gaps.all(gap => 0 <= gap.rival < left.size())
+    and any slots in all_orders(left.size()) { @is_met(boat, left.places_for(slots)) }
 }
 
 // True if the place is one of the fleet's, and each gap is to a different one of the boat's rivals.
 pub spec fn Condition.is_well_formed(self, boat: Int, fleet_size: Int) -> Bool {
-  1 <= @worst_place <= fleet_size
-    and @gaps.all_distinct(gap => gap.rival)
+  1 <= @worst_place <= fleet_size and @names_different_rivals(boat, fleet_size)
+}
+
+pub spec fn Condition.names_different_rivals(self, boat: Int, fleet_size: Int) -> Bool {
+  @gaps.all_distinct(gap => gap.rival)
     and every gap in @gaps { 0 <= gap.rival < fleet_size and gap.rival != boat }
 }
 
 // Returns the same condition, with each rival replaced by her entry in `numbers`.
 pub fn Condition.renumbered(self, numbers: [Int]) -> Condition {
+  claim result.renumbers(self, numbers)
+
   Condition { ..self, gaps: @gaps.map(gap => Gap { ..gap, rival: numbers[gap.rival] }) }
+}
+
+pub spec fn Condition.renumbers(self, other: Condition, numbers: [Int]) -> Bool {
+  @worst_place == other.worst_place and @gaps.size == other.gaps.size and every at, gap in @gaps {
+    gap.lead == other.gaps[at].lead and gap.rival == entry(numbers, other.gaps[at].rival)
+  }
 }
 
 // Returns what the condition asks of a boat in this slot, counted in slots and not in places.
 fn Condition.in_slots(self, left: PlacesLeft, slot: Int) -> Condition {
-  claim result.worst_place == slot and result.gaps.size == @gaps.size
-  claim every at, gap in result.gaps {
-    gap.rival == @gaps[at].rival
-      and left.is_first_from(slot + gap.lead, entry(left.places, slot - 1) + @gaps[at].lead)
-  }
+  claim result.is_in_slots(self, left, slot)
 
   place = left.place_of(slot)
   Condition {
@@ -150,7 +162,17 @@ pub fn is_safe(cutoffs: [Int], slot: Int, rank: OpenRank) -> Bool {
 
 // True if the places left have room for every gap while the boat is in her worst place.
 pub fn Condition.is_possible_in(self, left: PlacesLeft) -> Bool {
-  @in_slots(left, left.slots_up_to(@worst_place)).is_possible(left.size())
+  claim every boat in 0..left.size() {
+    if result and @names_different_rivals(boat, left.size()) { @can_be_met_in(boat, left) }
+  }
+
+  claim if @has_room_behind_in(left) { result }
+
+  slot = left.slots_up_to(@worst_place)
+  in_slots = @in_slots(left, slot)
+  proof slots_ask_the_same(self, in_slots, left, slot)
+  proof slots_have_the_same_room(self, in_slots, left, slot)
+  in_slots.is_possible(left.size())
 }
 
 // True if the fleet has room for every gap while the boat is in her worst place.
@@ -189,5 +211,15 @@ pub spec fn Condition.has_room_behind(self, fleet_size: Int) -> Bool {
   1 <= @worst_place <= fleet_size and every gap in @gaps {
     gap.lead >= 1
       and @gaps.count(other => other.lead >= gap.lead) <= fleet_size + 1 - (@worst_place + gap.lead)
+  }
+}
+
+// The same, where the boats can take only the places left.
+pub spec fn Condition.has_room_behind_in(self, left: PlacesLeft) -> Bool {
+  every gap in @gaps {
+    as_far_back = @gaps.count(other => other.lead >= gap.lead)
+    gap.lead >= 1
+      and as_far_back <= left.size()
+      and entry(left.places, left.size() - as_far_back) >= @worst_place + gap.lead
   }
 }

@@ -22,6 +22,13 @@ pub fn Tally.count(self, medal: Medal) -> Integer {
 }
 
 pub fn Tally.count_or_better(self, medal: Medal) -> Integer {
+  claim every finale: Finale, boat: Int {
+    if @is_exact(finale, boat) {
+      result.value()
+        == all_orders(finale.size()).count(slots => finale.rank(boat, slots) <= medal.rank)
+    }
+  }
+
   match medal {
     :gold => @gold
     :silver => @gold.add(@silver)
@@ -29,7 +36,11 @@ pub fn Tally.count_or_better(self, medal: Medal) -> Integer {
   }
 }
 
-pub fn Tally.total(self) -> Integer { @gold.add(@silver).add(@bronze).add(@no_medal) }
+pub fn Tally.total(self) -> Integer {
+  claim result.value() == @exact_total()
+
+  @gold.add(@silver).add(@bronze).add(@no_medal)
+}
 
 fn Tally.plus(self, other: Tally) -> Tally {
   Tally {
@@ -148,7 +159,7 @@ pub fn tally_boat(finale: Finale, boat: Int) -> Tally {
   claim result.is_exact(finale, boat)
 
   // No finishing order is lost or counted twice.
-  claim result.total().value() == factorial(finale.size())
+  claim result.exact_total() == factorial(finale.size())
 
   if finale.is_given(boat) { return tally_given(finale, boat) }
 
@@ -171,10 +182,48 @@ pub fn tally_boat(finale: Finale, boat: Int) -> Tally {
 fn tally_given(finale: Finale, boat: Int) -> Tally {
   require finale.is_given(boat)
 
-  claim result.is_exact(finale, boat) and result.exact_total() == factorial(finale.size())
+  claim result.is_exact(finale, boat)
+  claim result.exact_total() == factorial(finale.size())
 
-  cutoffs = finale.cutoffs(boat, no_slot)
-  tally_rivals(cutoffs.sorted(), finale.given_ahead(boat, no_slot))
+  var rivals = finale.cutoffs(boat, no_slot)
+  spec cutoffs = rivals
+  rivals.sort()
+  tally = tally_rivals(rivals, finale.given_ahead(boat, no_slot))
+  proof bulk_counts_given_medals(tally, finale, boat, cutoffs, rivals)
+  tally
+}
+
+proof fn bulk_counts_given_medals(
+  tally: Tally,
+  finale: Finale,
+  boat: Int,
+  cutoffs: [Int],
+  sorted: [Int],
+) {
+  spec given_ahead = finale.given_beating(boat, no_slot)
+
+  require finale.is_given(boat), finale.are_cutoffs(cutoffs, boat, no_slot)
+  require is_permutation(sorted, cutoffs), recurrence.is_ascending(sorted)
+  require tally.exact_total() == factorial(finale.size())
+  require every medal: Medal {
+    tally.exact_count(medal) == bulk(sorted, medal.rank - 1 - given_ahead)
+  }
+
+  claim tally.is_exact(finale, boat)
+
+  all = all_orders(finale.size())
+  orders.lists_each_order_once(finale.size())
+  prove every slots in all {
+    finale.rank(boat, slots) == 1 + given_ahead + within_cutoffs(slots, cutoffs)
+  }
+
+  prove every medal: Medal {
+    tally.exact_count(medal) == all.count(slots => finale.rank(boat, slots) == medal.rank)
+  } by {
+    recurrence.bulk_is_exact(cutoffs, sorted, medal.rank - 1 - given_ahead)
+  }
+
+  the_rest_give_no_medal(tally, finale, boat)
 }
 
 proof fn bulk_counts_medals(
@@ -216,8 +265,20 @@ proof fn all_slots_are_all_orders(tally: Tally, finale: Finale, boat: Int) {
 
   claim tally.is_exact(finale, boat)
 
-  all = all_orders(finale.size())
   orders.lists_each_order_once(finale.size())
+  the_rest_give_no_medal(tally, finale, boat)
+}
+
+proof fn the_rest_give_no_medal(tally: Tally, finale: Finale, boat: Int) {
+  spec all = all_orders(finale.size())
+
+  require tally.exact_total() == factorial(finale.size())
+  require every medal: Medal {
+    tally.exact_count(medal) == all.count(slots => finale.rank(boat, slots) == medal.rank)
+  }
+
+  claim tally.is_exact(finale, boat)
+
   prove tally.exact_count(:gold) == all.count(slots => finale.rank(boat, slots) == 1)
   prove tally.exact_count(:silver) == all.count(slots => finale.rank(boat, slots) == 2)
   prove tally.exact_count(:bronze) == all.count(slots => finale.rank(boat, slots) == 3)

@@ -93,7 +93,7 @@ fn propose(finale: Finale, boat: Int, medal: Medal) -> List<Condition> {
 
 // Returns the conditions whose worst place is this slot's. `risks` are those of the slots so far.
 fn conditions_up_to(here: Risk, risks: [Risk], left: PlacesLeft) -> List<Condition> {
-  require 1 <= here.slot <= here.cutoffs.size
+  require 1 <= here.slot <= here.cutoffs.size, left.size() == here.cutoffs.size
 
   claim every boat, cutoff in here.cutoffs {
     every condition in result {
@@ -177,12 +177,12 @@ fn Risk.is_safe_without(self, rivals: [Int]) -> Bool {
 
 // Returns the condition that holds these rivals off here, and at each earlier slot that's a risk.
 fn holding_off(here: Risk, risks: [Risk], rivals: [Int], left: PlacesLeft) -> Condition {
-  require 1 <= here.slot <= here.cutoffs.size
+  require 1 <= here.slot <= here.cutoffs.size, left.size() == here.cutoffs.size
 
   claim result.worst_place == left.place_of(here.slot) and result.gaps.size == rivals.size
   claim every at, gap in result.gaps { gap.rival == rivals[at] }
   claim if here.slot == 1 and risks.all(risk => risk == here) and here.can_hold_off(rivals) {
-    result.has_room_behind(here.cutoffs.size)
+    result.has_room_behind_in(left)
   }
 
   Condition {
@@ -195,7 +195,11 @@ fn holding_off(here: Risk, risks: [Risk], rivals: [Int], left: PlacesLeft) -> Co
 // can make the gap that's needed differ from slot to slot.
 fn covering_gap(risks: [Risk], rival: Int, left: PlacesLeft) -> Gap {
   claim result.rival == rival
-  claim any risk in risks { risk.slot != 1 or result.lead == entry(risk.cutoffs, rival) }
+  claim any risk in risks {
+    risk.slot != 1
+      or result.lead
+        == entry(left.places, entry(risk.cutoffs, rival) - 1) + 1 - entry(left.places, 0)
+  }
 
   gaps =
     risks.filter_map(risk => if risk.is_threat(rival) { some(risk.gap(rival, left)) } else { none })

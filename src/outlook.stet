@@ -1,16 +1,18 @@
 // All that the report says of each sailor, before it's put into words. The claims here are the
 // program's promises, and each is about the results and the event's rules.
+part proofs/outlook
+
 import ./conditions { Condition }
 import ./contenders { Contender }
-import ./counted_orders { is_open, orders_of }
+import ./counted_orders { is_open, orders_of, whole_order }
 import ./counting { Tally }
 import ./finale { Finale, Medal }
 import ./guarantees
-import ./orders { all_orders, factorial }
+import ./orders { all_orders, entry, factorial }
 import ./racing_rules { rank }
 import ./regatta { Regatta }
 import ./scoring { Points }
-import ./threats { Threat }
+import ./threats { Opposition, Threat }
 
 // What a sailor is told about winning a medal or a better one.
 pub type Verdict =
@@ -35,6 +37,9 @@ pub data Outlook {
 pub fn for_contenders(regatta: Regatta) -> List<Outlook> {
   spec size = regatta.boats.size
 
+  // So the orders below are just those that agree with the given results.
+  claim if succeeds { counted_orders.leaves_a_place_each(regatta) }
+
   // A boat is listed exactly when some order puts her on the podium, and then only once.
   claim if succeeds {
     result.all_distinct(outlook => outlook.boat) and every boat in 0..size {
@@ -58,11 +63,8 @@ pub fn for_contenders(regatta: Regatta) -> List<Outlook> {
   claim if size <= 316 and regatta.rules.sailed.size < 250 { succeeds }
 
   finale = contenders.prepare_finale(regatta)
-  prove every boat, listed in finale.fleet {
-    contenders.can_reach_podium(finale, boat) == is_contender(regatta, listed)
-  }
-
-  prove range_list(0, size).count(boat => contenders.can_reach_podium(finale, boat)) == contending
+  proof counted_orders.every_boat_is_open_or_given(regatta)
+  proof contenders_follow_rules(regatta, finale)
   prove if size <= 316 { size.power(3) * contending <= 316 * 316 * 316 * 316 }
   contenders.find(finale).map(contender => outlook_of(regatta, finale, contender))
 }
@@ -85,7 +87,7 @@ spec fn Outlook.has_own_name_and_points(self, regatta: Regatta) -> Bool {
 }
 
 spec fn are_exact_counts(tally: Tally, regatta: Regatta, boat: Int) -> Bool {
-  all = all_orders(regatta.boats.size)
+  all = orders_of(regatta)
   tally.gold.value() == all.count(places => rank(regatta, boat, places) == 1)
     and tally.silver.value() == all.count(places => rank(regatta, boat, places) == 2)
     and tally.bronze.value() == all.count(places => rank(regatta, boat, places) == 3)
@@ -124,6 +126,7 @@ fn outlook_of(regatta: Regatta, finale: Finale, contender: Contender) -> Outlook
 
   claim result.boat == finale.fleet[contender.boat] and result.is_true(regatta)
 
+  proof counts_follow_rules(contender.tally, regatta, finale, contender.boat)
   listed = finale.fleet[contender.boat]
   boat = regatta.boats[listed]
   var outlook = Outlook {
@@ -136,30 +139,43 @@ fn outlook_of(regatta: Regatta, finale: Finale, contender: Contender) -> Outlook
   }
 
   if finale.is_given(contender.boat) {
-    against = threats.find(finale, contender.boat)
-    outlook.threats =
-      against.threats.map(threat => Threat { ..threat, rival: finale.fleet[threat.rival] })
-    outlook.goals = Medal.all.map(medal => given_goal(contender.tally, against.always_ahead, medal))
+    against = opposition_to(regatta, finale, contender.boat)
+    outlook.threats = against.threats
+    outlook.goals = Medal.all.map(medal => given_goal(contender.tally, against, medal))
   } else {
-    outlook.goals = Medal.all.map(medal => open_goal(finale, contender.boat, medal))
+    outlook.goals = Medal.all.map(medal => open_goal(regatta, finale, contender.boat, medal))
   }
 
   outlook
 }
 
-fn open_goal(finale: Finale, boat: Int, medal: Medal) -> Goal {
+fn open_goal(regatta: Regatta, finale: Finale, boat: Int, medal: Medal) -> Goal {
   require 0 <= boat < finale.size()
+  proved require finale.follows_rules(regatta)
 
-  claim result.medal == medal
-  claim every regatta: Regatta {
-    if finale.follows_rules(regatta) { result.is_true(regatta, finale.fleet[boat], []) }
-  }
+  claim result.medal == medal and result.is_true(regatta, finale.fleet[boat], [])
 
   proof orders.lists_each_order_once(finale.size())
   found = guarantees.find(finale, boat, medal)
+  prove is_open(regatta, finale.fleet[boat])
+  prove every way in found {
+    every renumbered: Condition {
+      if renumbered.renumbers(way, finale.fleet) {
+        is_guarantee(renumbered, regatta, finale.fleet[boat], medal)
+      }
+    }
+  } by {
+    condition_follows_rules(way, renumbered, regatta, finale, boat, medal)
+  }
+
+  anywhere = Condition { worst_place: finale.left.last(), gaps: [] }
+  prove every slots in all_orders(finale.size()) {
+    anywhere.is_met(boat, finale.left.places_for(slots))
+  }
+
   verdict: Verdict = if found.is_empty() {
     :out_of_reach
-  } else if found.has(Condition { worst_place: finale.left.last(), gaps: [] }) {
+  } else if found.has(anywhere) {
     :certain
   } else {
     :guaranteed_by(found.map(way => way.renumbered(finale.fleet)))
@@ -168,25 +184,50 @@ fn open_goal(finale: Finale, boat: Int, medal: Medal) -> Goal {
   Goal { medal, verdict }
 }
 
-fn given_goal(tally: Tally, always_ahead: Size, medal: Medal) -> Goal {
+fn opposition_to(regatta: Regatta, finale: Finale, boat: Int) -> Opposition {
+  require finale.is_given(boat)
+  proved require finale.follows_rules(regatta)
+
+  claim decides_rank(result, regatta, finale.fleet[boat])
+
+  found = threats.find(finale, boat)
+  listed = found.threats.map(threat => Threat { ..threat, rival: finale.fleet[threat.rival] })
+  proof orders.lists_each_order_once(finale.size())
+  prove every slots in all_orders(finale.size()) {
+    threats.carried_out(listed, whole_order(regatta, slots))
+      == threats.carried_out(found.threats, finale.left.places_for(slots))
+  } by {
+    places_follow_fleet(regatta, finale, slots)
+  }
+
+  Opposition { always_ahead: found.always_ahead, threats: listed }
+}
+
+spec fn decides_rank(against: Opposition, regatta: Regatta, boat: Int) -> Bool {
+  every places in orders_of(regatta) {
+    rank(regatta, boat, places)
+      == 1 + against.always_ahead + threats.carried_out(against.threats, places)
+  }
+}
+
+fn given_goal(tally: Tally, against: Opposition, medal: Medal) -> Goal {
+  claim result.medal == medal
+  claim every regatta: Regatta, boat: Int {
+    if not is_open(regatta, boat)
+        and are_exact_counts(tally, regatta, boat)
+        and decides_rank(against, regatta, boat) {
+      result.is_true(regatta, boat, against.threats)
+    }
+  }
+
   wins = tally.count_or_better(medal)
   verdict: Verdict = if wins.is_zero() {
     :out_of_reach
   } else if wins.compare(tally.total()) == 0 {
     :secured
   } else {
-    :in_doubt(medal.rank - 1 - always_ahead)
+    :in_doubt(medal.rank - 1 - against.always_ahead)
   }
 
   Goal { medal, verdict }
-}
-
-proof fn counts_follow_rules(tally: Tally, regatta: Regatta, finale: Finale, boat: Int) {
-  require 0 <= boat < finale.size(), finale.follows_rules(regatta), tally.is_exact(finale, boat)
-
-  claim are_exact_counts(tally, regatta, boat)
-
-  prove every places in all_orders(finale.size()) {
-    finale.rank(boat, places) == rank(regatta, boat, places) and finale.rank(boat, places) >= 1
-  }
 }

@@ -13,6 +13,8 @@ pub fn PlacesLeft.new(regatta: Regatta) -> PlacesLeft {
   claim result.places == counted_orders.places_left(regatta)
 
   places = List.filled_by(regatta.last_place(), at => at + 1)
+  prove places.size == counted_orders.last_place(regatta)
+  prove places == range_list(1, counted_orders.last_place(regatta) + 1)
   PlacesLeft {
     places: places.filter(place => not regatta.boats.any(boat => boat.given?.place == place)),
   }

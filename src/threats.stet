@@ -1,4 +1,6 @@
 // Finds who may yet beat a given boat, who can do no more about it herself.
+part proofs/threats
+
 import ./finale { Finale, no_slot }
 import ./orders { all_orders, entry }
 
@@ -25,10 +27,11 @@ pub fn find(finale: Finale, boat: Int) -> Opposition {
   size = finale.size()
   cutoffs = finale.cutoffs(boat, no_slot)
   rivals = List.filled_by(size, rival => rival)
-  Opposition {
-    always_ahead: finale.given_ahead(boat, no_slot) + rivals.count(rival => cutoffs[rival] == size),
-    threats: rivals
-      .filter(rival => 0 < cutoffs[rival] < size)
-      .map(rival => Threat { rival, last_place: finale.left.place_of(cutoffs[rival]) }),
-  }
+  threats = rivals
+    .filter(rival => 0 < cutoffs[rival] < size)
+    .map(rival => Threat { rival, last_place: finale.left.place_of(cutoffs[rival]) })
+  always = rivals.count(rival => cutoffs[rival] == size)
+
+  proof threats_decide_rank(finale, boat, cutoffs, rivals, threats)
+  Opposition { always_ahead: finale.given_ahead(boat, no_slot) + always, threats }
 }

@@ -1,47 +1,161 @@
 part of finale
 
+// True if the boat's level in this slot is that of a cell which holds her standing there.
+spec fn Finale.has_cell(
+  self,
+  regatta: Regatta,
+  standings: [Standing],
+  cells: [Int],
+  boat: Int,
+  slot: Int,
+) -> Bool {
+  cell = @cell_for(boat, slot)
+  @level(boat, slot) == entry(cells, cell)
+    and standings.get(cell) is some(standing)
+    and regatta.boats.get(entry(@fleet, boat)) is some(own)
+    and standing.stands_for(
+      regatta.rules,
+      racing_rules.series(regatta.rules, own, entry(@left.places, slot - 1)),
+    )
+}
+
+spec fn Finale.cell_for(self, boat: Int, slot: Int) -> Int {
+  if boat < @size() { cell_of(@size(), boat, slot) } else { @size() * @size() + boat - @size() }
+}
+
 proof fn table_follows_rules(
   finale: Finale,
   regatta: Regatta,
   standings: [Standing],
   cells: [Int],
 ) {
-  spec size = regatta.boats.size
-  spec rules = regatta.rules
+  spec size = finale.size()
 
-  require finale.size() == size, standings.size == size * size, are_levels(cells, standings)
-  require every cell, standing in standings {
-    standing.stands_for(
-      rules,
-      racing_rules.series(rules, regatta.boats[cell / size], cell % size + 1),
-    )
+  require finale.has_lineup_of(regatta), are_levels(cells, standings)
+  require every boat in 0..size {
+    every slot in 1..=size { finale.has_cell(regatta, standings, cells, boat, slot) }
   }
 
-  require every boat in 0..size {
-    every slot in 1..=size {
-      finale.level(boat, slot) == entry(cells, cell_of(size, boat, slot))
-    }
+  require every boat in size..finale.fleet.size {
+    finale.has_cell(regatta, standings, cells, boat, no_slot)
   }
 
   claim finale.follows_rules(regatta)
 
   orders.lists_each_order_once(size)
   prove every slots in all_orders(size) {
-    every boat in 0..size {
-      every rival in 0..size {
-        finale.beats(rival, entry(slots, rival), boat, entry(slots, boat))
-          == racing_rules.beats(regatta, rival, entry(slots, rival), boat, entry(slots, boat))
-      }
+    every boat in 0..finale.fleet.size {
+      finale.rank(boat, slots)
+        == racing_rules.rank(regatta, entry(finale.fleet, boat), whole_order(regatta, slots))
     }
   } by {
-    scoring.standings_follow_the_rules(
-      rules,
-      standings[cell_of(size, rival, slots[rival])],
-      racing_rules.series(rules, regatta.boats[rival], slots[rival]),
-      standings[cell_of(size, boat, slots[boat])],
-      racing_rules.series(rules, regatta.boats[boat], slots[boat]),
-    )
+    prove every rival in 0..finale.fleet.size {
+      finale.compares_by_rules(regatta, slots, rival, boat)
+    } by {
+      levels_follow_rules(finale, regatta, standings, cells, slots, rival, boat)
+    }
+
+    ranks_follow_levels(finale, regatta, slots, boat)
   }
+}
+
+spec fn Finale.is_ahead_in(self, slots: [Int], other: Int, boat: Int) -> Bool {
+  @level(other, entry(slots, other)) < @level(boat, entry(slots, boat))
+}
+
+spec fn beats_in(regatta: Regatta, places: [Int], other: Int, boat: Int) -> Bool {
+  racing_rules.beats(regatta, other, entry(places, other), boat, entry(places, boat))
+}
+
+spec fn Finale.compares_by_rules(
+  self,
+  regatta: Regatta,
+  slots: [Int],
+  other: Int,
+  boat: Int,
+) -> Bool {
+  @is_ahead_in(slots, other, boat)
+    == beats_in(regatta, whole_order(regatta, slots), entry(@fleet, other), entry(@fleet, boat))
+}
+
+proof fn levels_follow_rules(
+  finale: Finale,
+  regatta: Regatta,
+  standings: [Standing],
+  cells: [Int],
+  slots: [Int],
+  other: Int,
+  boat: Int,
+) {
+  require finale.has_lineup_of(regatta), are_levels(cells, standings)
+  require 0 <= other < finale.fleet.size,
+    finale.has_cell(regatta, standings, cells, other, entry(slots, other))
+  require 0 <= boat < finale.fleet.size,
+    finale.has_cell(regatta, standings, cells, boat, entry(slots, boat))
+
+  claim finale.compares_by_rules(regatta, slots, other, boat)
+
+  counted_orders.every_boat_is_open_or_given(regatta)
+  scoring.standings_follow_the_rules(
+    regatta.rules,
+    standings[finale.cell_for(other, entry(slots, other))],
+    series_in(finale, regatta, slots, other),
+    standings[finale.cell_for(boat, entry(slots, boat))],
+    series_in(finale, regatta, slots, boat),
+  )
+}
+
+spec fn series_in(
+  finale: Finale,
+  regatta: Regatta,
+  slots: [Int],
+  boat: Int,
+) -> racing_rules.Series {
+  require finale.has_lineup_of(regatta),
+    0 <= boat < finale.fleet.size,
+    0 <= finale.fleet[boat] < regatta.boats.size
+
+  spec listed = finale.fleet[boat]
+  claim result == racing_rules.series(
+    regatta.rules,
+    regatta.boats[listed],
+    entry(whole_order(regatta, slots), listed),
+  ) by {
+    counted_orders.every_boat_is_open_or_given(regatta)
+    counted_orders.slots_stand_for_places(regatta, slots)
+  }
+
+  racing_rules.series(
+    regatta.rules,
+    regatta.boats[finale.fleet[boat]],
+    entry(finale.left.places, entry(slots, boat) - 1),
+  )
+}
+
+// Counting the open boats ahead and then the given ones counts each of the fleet once.
+proof fn ranks_follow_levels(finale: Finale, regatta: Regatta, slots: [Int], boat: Int) {
+  require finale.has_lineup_of(regatta), slots.size == finale.size(), 0 <= boat < finale.fleet.size
+  require every other in 0..finale.fleet.size {
+    finale.compares_by_rules(regatta, slots, other, boat)
+  }
+
+  spec places = whole_order(regatta, slots)
+  spec listed = entry(finale.fleet, boat)
+  claim finale.rank(boat, slots) == racing_rules.rank(regatta, listed, places)
+
+  counted_orders.every_boat_is_open_or_given(regatta)
+  all = range_list(0, finale.fleet.size)
+  open = range_list(0, finale.size())
+  given = range_list(finale.size(), finale.fleet.size)
+  prove all == open + given
+  prove given.map(other => finale.level(other, entry(slots, other))) == finale.given_levels
+  prove given.count(other => finale.is_ahead_in(slots, other, boat))
+    == finale.given_beating(boat, entry(slots, boat))
+  prove finale.rank(boat, slots) == 1 + all.count(other => finale.is_ahead_in(slots, other, boat))
+  prove all.map(other => entry(finale.fleet, other)) == finale.fleet
+  prove finale.rank(boat, slots)
+    == 1 + finale.fleet.count(other => beats_in(regatta, places, other, listed))
+  permutation_filter(finale.fleet, all, other => beats_in(regatta, places, other, listed))
 }
 
 spec fn cell_of(size: Int, boat: Int, slot: Int) -> Int {

@@ -74,8 +74,6 @@ fn propose(finale: Finale, boat: Int, medal: Medal) -> List<Condition> {
 
   var found = List<Condition>(), risks = List<Risk>()
   for slot in 1..=finale.size() {
-    invariant slot == 1 or not found.is_empty()
-
     here = Risk(finale, boat, slot, medal)
     if not is_safe(here.cutoffs, slot, here.rank) { risks.push(here) }
 

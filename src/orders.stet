@@ -40,7 +40,6 @@ pub proof fn line_bounds_rivals(places: [Int], cutoffs: [Int], boat: Int, line: 
     each => entry(places, each) <= line,
     each => each != boat and entry(places, each) <= line,
   )
-  prove boats.map(each => entry(cutoffs, each)) == cutoffs
 }
 
 // A boat whose cutoff reaches the line makes it, or takes one of the places after the line.

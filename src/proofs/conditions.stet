@@ -116,9 +116,5 @@ proof fn the_nearest_has_room(
         .first_where(other => by_slot.get(other) == true and by_place.get(other) == false)
       is some(nearer) {
     the_nearest_has_room(in_places, in_slots, left, slot, nearer, lead)
-  } else {
-    prove in_slots.gaps.count(other => other.lead >= lead) == by_slot.count(flag => flag)
-    prove in_places.gaps.count(other => other.lead >= in_places.gaps[at].lead)
-      == by_place.count(flag => flag)
   }
 }

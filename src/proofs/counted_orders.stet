@@ -8,13 +8,6 @@ pub proof fn every_boat_is_open_or_given(regatta: Regatta) {
   claim every at, boat in both {
     0 <= boat < regatta.boats.size and is_open(regatta, boat) == (at < open_boats(regatta).size)
   }
-
-  permutation_partition(
-    fleet(regatta),
-    boat => is_open(regatta, boat),
-    boat => not is_open(regatta, boat),
-  )
-  permutation_distinct(both, fleet(regatta), boat => boat)
 }
 
 pub proof fn slots_stand_for_places(regatta: Regatta, slots: [Int]) {
@@ -23,7 +16,6 @@ pub proof fn slots_stand_for_places(regatta: Regatta, slots: [Int]) {
     entry(whole_order(regatta, slots), boat) == entry(places_left(regatta), entry(slots, at) - 1)
   } by {
     prove open_boats(regatta).all_distinct(each => each)
-    prove open_boats(regatta).find(boat) == at
   }
 }
 

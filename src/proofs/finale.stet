@@ -95,7 +95,6 @@ proof fn levels_follow_rules(
 
   claim finale.compares_by_rules(regatta, slots, other, boat)
 
-  counted_orders.every_boat_is_open_or_given(regatta)
   scoring.standings_follow_the_rules(
     regatta.rules,
     standings[finale.cell_for(other, entry(slots, other))],

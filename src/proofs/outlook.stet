@@ -33,10 +33,8 @@ proof fn contenders_follow_rules(regatta: Regatta, finale: Finale) {
   }
 
   counted_orders.every_boat_is_open_or_given(regatta)
-  prove boats.map(boat => entry(finale.fleet, boat)) == finale.fleet
   prove boats.count(boat => contenders.can_reach_podium(finale, boat))
     == finale.fleet.count(boat => is_contender(regatta, boat))
-  permutation_filter(finale.fleet, boats, boat => is_contender(regatta, boat))
 }
 
 proof fn condition_follows_rules(

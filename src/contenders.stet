@@ -62,7 +62,6 @@ pub fn find(finale: Finale, work_limit: Int = max_work) -> List<Contender> {
   size = finale.fleet.size
   fleet = List.filled_by(size, boat => boat)
   in_reach = fleet.filter(boat => is_in_contention(finale, boat))
-  prove in_reach.size == contending
   if size.pow(3) * in_reach.size > work_limit { fail TooLarge.open_race(size, in_reach.size) }
 
   in_reach.map(boat => Contender { boat, tally: counting.tally_boat(finale, boat) })

@@ -155,30 +155,15 @@ fn open_goal(regatta: Regatta, finale: Finale, boat: Int, medal: Medal) -> Goal 
 
   claim result.medal == medal and result.is_true(regatta, finale.fleet[boat], [])
 
-  proof orders.lists_each_order_once(finale.size())
   found = guarantees.find(finale, boat, medal)
-  prove is_open(regatta, finale.fleet[boat])
-  prove every way in found {
-    every renumbered: Condition {
-      if renumbered.renumbers(way, finale.fleet) {
-        is_guarantee(renumbered, regatta, finale.fleet[boat], medal)
-      }
-    }
-  } by {
-    condition_follows_rules(way, renumbered, regatta, finale, boat, medal)
-  }
-
-  anywhere = Condition { worst_place: finale.left.last(), gaps: [] }
-  prove every slots in all_orders(finale.size()) {
-    anywhere.is_met(boat, finale.left.places_for(slots))
-  }
-
+  ways = found.map(way => way.renumbered(finale.fleet))
+  proof conditions_follow_rules(found, ways, regatta, finale, boat, medal)
   verdict: Verdict = if found.is_empty() {
     :out_of_reach
-  } else if found.has(anywhere) {
+  } else if found.has(Condition { worst_place: finale.left.last(), gaps: [] }) {
     :certain
   } else {
-    :guaranteed_by(found.map(way => way.renumbered(finale.fleet)))
+    :guaranteed_by(ways)
   }
 
   Goal { medal, verdict }

@@ -37,6 +37,41 @@ proof fn contenders_follow_rules(regatta: Regatta, finale: Finale) {
     == finale.fleet.count(boat => is_contender(regatta, boat))
 }
 
+proof fn conditions_follow_rules(
+  found: [Condition],
+  ways: [Condition],
+  regatta: Regatta,
+  finale: Finale,
+  boat: Int,
+  medal: Medal,
+) {
+  require 0 <= boat < finale.size(), finale.follows_rules(regatta)
+  require ways.size == found.size, every at, way in ways { way.renumbers(found[at], finale.fleet) }
+  require every way in found {
+    way.can_be_met_in(boat, finale.left) and every slots: List<Int> {
+      if orders.is_order(slots, finale.size()) and way.is_met(boat, finale.left.places_for(slots)) {
+        finale.rank(boat, slots) <= medal.rank
+      }
+    }
+  }
+
+  spec listed = finale.fleet[boat]
+  claim is_open(regatta, listed)
+  claim finale.can_win(boat, medal)
+    == any places in orders_of(regatta) { rank(regatta, listed, places) <= medal.rank }
+  claim every way in ways { is_guarantee(way, regatta, listed, medal) }
+  claim every way in found {
+    if way.gaps.is_empty() and way.worst_place == entry(finale.left.places, finale.size() - 1) {
+      every places in orders_of(regatta) { rank(regatta, listed, places) <= medal.rank }
+    }
+  }
+
+  orders.lists_each_order_once(finale.size())
+  prove every at, way in ways { is_guarantee(way, regatta, finale.fleet[boat], medal) } by {
+    condition_follows_rules(found[at], way, regatta, finale, boat, medal)
+  }
+}
+
 proof fn condition_follows_rules(
   way: Condition,
   renumbered: Condition,

@@ -41,8 +41,8 @@ With `--if`, a finishing order is one that agrees with the results that were giv
   easiest. If that has too many boats to name, no group is given, even where holding off two stronger
   ones would do. So every report says that there may be other ways.
 - A condition is left out if it only tightens or adds to another's demands, taking two gaps as the same
-  if only given places lie between them. One may still imply
-  another, as "1st" does "ahead of Di", or state a place that its gaps already force.
+  if only given places lie between them. One may still imply another, as "1st" does "ahead of Di", or
+  state a place that its gaps already force.
 - A condition's gap to a rival is the strictest that any of its places needs. A place needs only
   to keep the rival out of the places left from which she'd be ahead in the series. So if just 1st, 3rd
   and 5th are left, "within 1 place of" her may be said, and comes to the same as "ahead of" her.

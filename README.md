@@ -36,8 +36,8 @@ It reads standard input if there's no file. Here is part of that report:
 
 Each line under "guaranteed by" is enough by itself, whatever the other boats do. There may be other
 ways too. A share counts every order once, so it isn't a forecast. **Only orders in which every
-listed boat finishes are counted,** with no penalty, redress or dead heat. So a sailor whose medal is
-"guaranteed by finishing, in any place" can still lose it by staying ashore.
+listed boat finishes are counted,** with no penalty, redress or dead heat, except as `--if` says. So a
+sailor whose medal is "guaranteed by finishing, in any place" can still lose it by staying ashore.
 
 ## The results file
 
@@ -61,6 +61,9 @@ how many don't.
 **A file with neither `entries` nor `finalists` is taken to list the whole fleet,** whatever its
 scores suggest. If it has only the leaders, nothing warns you, and its guarantees may be false.
 
+A name that's only nearly a rule's word is a boat. So if one race has been sailed, a rule that's both
+misspelled and given a colon, as in `discard: 1`, adds a boat.
+
 | Rule | Meaning | If it's left out |
 |-|-|-|
 | `discards N` | How many scores each boat discards, once the finale has been sailed | It's required |
@@ -77,13 +80,56 @@ A score is a number with at most one decimal, or a code: DNC, DNS, OCS, UFD, BFD
 or DNE or DGM, which can't be discarded. Any code can give its own points, as in `DNF=21`, and RDG,
 SCP, ZFP, DPI and STP have to. Give scores before their weights.
 
+## What if?
+
+To ask whether the leader may stay ashore, or who needs what once she's OCS, give her result in the
+finale:
+
+    tmp/medals --if Ana:OCS examples/medal-race.txt
+
+Write `--if NAME:RESULT` once for each *given* boat. The others are *open*. NAME ends at the last
+colon, and its case and spacing needn't match the file's.
+
+| RESULT | Meaning |
+|-|-|
+| `3` | She finishes in that place |
+| `OCS`, `dnf=21`, `RDG=2.5` | She takes no place. Without its own points, a code scores the boats listed plus one, whatever `entries` says. RDG needs its own |
+| `3/SCP=5` | She keeps that place, with other points. SCP, ZFP, DPI and STP need this form, RDG may use it, and no other code may |
+
+Places run from 1 to the number of boats that take one. The report lists what it supposes, and counts
+every order of the open boats in the places left, or 1 order if none is open. Its contenders, shares
+and guarantees are about those orders alone. "Points" is still the total before the finale.
+
+The finale's weight, `keep` and the discards apply to given results, and DNE and DGM can't be
+discarded. The `finale` tiebreak goes by place: any place beats none, and two boats without one stay
+level. The other tiebreaks go by points.
+
+An open boat's conditions name only open rivals and places left. A gap is the difference between two
+places, even with given boats between them. A given boat's medal is "out of reach", "guaranteed by
+this result" or in doubt. Ana's are all in doubt here:
+
+      These may yet beat her:
+        Bruno, by finishing 8th or better
+        Chloé, by finishing 5th or better
+        Dev, by finishing 3rd or better
+      Gold is guaranteed if none of them does.
+      Silver or better is guaranteed if at most 1 of them does.
+      A medal is guaranteed if at most 2 of them do.
+
+She wins a medal in doubt exactly when its sentence is met. Boats that always beat her aren't listed,
+but the sentences allow for them.
+
+An unknown boat, a boat or place given twice, a place out of range or any other RESULT is a wrong
+argument, and gets no report.
+
 ## Size and exit codes
 
 Each contender's places are tried one at a time, and the other boats' arrangements are counted in
 bulk. That handles 316 boats that are all in contention, or 1,000 boats and 25 races with ten in
 contention, in about ten seconds. A regatta is refused, and never trimmed, if it has over 1,000
 boats, if boats² × races is over 25 million, or if boats³ × contenders is over 10 billion. The finale
-counts as one of the races.
+counts as one of the races. With `--if`, the boats are still all those listed, and the contenders are
+those, given or open, that a counted order puts on the podium.
 
 The exit code is 1 for a mistake in the results, 2 for a wrong argument or a file that can't be read,
 3 if output was lost, and 4 if the regatta is too large. A closed pipe ends it quietly, with 141.
@@ -92,8 +138,10 @@ The exit code is 1 for a mistake in the results, 2 for a wrong argument or a fil
 
 The proofs start from the results and rules as they were read, and end at what's to be said of each
 sailor (src/outlook.stet). They judge it by a separate, plain statement of the scoring rules
-(src/racing_rules.stet). For every regatta that gets a report, of any size:
+(src/racing_rules.stet). For every regatta that gets a report, of any size, with or without `--if`:
 
+- The finishing orders, here and below, are exactly those that agree with the given results, each
+  once (src/counted_orders.stet). If none is given, they're all the orders of the fleet.
 - In every finishing order, the boats are ranked by the event's weights, discards and tiebreaks. A
   boat gets every discard that she can use, on her worst scores and never on one that has to count.
   A boat with fewer points always ranks higher.
@@ -106,6 +154,9 @@ sailor (src/outlook.stet). They judge it by a separate, plain statement of the s
 - No finishing order takes a medal from a sailor who meets one of its conditions, or who has it by
   finishing in any place. Each guarantee is checked on every run, and it's that check that is
   proved. One that failed it would stop the program.
+- Every order gives a given boat a medal that's guaranteed by her result. One that's in doubt is won
+  in some orders and lost in others, and won exactly when no more of her threats finish as listed than
+  she's allowed.
 - A share reads 100% exactly when it's every order, and 0% exactly when it's none.
 
 It's also proved that a regatta is refused as too large exactly when it's over one of the three limits
@@ -115,20 +166,27 @@ Once a file has been split into rules and boats, it's proved to be accepted only
 boats as `finalists` gives or, without that line, as `entries` does. The number that don't sail is
 proved to be `entries` less the boats listed. That a right file is accepted is only tested.
 
-It isn't proved that the program never stops with a panic. The proofs rely on two more things that are
-checked on every run: that a later place never improves a boat's standing, and that the way to the
-podium that makes a boat a contender does give her a medal.
+It isn't proved that the program never stops with a panic. The proofs rely on three more things that
+are checked on every run: that a later place never improves a boat's standing, that there are as many
+places left as open boats, and that the way to the podium that makes an open boat a contender does
+give her a medal.
 
 The rest is only tested:
 
 - Reading the file. Generated regattas are written out and read back. Generated files with a damaged
   line break are refused, and an oddly typed rule, comment or duplicate never adds a boat. That covers
   case, spacing and invisible characters. A misspelled rule with a colon can still read as a boat.
+- Reading `--if`, and refusing a wrong one.
+- That the list of a given boat's threats has just the open boats that beat her from some places left
+  but not all, in the file's order, and that a condition names only open rivals and places left.
+- That giving an open boat each place left in turn adds up to the counts with her open, on generated
+  fleets of up to 24 boats. It follows from the exact counts, but has no proof of its own.
 - That the report says how many entries don't sail, and that `finalists` changes nothing else in it.
   Generated regattas are run with right, wrong and missing `entries` and `finalists` lines.
 - Wording, laying out and printing the report. Generated regattas of up to eleven boats, including
-  ten-boat medal races, are run through the command. The printed names, points, shares, counts and
-  conditions are read back, and checked against a separate, slow scorer over all the orders.
+  ten-boat medal races and ones with given results, are run through the command. The printed names,
+  points, shares, counts, conditions and threats are read back, and checked against a separate, slow
+  scorer over all the orders.
 - That the advice is useful, on generated fleets of up to six boats and of ten. A medal that's certain
   is called so, a place that's enough by itself is the worst one that is, and no condition just adds
   demands to another. A condition that names rivals may still ask for more than is needed.

@@ -61,7 +61,9 @@ fn describe_supposed(boats: [Boat]) -> Text {
   finishes = "is taken to finish, with no penalty, redress or dead heat."
   given = boats.filter_map(boat => "  {boat.name}: {what_if.result_text(try boat.given)}\n")
   if given.is_empty() { return "Every boat {finishes}" }
-  "All of this report supposes these results in the finale:\n{given.join("")}Every other boat {finishes}"
+  "All of this report supposes these results in the finale:\n"
+    + given.join("")
+    + "Every other boat {finishes}"
 }
 
 fn share_table(regatta: Regatta, listed: [Outlook]) -> Text {

@@ -1,9 +1,10 @@
 # Notes
 
 ## Open questions
-- **With `--if`, should the limit on boats³ × contenders count only the open boats?** The ticket says
-  that it follows the counted orders. Its contenders do, but its boats are still all those listed, as
-  in the other two limits. So 1,000 boats with 11 contenders are refused, however many are given.
+- **Are "<1%" and ">99%" right for the press?** The ticket for `--brief` rounds shares to whole
+  percents. That would print 0% for a medal that can be won, as with Elin's silver in
+  examples/medal-race.txt, and 100% for one that can be lost. Rule 5 forbids both, so just those shares
+  read "<1%" and ">99%", like the full report's "<0.1%" and ">99.9%".
 
 ## Rules that must always hold
 With `--if`, a finishing order is one that agrees with the results that were given.
@@ -24,6 +25,8 @@ With `--if`, a finishing order is one that agrees with the results that were giv
 10. Anyone whom such an order puts on the podium is in the report, even if she had no chance without
     `--if`.
 11. A given boat wins a medal in doubt exactly when its sentence is met.
+12. The brief report lists the same sailors as the full one, in the same order, with the same points,
+    and with the same guarantees and threats, word for word.
 
 ## Other rules
 - In a counted order every open boat finishes, in a place of her own. A sailor who retires or stays
@@ -35,6 +38,8 @@ With `--if`, a finishing order is one that agrees with the results that were giv
   tiebreaks.
 - "Points" is a boat's total so far, with all of the event's discards taken from the races sailed.
   Sailors are listed by it, and in the file's order where it's equal.
+- A share is rounded once, from its exact count, with a half going up. So with `--brief`, exactly 0.5%
+  reads "1%", and exactly 99.5% reads ">99%".
 - A condition names at most three rivals, unless the sailor has to watch more even in the best place
   left.
 - For each place, the report tries each rival who is enough to hold off alone, and one group of the

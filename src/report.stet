@@ -9,6 +9,12 @@ import ./places_left { PlacesLeft }
 import ./regatta { Boat, Regatta, Rules }
 import ./what_if
 
+// The brief report is for the press. It has no counts, and its shares are in whole percents.
+pub table Style | parts_in_whole: Int {
+  full          | 1000
+  brief         | 100
+}
+
 const result_names: List<Text> = ["Gold", "Silver", "Bronze", "No medal"]
 
 pub fn overview(regatta: Regatta) -> Text {
@@ -106,44 +112,48 @@ fn shares(tally: Tally) -> List<Text> {
       and (result[column] == "0%") == (count.value() == 0)
   }
 
-  counts(tally).map(count => share_of(count, tally.total()).words())
+  counts(tally).map(count => share_of(count, tally.total(), :full).words(:full))
 }
 
-type Share = impossible | almost_impossible | thousandths(Int) | almost_certain | certain
+type Share = impossible | almost_impossible | rounded(parts: Int) | almost_certain | certain
 
-fn share_of(count: Integer, total: Integer) -> Share {
+fn share_of(count: Integer, total: Integer, style: Style) -> Share {
   require total.sign() > 0
 
   // Rounding never makes a result look certain or impossible.
   claim (result is :impossible) == (count.value() == 0)
   claim (result is :certain) == (count.value() == total.value())
-  claim if result is :thousandths(rounded) { 0 < rounded < 1000 }
+  spec whole = if style is :brief { 100 } else { 1000 }
+  claim if result is :rounded(parts) { 0 < parts < whole }
 
-  // A share that's given as a number is the nearest thousandth.
-  claim if result is :thousandths(rounded) {
-    2 * (1000 * count.value() - rounded * total.value()).abs() <= total.value()
+  // A share that's given as a number is the nearest percent or thousandth, with a half going up.
+  claim if result is :rounded(parts) {
+    -total.value() <= 2 * (whole * count.value() - parts * total.value()) < total.value()
   }
 
   if count.is_zero() { return :impossible }
   if count.compare(total) == 0 { return :certain }
-  rounded = count.mul_int(1000).div_rounded(total, :half_up)?.to_int()
+  parts = count.mul_int(style.parts_in_whole).div_rounded(total, :half_up)?.to_int()
     else panic("a count is part of its total")
-  if rounded < 1 {
+  if parts < 1 {
     :almost_impossible
-  } else if rounded > 999 {
+  } else if parts >= style.parts_in_whole {
     :almost_certain
   } else {
-    :thousandths(rounded)
+    :rounded(parts)
   }
 }
 
-fn Share.words(self) -> Text {
-  match self {
-    :impossible => "0%"
-    :almost_impossible => "<0.1%"
-    :thousandths(rounded) => "{rounded / 10}.{rounded % 10}%"
-    :almost_certain => ">99.9%"
-    :certain => "100%"
+fn Share.words(self, style: Style) -> Text {
+  match (self, style) {
+    (:impossible, _) => "0%"
+    (:almost_impossible, :full) => "<0.1%"
+    (:almost_impossible, :brief) => "<1%"
+    (:rounded(thousandths), :full) => "{thousandths / 10}.{thousandths % 10}%"
+    (:rounded(percents), :brief) => "{percents}%"
+    (:almost_certain, :full) => ">99.9%"
+    (:almost_certain, :brief) => ">99%"
+    (:certain, _) => "100%"
   }
 }
 

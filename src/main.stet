@@ -1,4 +1,4 @@
-// medals [--if NAME:RESULT]... [FILE]
+// medals [--brief] [--if NAME:RESULT]... [FILE]
 //
 // Reads a regatta's results and rules, and prints who needs what in the last race.
 import cli
@@ -15,6 +15,10 @@ data Options {
   // suppose a boat's result in the finale: a place (3), a code (OCS, DNF=21, RDG=2.5) or a place
   // with other points (3/SCP=5). Give it once for each such boat
   given: List<cli.AnyText>,
+
+  // print a report for the press: no counts, shares in whole percents, and "Any medal" in place of
+  // "No medal"
+  brief: Bool,
 }
 
 Options is cli.Cli { file as "FILE", given as "--if NAME:RESULT" }
@@ -44,7 +48,8 @@ fn run(options: Options) {
     fail Stopped { failure: :bad_argument, message: "--if {e.argument}: {e.message}" }
   }
 
-  output = report.overview(regatta) catch e {
+  style: report.Style = if options.brief { :brief } else { :full }
+  output = report.overview(regatta, style) catch e {
     fail Stopped { failure: :too_large, message: "too large to count: {e.message()}" }
   }
 

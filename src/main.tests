@@ -800,6 +800,144 @@ test "a wrong --if is named, and gets no report" with scenarios {
   })
 }
 
+const four_boats = "discards 1\nAnn: 4 4 3\nBo: 1 1 4\nCy: 3 2 1\nDi: 2 3 2\n"
+
+test "a brief report has whole percents, and no counts" with scenarios {
+  expected = """
+    Boats: 4.
+    Races sailed: 3. Discards: 1. The finale counts x1 and can be discarded.
+    Ties: best-scores, then latest-scores, then the medal is shared.
+    Every boat is taken to finish, with no penalty, redress or dead heat.
+    A share is a fraction of the finishing orders, and not a forecast.
+    Each condition is enough by itself, and there may be other ways.
+    "Within 2 places of" a rival means at most 2 behind, or anywhere ahead.
+
+    Sailor  Points  Gold  Silver  Bronze  Any medal
+    Bo           2   63%     33%      4%       100%
+    Cy           3   29%     50%     21%       100%
+    Di           4    8%     17%     75%       100%
+    1 other boat can't reach the podium.
+
+    Bo
+      Gold is guaranteed by:
+           finishing 1st
+        or finishing 3rd or better and ahead of Cy
+      Silver or better is guaranteed by:
+           finishing 3rd or better
+        or finishing within 1 place of Cy
+        or finishing within 2 places of Di
+      A medal is guaranteed by finishing, in any place.
+
+    Cy
+      Gold is guaranteed by:
+           finishing 1st
+        or finishing at least 2 places ahead of Bo and ahead of Di
+      Silver or better is guaranteed by:
+           finishing 1st
+        or finishing at least 2 places ahead of Bo
+        or finishing ahead of Di
+      A medal is guaranteed by finishing, in any place.
+
+    Di
+      Gold is guaranteed by:
+           finishing 1st and at least 3 places ahead of Bo
+      Silver or better is guaranteed by:
+           finishing 1st
+      A medal is guaranteed by finishing, in any place.
+
+    """
+  with_tool(() => {
+    expect run_command("--brief", input: four_boats) == CommandResult { stdout: expected }
+  })
+}
+
+test "without --brief, the same regatta gets the full report" with scenarios {
+  expected = """
+    Boats: 4. Finishing orders: 24.
+    Races sailed: 3. Discards: 1. The finale counts x1 and can be discarded.
+    Ties: best-scores, then latest-scores, then the medal is shared.
+    Every boat is taken to finish, with no penalty, redress or dead heat.
+    A share is a fraction of the orders, and not a forecast.
+    Each condition is enough by itself, and there may be other ways.
+    "Within 2 places of" a rival means at most 2 behind, or anywhere ahead.
+
+    Sailor  Points   Gold  Silver  Bronze  No medal
+    Bo           2  62.5%   33.3%    4.2%        0%
+    Cy           3  29.2%   50.0%   20.8%        0%
+    Di           4   8.3%   16.7%   75.0%        0%
+    1 other boat can't reach the podium.
+
+    Bo
+      Gold        15
+      Silver       8
+      Bronze       1
+      No medal     0
+      All orders  24
+      Gold is guaranteed by:
+           finishing 1st
+        or finishing 3rd or better and ahead of Cy
+      Silver or better is guaranteed by:
+           finishing 3rd or better
+        or finishing within 1 place of Cy
+        or finishing within 2 places of Di
+      A medal is guaranteed by finishing, in any place.
+
+    Cy
+      Gold         7
+      Silver      12
+      Bronze       5
+      No medal     0
+      All orders  24
+      Gold is guaranteed by:
+           finishing 1st
+        or finishing at least 2 places ahead of Bo and ahead of Di
+      Silver or better is guaranteed by:
+           finishing 1st
+        or finishing at least 2 places ahead of Bo
+        or finishing ahead of Di
+      A medal is guaranteed by finishing, in any place.
+
+    Di
+      Gold         2
+      Silver       4
+      Bronze      18
+      No medal     0
+      All orders  24
+      Gold is guaranteed by:
+           finishing 1st and at least 3 places ahead of Bo
+      Silver or better is guaranteed by:
+           finishing 1st
+      A medal is guaranteed by finishing, in any place.
+
+    """
+  with_tool(() => {
+    expect run_command("", input: four_boats) == CommandResult { stdout: expected }
+  })
+}
+
+test "--brief takes no value" with scenarios {
+  with_tool(() => {
+    ran = run_command(each("--brief=yes in", "--brief=true in", "--brief= in"))
+    expect ran.exit_code == 2 and ran.stdout == "" and ran.stderr.contains("--brief")
+  })
+}
+
+test "--brief changes no refusal" with scenarios {
+  crowd = "discards 0\n" + List.filled_by(1001, number => "B{number}: 1\n").join("")
+  with_tool(() => {
+    expect_same_refusal("", "entries 20\n" + four_boats, 1, "finalists")
+    expect_same_refusal("--if Zoe:1", four_boats, 2, "no boat has that name")
+    expect_same_refusal("x", "", 2, "no such file")
+    expect_same_refusal("", crowd, 4, "too large")
+  })
+}
+
+fn expect_same_refusal(arguments: Str, input: Str, exit_code: Int, reason: Str) {
+  ran = run_command("--brief {arguments}", input: input)
+  expect ran.exit_code == exit_code and ran.stdout == "" and ran.stderr.contains(reason)
+  expect ran == run_command(arguments, input: input)
+}
+
 test "each failure has its exit code, and prints no report" with scenarios {
   crowd = "discards 0\n" + List.filled_by(1001, number => "B{number}: 1\n").join("")
   with_tool(() => {

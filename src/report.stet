@@ -15,39 +15,44 @@ pub table Style | parts_in_whole: Int {
   brief         | 100
 }
 
-const result_names: List<Text> = ["Gold", "Silver", "Bronze", "No medal"]
-
-pub fn overview(regatta: Regatta) -> Text {
+pub fn overview(regatta: Regatta, style: Style) -> Text {
   leaders_first = outlook.for_contenders(regatta).sorted_by(sailor => (sailor.points, sailor.boat))
   left = PlacesLeft(regatta)
 
-  var sections: List<Text> = [heading(regatta, left), share_table(regatta, leaders_first)]
+  var sections: List<Text> = [
+    heading(regatta, left, style),
+    share_table(regatta, leaders_first, style),
+  ]
   for sailor in leaders_first {
-    details = count_table(sailor.tally)
-      + advice.guarantee_lines(regatta.boats, left, sailor.threats, sailor.goals)
+    var details = if style is :full { count_table(sailor.tally) } else { "" }
+    details += advice.guarantee_lines(regatta.boats, left, sailor.threats, sailor.goals)
     sections.push("{sailor.name}\n{indent(details)}")
   }
 
   sections.join("\n")
 }
 
-fn heading(regatta: Regatta, left: PlacesLeft) -> Text {
+fn heading(regatta: Regatta, left: PlacesLeft, style: Style) -> Text {
+  orders = if style is :full { "orders" } else { "finishing orders" }
   """
-    {describe_fleet(regatta, left)}
+    {describe_fleet(regatta, left, style)}
     {describe_rules(regatta.rules)}
     {describe_supposed(regatta.boats)}
-    A share is a fraction of the orders, and not a forecast.
+    A share is a fraction of the {orders}, and not a forecast.
     Each condition is enough by itself, and there may be other ways.
     "Within 2 places of" a rival means at most 2 behind, or anywhere ahead.
 
     """
 }
 
-fn describe_fleet(regatta: Regatta, left: PlacesLeft) -> Text {
-  var orders = Integer.from_int(1)
-  for slot in 1..=left.size() { orders = orders.mul_int(slot) }
+fn describe_fleet(regatta: Regatta, left: PlacesLeft, style: Style) -> Text {
+  var sailing = "Boats: {regatta.boats.size}."
+  if style is :full {
+    var orders = Integer.from_int(1)
+    for slot in 1..=left.size() { orders = orders.mul_int(slot) }
+    sailing += " Finishing orders: {orders.decimal().with_commas()}."
+  }
 
-  sailing = "Boats: {regatta.boats.size}. Finishing orders: {orders.decimal().with_commas()}."
   if regatta.other_entries == 0 { return sailing }
   others = regatta.other_entries.with_noun("other entry doesn't", "other entries don't")
   "{sailing}\n{others} sail the finale, and can't win a medal."
@@ -72,12 +77,12 @@ fn describe_supposed(boats: [Boat]) -> Text {
     + "Every other boat {finishes}"
 }
 
-fn share_table(regatta: Regatta, listed: [Outlook]) -> Text {
+fn share_table(regatta: Regatta, listed: [Outlook], style: Style) -> Text {
   var rows: List<List<Text>> = [["Sailor", "Points"]]
-  rows[0].extend(result_names)
+  rows[0].extend(result_names(style))
   for sailor in listed {
     points = sailor.points.text().without_trailing_zeros()
-    rows.push([sailor.name, points] + shares(sailor.tally))
+    rows.push([sailor.name, points] + shares(sailor.tally, style))
   }
 
   var text = unicode.format_table(rows, [:left, :right, :right, :right, :right, :right])
@@ -91,28 +96,42 @@ fn share_table(regatta: Regatta, listed: [Outlook]) -> Text {
 
 fn count_table(tally: Tally) -> Text {
   var rows = List<List<Text>>()
-  for at, count in counts(tally) {
-    rows.push([result_names[at], "{count.decimal().with_commas()}"])
+  names = result_names(:full)
+  for at, count in counts(tally, :full) {
+    rows.push([names[at], "{count.decimal().with_commas()}"])
   }
 
   rows.push(["All orders", tally.total().decimal().with_commas()])
   unicode.format_table(rows, [:left, :right])
 }
 
-// These are in the order of `result_names`.
-fn counts(tally: Tally) -> List<Integer> {
-  Medal.all.map(medal => tally.count(medal)) + [tally.no_medal]
+fn result_names(style: Style) -> List<Text> {
+  ["Gold", "Silver", "Bronze", if style is :full { "No medal" } else { "Any medal" }]
 }
 
-fn shares(tally: Tally) -> List<Text> {
+// These are in the order of `result_names`.
+fn counts(tally: Tally, style: Style) -> List<Integer> {
+  last = if style is :full { tally.no_medal } else { tally.count_or_better(:bronze) }
+  Medal.all.map(medal => tally.count(medal)) + [last]
+}
+
+fn shares(tally: Tally, style: Style) -> List<Text> {
+  spec any_medal = tally.gold.value() + tally.silver.value() + tally.bronze.value()
+  spec last = if style is :brief { any_medal } else { tally.no_medal.value() }
+
   // Each column reads 100% exactly when its result is certain, and 0% when it's impossible.
   claim result.size == 4
-  claim every column, count in [tally.gold, tally.silver, tally.bronze, tally.no_medal] {
-    (result[column] == "100%") == (count.value() == tally.exact_total())
-      and (result[column] == "0%") == (count.value() == 0)
+  claim every column, count in [
+    tally.gold.value(),
+    tally.silver.value(),
+    tally.bronze.value(),
+    last,
+  ] {
+    (result[column] == "100%") == (count == tally.exact_total())
+      and (result[column] == "0%") == (count == 0)
   }
 
-  counts(tally).map(count => share_of(count, tally.total(), :full).words(:full))
+  counts(tally, style).map(count => share_of(count, tally.total(), style).words(style))
 }
 
 type Share = impossible | almost_impossible | rounded(parts: Int) | almost_certain | certain

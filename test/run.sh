@@ -25,6 +25,9 @@ expect_text out 'Ann          1  83.3%   16.7%'
 expect_exit 0 "$PROGRAM" --if 'ann: 3/scp=4' in
 expect_text out '  Ann: 3/SCP=4'
 
+expect_exit 0 "$PROGRAM" --brief in
+expect_text out 'Ann          1   83%     17%      0%       100%'
+
 expect_exit 2 "$PROGRAM" missing
 expect_text err 'no such file or folder'
 
@@ -36,3 +39,4 @@ fi
 expect_exit 0 "$PROGRAM" --help
 expect_text out usage
 expect_text out '--if NAME:RESULT'
+expect_text out '--brief'

@@ -1,7 +1,7 @@
 // These tests run the real main on a simulated machine.
 import random
 import shlex
-import server/scenarios { CommandResult, run_command, start_command }
+import server/scenarios { CommandResult, run_command, start_command, write_file }
 import ./model
 import ./read_back
 import ./regatta { Regatta }
@@ -912,6 +912,299 @@ test "without --brief, the same regatta gets the full report" with scenarios {
     """
   with_tool(() => {
     expect run_command("", input: four_boats) == CommandResult { stdout: expected }
+  })
+}
+
+// Flo's gold is 25 of 720 orders, which is 3.5% in tenths. Ann's 1% and 9% come to 11%.
+test "each brief share is rounded from its own exact count" with scenarios {
+  results = """
+    discards 1
+    Ann: 4 4 2 4 5
+    Bo: 5 2 3 6 3
+    Cy: 3 1 6 3 2
+    Di: 1 5 4 1 6
+    Ed: 2 3 5 5 1
+    Flo: 6 6 1 2 4
+
+    """
+  expected = """
+    Boats: 6.
+    Races sailed: 5. Discards: 1. The finale counts x1 and can be discarded.
+    Ties: best-scores, then latest-scores, then the medal is shared.
+    Every boat is taken to finish, with no penalty, redress or dead heat.
+    A share is a fraction of the finishing orders, and not a forecast.
+    Each condition is enough by itself, and there may be other ways.
+    "Within 2 places of" a rival means at most 2 behind, or anywhere ahead.
+
+    Sailor  Points  Gold  Silver  Bronze  Any medal
+    Cy           9   49%     27%     19%        95%
+    Di          11   23%     26%     21%        70%
+    Ed          11   22%     22%     23%        67%
+    Bo          13    2%     10%     12%        24%
+    Flo         13    3%     14%     16%        33%
+    Ann         14    0%      1%      9%        11%
+
+    Cy
+      Gold is guaranteed by:
+           finishing 2nd or better
+        or finishing 4th or better, within 1 place of Di and within 1 place of Ed
+      Silver or better is guaranteed by:
+           finishing 3rd or better
+        or finishing 4th or better and within 1 place of Di
+        or finishing 4th or better and within 1 place of Ed
+        or finishing within 1 place of Ed, within 3 places of Flo and within 3 places of Bo
+      A medal is guaranteed by:
+           finishing 4th or better
+        or finishing 5th or better and within 1 place of Di
+        or finishing 5th or better and within 1 place of Ed
+        or finishing within 3 places of Flo and within 3 places of Bo
+
+    Di
+      Gold is guaranteed by:
+           finishing 1st and at least 2 places ahead of Cy
+        or finishing 2nd or better, at least 2 places ahead of Cy and ahead of Ed
+        or finishing 3rd or better, at least 2 places ahead of Cy, ahead of Ed and within 1 place of Flo
+      Silver or better is guaranteed by:
+           finishing 1st
+        or finishing 2nd or better and at least 2 places ahead of Cy
+        or finishing 2nd or better and ahead of Ed
+        or finishing 3rd or better, ahead of Ed and within 1 place of Flo
+        or finishing 4th or better, ahead of Ed, within 2 places of Bo and within 1 place of Flo
+      A medal is guaranteed by:
+           finishing 2nd or better
+        or finishing 3rd or better and within 1 place of Flo
+        or finishing 4th or better and at least 2 places ahead of Cy
+        or finishing 4th or better and ahead of Ed
+        or finishing 4th or better, within 2 places of Bo and within 1 place of Flo
+        or finishing within 2 places of Bo, within 1 place of Flo and within 3 places of Ann
+
+    Ed
+      Gold is guaranteed by:
+           finishing 1st and at least 2 places ahead of Cy
+        or finishing 2nd or better, at least 2 places ahead of Cy and ahead of Di
+      Silver or better is guaranteed by:
+           finishing 1st
+        or finishing 2nd or better and at least 2 places ahead of Cy
+        or finishing 2nd or better and ahead of Di
+        or finishing 4th or better, ahead of Di, within 1 place of Flo and within 1 place of Bo
+      A medal is guaranteed by:
+           finishing 2nd or better
+        or finishing 3rd or better and at least 2 places ahead of Cy
+        or finishing 3rd or better and ahead of Di
+        or finishing 4th or better, within 1 place of Flo and within 1 place of Bo
+        or finishing within 1 place of Flo, within 1 place of Bo and within 3 places of Ann
+
+    Bo
+      Gold is guaranteed by:
+           finishing 1st, at least 4 places ahead of Cy, at least 3 places ahead of Di and at least 2 places ahead of Ed
+      Silver or better is guaranteed by:
+           finishing 1st, at least 3 places ahead of Di and at least 2 places ahead of Ed
+      A medal is guaranteed by:
+           finishing 1st and at least 4 places ahead of Cy
+        or finishing 1st and at least 3 places ahead of Di
+        or finishing 1st and at least 2 places ahead of Ed
+        or finishing 2nd or better, at least 3 places ahead of Ed, ahead of Flo and ahead of Ann
+        or finishing at least 3 places ahead of Di, ahead of Flo and ahead of Ann
+
+    Flo
+      Gold is guaranteed by:
+           finishing 1st, at least 4 places ahead of Cy, at least 2 places ahead of Di and at least 2 places ahead of Ed
+      Silver or better is guaranteed by:
+           finishing 1st and at least 4 places ahead of Cy
+        or finishing 1st, at least 2 places ahead of Di and at least 2 places ahead of Ed
+        or finishing 2nd or better, at least 3 places ahead of Di, at least 2 places ahead of Ed and ahead of Bo
+      A medal is guaranteed by:
+           finishing 1st
+        or finishing 2nd or better, at least 2 places ahead of Ed and ahead of Bo
+        or finishing 3rd or better, at least 2 places ahead of Ed, ahead of Bo and within 1 place of Ann
+
+    Ann
+      Gold is out of reach.
+      Silver or better is guaranteed by:
+           finishing 1st, at least 4 places ahead of Di, at least 4 places ahead of Ed and at least 2 places ahead of Flo
+      A medal is guaranteed by:
+           finishing 1st, at least 4 places ahead of Ed and at least 2 places ahead of Flo
+        or finishing 2nd or better, at least 4 places ahead of Di, at least 2 places ahead of Flo and ahead of Bo
+
+    """
+  with_tool(() => {
+    write_file("six.txt", results)
+    expect run_command("--brief six.txt") == CommandResult { stdout: expected }
+  })
+}
+
+test "--brief works with --if, in either order" with scenarios {
+  options = each("--if Ana:OCS --brief", "--brief --if Ana:OCS")
+  expected = """
+    Boats: 10.
+    14 other entries don't sail the finale, and can't win a medal.
+    Races sailed: 6. Discards: 1. The finale counts x2 and can't be discarded.
+    Ties: finale, then the medal is shared.
+    All of this report supposes these results in the finale:
+      Ana: OCS=11
+    Every other boat is taken to finish, with no penalty, redress or dead heat.
+    A share is a fraction of the finishing orders, and not a forecast.
+    Each condition is enough by itself, and there may be other ways.
+    "Within 2 places of" a rival means at most 2 behind, or anywhere ahead.
+
+    Sailor  Points  Gold  Silver  Bronze  Any medal
+    Ana         12    2%     32%     52%        86%
+    Bruno       17   69%     18%      9%        97%
+    Chloé       24   19%     30%     16%        65%
+    Dev         27    9%     19%     17%        46%
+    Elin        34    0%      0%      6%         6%
+    5 other boats can't reach the podium.
+
+    Ana
+      These may yet beat her:
+        Bruno, by finishing 8th or better
+        Chloé, by finishing 5th or better
+        Dev, by finishing 3rd or better
+      Gold is guaranteed if none of them does.
+      Silver or better is guaranteed if at most 1 of them does.
+      A medal is guaranteed if at most 2 of them do.
+
+    Bruno
+      Gold is guaranteed by:
+           finishing 4th or better
+        or finishing 5th or better and within 3 places of Chloé
+        or finishing 8th or better, within 3 places of Chloé and within 4 places of Dev
+      Silver or better is guaranteed by:
+           finishing 5th or better
+        or finishing 8th or better and within 3 places of Chloé
+        or finishing 8th or better and within 4 places of Dev
+        or finishing within 3 places of Chloé and within 4 places of Dev
+      A medal is guaranteed by:
+           finishing 8th or better
+        or finishing within 3 places of Chloé
+        or finishing within 4 places of Dev
+
+    Chloé
+      Gold is guaranteed by:
+           finishing 2nd or better and at least 4 places ahead of Bruno
+        or finishing 5th or better, at least 4 places ahead of Bruno and within 1 place of Dev
+      Silver or better is guaranteed by:
+           finishing 2nd or better
+        or finishing 5th or better and at least 4 places ahead of Bruno
+        or finishing 5th or better and within 1 place of Dev
+      A medal is guaranteed by:
+           finishing 5th or better
+        or finishing within 1 place of Dev and within 4 places of Elin
+
+    Dev
+      Gold is guaranteed by:
+           finishing 3rd or better, at least 5 places ahead of Bruno and at least 2 places ahead of Chloé
+      Silver or better is guaranteed by:
+           finishing 3rd or better and at least 5 places ahead of Bruno
+        or finishing 3rd or better and at least 2 places ahead of Chloé
+        or finishing 4th or better, at least 5 places ahead of Bruno and at least 2 places ahead of Chloé
+      A medal is guaranteed by:
+           finishing 3rd or better
+        or finishing 4th or better and at least 5 places ahead of Bruno
+        or finishing 4th or better and at least 2 places ahead of Chloé
+        or finishing 7th or better, at least 2 places ahead of Chloé and within 3 places of Elin
+
+    Elin
+      Gold is out of reach.
+      Silver or better is out of reach.
+      A medal is guaranteed by:
+           finishing 4th or better, at least 5 places ahead of Chloé and at least 4 places ahead of Dev
+
+    """
+  with_tool(() => {
+    write_file("medal-race.txt", medal_race)
+    expect run_command("{options} medal-race.txt") == CommandResult { stdout: expected }
+  })
+}
+
+test "a brief report of thirty boats has none of their long counts" with scenarios {
+  input = """
+    entries 30
+    discards 1
+    B0: 5 2 2 3 2 1
+    B1: 1 3 6 2 1 2
+    B2: 3 5 8 5 5 4
+    B3: 6 4 1 1 9 6
+    B4: UFD 1 4 10 3 8
+    B5: 7 15 7 4 6 5
+    B6: 2 UFD 5 9 18 3
+    B7: 11 6 9 8 8 7
+    B8: 4 7 19 18 16 13
+    B9: 16 11 11 13 17 14
+    B10: 10 25 18 6 14 16
+    B11: 21 27 17 7 12 24
+    B12: 12 19 3 14 21 9
+    B13: 9 14 23 12 13 UFD
+    B14: 8 12 16 11 15 10
+    B15: 14 8 13 16 10 12
+    B16: 18 21 20 26 4 11
+    B17: 23 16 28 17 11 17
+    B18: 19 29 12 27 19 25
+    B19: 15 18 14 15 23 28
+    B20: 22 13 21 20 20 19
+    B21: 13 9 10 23 7 27
+    B22: 24 10 15 22 UFD 22
+    B23: 17 24 22 21 28 15
+    B24: 29 23 27 19 24 29
+    B25: 26 20 26 24 26 18
+    B26: 25 17 29 25 27 21
+    B27: 20 26 30 28 25 26
+    B28: 28 22 24 30 29 20
+    B29: 27 28 25 29 22 23
+
+    """
+  expected = """
+    Boats: 30.
+    Races sailed: 6. Discards: 1. The finale counts x1 and can be discarded.
+    Ties: best-scores, then latest-scores, then the medal is shared.
+    Every boat is taken to finish, with no penalty, redress or dead heat.
+    A share is a fraction of the finishing orders, and not a forecast.
+    Each condition is enough by itself, and there may be other ways.
+    "Within 2 places of" a rival means at most 2 behind, or anywhere ahead.
+
+    Sailor  Points  Gold  Silver  Bronze  Any medal
+    B1           9   88%     12%      0%       100%
+    B0          10   12%     88%      0%       100%
+    B3          18    0%      0%     87%        87%
+    B2          22    0%      0%     11%        11%
+    B4          26    0%      0%      2%         2%
+    25 other boats can't reach the podium.
+
+    B1
+      Gold is guaranteed by:
+           finishing 1st
+        or finishing ahead of B0
+      Silver or better is guaranteed by finishing, in any place.
+
+    B0
+      Gold is guaranteed by:
+           finishing 1st
+        or finishing 4th or better and at least 2 places ahead of B1
+      Silver or better is guaranteed by finishing, in any place.
+
+    B3
+      Gold is out of reach.
+      Silver or better is out of reach.
+      A medal is guaranteed by:
+           finishing 5th or better
+        or finishing 8th or better and within 4 places of B2
+        or finishing within 4 places of B2 and within 7 places of B4
+
+    B2
+      Gold is out of reach.
+      Silver or better is out of reach.
+      A medal is guaranteed by:
+           finishing 4th or better and at least 5 places ahead of B3
+
+    B4
+      Gold is out of reach.
+      Silver or better is out of reach.
+      A medal is guaranteed by:
+           finishing 1st, at least 8 places ahead of B3 and at least 4 places ahead of B2
+
+    """
+  with_tool(() => {
+    expect run_command("--brief", input: input) == CommandResult { stdout: expected }
   })
 }
 

@@ -184,6 +184,7 @@ test "the sample medal race's report is true when it's read back" with scenarios
     printed = run_command("", input: medal_race).stdout
     read_back.expect_true_report(printed, results_file.parse(medal_race))
     expect printed.contains("Ana\n  Gold        2,326,320\n")
+    read_back.expect_brief_of(run_command("--brief", input: medal_race).stdout, printed)
   })
 }
 
@@ -197,9 +198,14 @@ fn expect_true_output(take regatta: Regatta) {
   for at, edit boat in regatta.boats { boat.name = names[at] }
   arguments =
     regatta.boats.filter_map(boat => "--if={boat.name}:{model.result_text(try boat.given)}")
-  ran = run_command(shlex.join(arguments), input: model.results_text(regatta))
+  input = model.results_text(regatta)
+  ran = run_command(shlex.join(arguments), input: input)
   expect ran.exit_code == 0 and ran.stderr == ""
   read_back.expect_true_report(ran.stdout, regatta)
+
+  brief = run_command(shlex.join(arguments + ["--brief"]), input: input)
+  expect brief.exit_code == 0 and brief.stderr == ""
+  read_back.expect_brief_of(brief.stdout, ran.stdout)
 }
 
 type NamedFleetSize = Int where 1 <= it <= 11
@@ -1205,6 +1211,24 @@ test "a brief report of thirty boats has none of their long counts" with scenari
     """
   with_tool(() => {
     expect run_command("--brief", input: input) == CommandResult { stdout: expected }
+  })
+}
+
+// Ann loses gold only if she's last and Bo is 1st, which is 1 order in 240. Cy loses bronze to Di
+// in the same way.
+test "a brief report calls no long shot impossible, and no favorite certain" with scenarios {
+  input = "discards 0\ntiebreaks finale\nAnn: 1\nBo: 16\nCy: 40\nDi: 55\n"
+    + List.filled_by(12, number => "B{number}: 99\n").join("")
+  expected = """
+    Sailor  Points  Gold  Silver  Bronze  Any medal
+    Ann          1  >99%     <1%      0%       100%
+    Bo          16   <1%    >99%      0%       100%
+    Cy          40    0%      0%    >99%       >99%
+    Di          55    0%      0%     <1%        <1%
+    12 other boats can't reach the podium.
+    """
+  with_tool(() => {
+    expect run_command("--brief", input: input).stdout.contains(expected)
   })
 }
 

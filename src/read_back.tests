@@ -34,6 +34,38 @@ pub fn expect_true_report(report: Str, regatta: Regatta) {
   }
 }
 
+// Trims a full report as its owner did by hand, and checks that the brief one says the same.
+pub fn expect_brief_of(brief_report: Str, full_report: Str) {
+  brief = brief_report.split_text("\n\n").map(section => section.lines())
+  full = full_report.split_text("\n\n").map(section => section.lines())
+  expect brief.size == full.size
+  expect brief[0][0] == full[0][0].cut_text(" Finishing orders").0
+  expect brief[0][1..].join("\n")
+    == full[0][1..].join("\n").replace("fraction of the orders", "fraction of the finishing orders")
+
+  sailors = full.size - 2
+  expect cells(brief[1][0]) == ["Sailor", "Points", "Gold", "Silver", "Bronze", "Any medal"]
+  expect brief[1][1 + sailors..] == full[1][1 + sailors..]
+  for at, lines in full[2..] {
+    expect brief[2 + at][0] == lines[0] and brief[2 + at][1..] == lines[6..]
+
+    row = cells(brief[1][1 + at])
+    expect row.size == 6 and row[..2] == cells(full[1][1 + at])[..2]
+    counts = lines[1..6].map(line => number_in(cells(line)[1].replace(",", "")))
+    for column, count in [counts[0], counts[1], counts[2], counts[..3].sum()] {
+      expect row[2 + column] == whole_percent(count, counts[4])
+    }
+  }
+}
+
+fn whole_percent(count: Int, total: Int) -> Text {
+  match (200 * count + total) / (2 * total) {
+    0 if count > 0 => "<1%"
+    100 if count < total => ">99%"
+    percents => "{percents}%"
+  }
+}
+
 fn expect_heading(lines: [Str], regatta: Regatta, total: Int) {
   rules = regatta.rules
   expect lines[0] == "Boats: {regatta.boats.size}. Finishing orders: {total.with_commas()}."

@@ -164,6 +164,10 @@ fn share_of(count: Integer, total: Integer, style: Style) -> Share {
 }
 
 fn Share.words(self, style: Style) -> Text {
+  require if self is :rounded(parts) { 0 < parts < style.parts_in_whole }
+  claim (result == "0%") == (self is :impossible)
+  claim (result == "100%") == (self is :certain)
+
   match (self, style) {
     (:impossible, _) => "0%"
     (:almost_impossible, :full) => "<0.1%"

@@ -122,6 +122,30 @@ but the sentences allow for them.
 An unknown boat, a boat or place given twice, a place out of range or any other RESULT is a wrong
 argument, and gets no report.
 
+## A brief report
+
+For the press or the notice board, add `--brief`:
+
+    tmp/medals --brief examples/medal-race.txt
+
+That leaves out the number of finishing orders and each sailor's five lines of counts, and the table
+is in whole percents:
+
+    Sailor  Points  Gold  Silver  Bronze  Any medal
+    Ana         12   64%     27%      8%        99%
+    Bruno       17   29%     40%     23%        92%
+    Chloé       24    5%     21%     32%        58%
+    Dev         27    1%     12%     29%        42%
+    Elin        34    0%     <1%      8%         8%
+
+"Any medal" is the share of the orders that give her gold, silver or bronze. Each share is rounded
+once, from its exact count, with a half going up, so the three medals needn't add up to "Any medal".
+As in the full report, 0% means impossible and 100% means certain. A share that would only round to
+one of those reads `<1%` or `>99%`.
+
+The sailors, their order and points, and their guarantees and threats are those of the full report,
+word for word. So are the refusals. `--brief` works with `--if`, in either order.
+
 ## Size and exit codes
 
 Each contender's places are tried one at a time, and the other boats' arrangements are counted in
@@ -157,7 +181,8 @@ sailor (src/outlook.stet). They judge it by a separate, plain statement of the s
 - Every order gives a given boat a medal that's guaranteed by her result. One that's in doubt is won
   in some orders and lost in others, and won exactly when no more of her threats finish as listed than
   she's allowed.
-- A share reads 100% exactly when it's every order, and 0% exactly when it's none.
+- A share reads 100% exactly when it's every order, and 0% exactly when it's none. That holds with
+  `--brief` too, and for its "Any medal".
 
 It's also proved that a regatta is refused as too large exactly when it's over one of the three limits
 above, and so never with up to 316 boats and 250 races, counting the finale.
@@ -187,6 +212,8 @@ The rest is only tested:
   ten-boat medal races and ones with given results, are run through the command. The printed names,
   points, shares, counts, conditions and threats are read back, and checked against a separate, slow
   scorer over all the orders.
-- That the advice is useful, on generated fleets of up to six boats and of ten. A medal that's certain
+- That the brief report says the same as the full one. Each of those regattas is also run with
+  `--brief`. Its lines are compared with the full report's, and its percents with the counts there.
+, on generated fleets of up to six boats and of ten. A medal that's certain
   is called so, a place that's enough by itself is the worst one that is, and no condition just adds
   demands to another. A condition that names rivals may still ask for more than is needed.

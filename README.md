@@ -160,12 +160,15 @@ The exit code is 1 for a mistake in the results, 2 for a wrong argument or a fil
 
 ## What's proved, and what's tested
 
-The proofs start from the results and rules as they were read, and end at what's to be said of each
-sailor (src/outlook.stet). They judge it by a separate, plain statement of the scoring rules
-(src/racing_rules.stet). For every regatta that gets a report, of any size, with or without `--if`:
+The calculation is proved (src/outlook.stet), against a separate, plain statement of the scoring rules
+(src/racing_rules.stet). Reading the file and `--if` before it, and wording the report after it, are
+only tested, except where this section says otherwise.
 
-- The finishing orders, here and below, are exactly those that agree with the given results, each
-  once (src/counted_orders.stet). If none is given, they're all the orders of the fleet.
+Below, a *finishing order* is one in which the given boats have their results and every other listed
+boat finishes, with no penalty, redress or dead heat. A shared medal counts as won. These are proved
+for every regatta that gets a report, of any size, with or without `--if`:
+
+- Every finishing order is counted once, and nothing else is (src/counted_orders.stet).
 - In every finishing order, the boats are ranked by the event's weights, discards and tiebreaks. A
   boat gets every discard that she can use, on her worst scores and never on one that has to count.
   A boat with fewer points always ranks higher.
@@ -175,12 +178,12 @@ sailor (src/outlook.stet). They judge it by a separate, plain statement of the s
   they add up to all the orders.
 - A medal is out of reach exactly when no order gives it or a better one.
 - Each condition is met by some finishing order.
-- No finishing order takes a medal from a sailor who meets one of its conditions, or who has it by
-  finishing in any place. Each guarantee is checked on every run, and it's that check that is
-  proved. One that failed it would stop the program.
-- Every order gives a given boat a medal that's guaranteed by her result. One that's in doubt is won
-  in some orders and lost in others, and won exactly when no more of her threats finish as listed than
-  she's allowed.
+- A sailor who meets a medal's condition, even "by finishing, in any place", wins that medal or a
+  better one in every such order. This is checked on every run, by a check that's proved right. A
+  guarantee that failed it would stop the program.
+- If a given boat's medal is "guaranteed by this result", every order gives her that or a better one.
+- If her medal is in doubt, she can still win or lose it. She wins it, or a better one, exactly when
+  its sentence is met, as in "if at most 1 of them does".
 - A share reads 100% exactly when it's every order, and 0% exactly when it's none. That holds with
   `--brief` too, and for its "Any medal".
 
@@ -191,17 +194,19 @@ Once a file has been split into rules and boats, it's proved to be accepted only
 boats as `finalists` gives or, without that line, as `entries` does. The number that don't sail is
 proved to be `entries` less the boats listed. That a right file is accepted is only tested.
 
-It isn't proved that the program never stops with a panic. The proofs rely on three more things that
-are checked on every run: that a later place never improves a boat's standing, that there are as many
-places left as open boats, and that the way to the podium that makes an open boat a contender does
-give her a medal.
+It isn't proved that the program never stops with a panic. It would stop, with no report, if one of
+three more checks failed on a run: that a later place never improves a boat's standing, that there are
+as many places left as open boats, and that each open contender really has a way to a medal.
 
 The rest is only tested:
 
 - Reading the file. Generated regattas are written out and read back. Generated files with a damaged
-  line break are refused, and an oddly typed rule, comment or duplicate never adds a boat. That covers
-  case, spacing and invisible characters. A misspelled rule with a colon can still read as a boat.
+  line break are refused, and a rule, comment or duplicate with odd case, spacing or invisible
+  characters adds no boat. Other lines with a colon and scores can still read as boats, such as a
+  misspelled rule, a heading like `Race: 1 2`, or `#Ed: 1 1` with no space after the #.
 - Reading `--if`, and refusing a wrong one.
+- The points that a code such as DNF scores, and that DNE and DGM can't be discarded, both in the file
+  and in `--if`. The proofs take those as they were read.
 - That the list of a given boat's threats has just the open boats that beat her from some places left
   but not all, in the file's order, and that a condition names only open rivals and places left.
 - That giving an open boat each place left in turn adds up to the counts with her open, on generated
@@ -214,6 +219,6 @@ The rest is only tested:
   scorer over all the orders.
 - That the brief report says the same as the full one. Each of those regattas is also run with
   `--brief`. Its lines are compared with the full report's, and its percents with the counts there.
-, on generated fleets of up to six boats and of ten. A medal that's certain
+- That the advice is useful, on generated fleets of up to six boats and of ten. A medal that's certain
   is called so, a place that's enough by itself is the worst one that is, and no condition just adds
   demands to another. A condition that names rivals may still ask for more than is needed.

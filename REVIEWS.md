@@ -42,3 +42,56 @@ are `discards 0 / Ann: 1 1 / Bo: 2 2 / Cy: 3 3 / Di: 4 4`, where Ann has gold in
 6. **"Points" takes all the discards before the finale has been sailed,** so it may differ from the
    published standings. `discards 1 / Ann: 4 / Bo: 3 / Cy: 2 / Di: 1` shows everyone on 0, with the
    leader listed last. The shares and guarantees aren't affected.
+
+## 2027-01-08, of 6376019: two small bugs
+
+### Bugs
+The worst is first. A `/` between spaces stands for a line break.
+
+1. **Names that differ only by a missing space are taken for two boats.**
+   - Input: `discards 0 / GBR 1: 1 1 / FRA 2: 2 2 / NZL 3: 3 3 / USA 4: 4 4 / GBR1: 1 1`.
+   - Right answer: exit code 1 and no report. NOTES.md says that two names that differ only in spacing
+     are the same boat, and that the file is refused.
+   - What it did: a report of five boats, with exit code 0. GBR 1 has gold in 48% of the orders in
+     place of 92%, and NZL 3 a medal in 20% in place of 75%. An `entries 4` line would catch it.
+   - Without that last line, `--if GBR1:1` gets "no boat has that name" and exit code 2, though
+     README.md says that a name's spacing needn't match the file's.
+   - Both also happen with `山田 太郎` and `山田太郎`, and with spaces around the slash in a crew's name.
+   - A test in src/results_file.tests expects `Ann Lee` and `AnnLee` to be two boats. So that test and
+     the two pages disagree, and no page gives the narrower rule.
+2. **100,000 boats or more end in a panic.** No real regatta is this large.
+   - Input: `{ echo discards 0; seq -f 'B%.0f: 1' 100000; } | tmp/main`.
+   - Right answer: "too large to count" and exit code 4, as README.md says for over 1,000 boats, and as
+     99,999 boats get.
+   - What it did: "stopped: Where at src/results_file.stet:218 (not a valid RacePoints)", and exit
+     code 101.
+
+### What I tried
+- **Fleets too large to list every order,** whose answers the last review didn't check. About 7,300
+  drawn regattas of 4 to 160 boats, half with `--if`, agreed on contenders and exact counts with a fresh
+  count by inclusion and exclusion. An exact search for a losing order broke none of their 318,000
+  printed conditions.
+- **The advice in those reports.** No condition named a needless rival. No rival who's enough alone was
+  left out, a place that's enough alone was the worst such, and a certain medal was always called so.
+- **Files and arguments:** links, dangling and looping links, a slow named pipe, /dev/stdin, odd file
+  names, closed input and output, odd forms and orders of the options, and the example file cut at
+  every byte. Also near-duplicate names, and scores with commas, exponents or a million digits.
+- **Other shapes at the limits:** 316 boats one point apart, a finale weighted 1,000, all three
+  tiebreaks on a level fleet, and lifelike fleets of up to 1,000. The slowest took 7.4 s, and the
+  largest 566 MB.
+
+### For the owner to decide
+These follow README.md and NOTES.md, but each can print a false guarantee with exit code 0.
+
+1. **A penalty can improve a score.** With examples/medal-race.txt, someone who means "9th, with a
+   2-point penalty" may write `--if Ana:9/SCP=2`. That scores 2, and says "Gold is guaranteed by this
+   result". With the `9/SCP=11` that was meant, Ana has gold in 2% of the orders, and may get no medal.
+   Should SCP, ZFP, DPI and STP be refused with fewer points than the place?
+2. **The report doesn't show `keep` or `weights` for the races sailed,** so a reader can't see that one
+   is wrong or missing. `discards 1 / Ann: 1 1 DSQ=5 / Bo: 2 2 1 / Cy: 3 3 2 / Di: 4 4 3` gives Bo gold
+   in 42%. Adding `keep 3`, perhaps meant as "keep the best three", guarantees it, under the very same
+   heading. Should the heading name such races?
+3. **A file that's cut inside its last score is accepted,** even with `entries` and `finalists`. Move
+   Chloé's line to the end of examples/medal-race.txt and drop the last two bytes, so that her 10 reads
+   as 1. She's told that 6th guarantees a medal, where it takes 2nd. A slip in typing does the same,
+   since a race's scores aren't checked against each other. Should two 1sts in a race get a warning?

@@ -1255,6 +1255,54 @@ fn expect_same_refusal(arguments: Str, input: Str, exit_code: Int, reason: Str) 
   expect ran == run_command(arguments, input: input)
 }
 
+const with_totals = "discards 0\nAnn: 1 1 2\nBo: 2 2 4\nCy: 3 3 6\nDi: 4 4 8\n"
+
+// After two races Ann can still lose gold, but not if her total is taken for a third.
+test "a column of totals gets no report" with scenarios {
+  with_tool(() => {
+    expect run_command("", input: with_totals) == CommandResult {
+      exit_code: 1,
+      stderr: "medals: column 3 of the scores looks like totals, since it's every boat's sum of "
+        + "her earlier scores. Either remove it or, if it really is a race, add a 'weights' line\n",
+    }
+  })
+}
+
+test "a 'weights' line says that a column which looks like totals is a race" with scenarios {
+  input = "weights 1 1 1 1\nkeep 2\n" + with_totals
+  expected = """
+    Boats: 4.
+    Races sailed: 3. Discards: 0. The finale counts x1 and can't be discarded.
+    Ties: best-scores, then latest-scores, then the medal is shared.
+    Every boat is taken to finish, with no penalty, redress or dead heat.
+    A share is a fraction of the finishing orders, and not a forecast.
+    Each condition is enough by itself, and there may be other ways.
+    "Within 2 places of" a rival means at most 2 behind, or anywhere ahead.
+
+    Sailor  Points  Gold  Silver  Bronze  Any medal
+    Ann          4  100%      0%      0%       100%
+    Bo           8    0%    100%      0%       100%
+    Cy          12    0%      0%    100%       100%
+    1 other boat can't reach the podium.
+
+    Ann
+      Gold is guaranteed by finishing, in any place.
+
+    Bo
+      Gold is out of reach.
+      Silver or better is guaranteed by finishing, in any place.
+
+    Cy
+      Gold is out of reach.
+      Silver or better is out of reach.
+      A medal is guaranteed by finishing, in any place.
+
+    """
+  with_tool(() => {
+    expect run_command("--brief", input: input) == CommandResult { stdout: expected }
+  })
+}
+
 test "each failure has its exit code, and prints no report" with scenarios {
   crowd = "discards 0\n" + List.filled_by(1001, number => "B{number}: 1\n").join("")
   with_tool(() => {

@@ -30,6 +30,13 @@ pub fn parse(text: Str) -> Regatta {
     result.boats.size + result.other_entries == (given.number_for("entries") else result.boats.size)
   }
 
+  // With three boats or more, no column of totals is a race, unless `weights` counts it as one.
+  claim if succeeds and split_lines(text) returns given {
+    given.rules.has("weights")
+      or result.boats.size < 3
+      or every race in 2..result.rules.sailed.size { not is_totals(result.boats, race) }
+  }
+
   lines = split_lines(text)
   first = lines.boats.first()
     else fail Mistake { message: "there are no boats. List each as in 'Ann: 1 4 2'" }
@@ -60,6 +67,13 @@ pub fn parse(text: Str) -> Regatta {
 spec fn Lines.number_for(self, rule: Str) -> Int? {
   line = try @rules.get(rule)
   line.words.first()?.to_int()
+}
+
+spec fn is_totals(boats: [Boat], column: Int) -> Bool {
+  every boat in boats {
+    boat.scores.get(column) is some(score)
+      and score.points.units == boat.scores[..column].sum(earlier => earlier.points.units)
+  }
 }
 
 // Names have the same key if they differ only in case, spacing or characters that can't be seen.

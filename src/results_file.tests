@@ -103,6 +103,57 @@ test "'finalists' is just the number of boats listed" {
       + "List every boat that sails the finale, and count them in one whole number"
 }
 
+// Any column may be sums, even the first two, and some are a tenth off for one boat.
+test "a file is refused just when it has totals, and their first column is named" (
+  seed: u64,
+  size: model.FleetSize,
+) {
+  var rng = random.new(seed), rows = List.filled(size, List<Int>())
+  columns = rng.below(8)
+  for column in 0..columns {
+    is_sums = rng.below(2) == 0
+    for edit row in rows {
+      row.push(if is_sums { row.sum() } else { 5 * rng.below(2 * size + 3) })
+    }
+
+    if rng.below(3) == 0 { rows[rng.below(size)][column] += 1 }
+  }
+
+  var text = "discards {rng.below(columns + 1)}\nentries {size}\n"
+  for boat, row in rows {
+    words = row.map(tenths => any_spelling(tenths, size, edit rng))
+    text += "B{boat}: {words.join(" ")}\n"
+  }
+
+  totals = List.filled_by(columns, at => at >= 2 and rows.all(row => row[at] == row[..at].sum()))
+  if size >= 3 and totals.find(true) is some(at) {
+    expect mistake_in(text).starts_with("0: column {at + 1} of the scores looks like totals")
+  } else {
+    expect mistake_in(text) == "accepted"
+  }
+
+  expect mistake_in("{text}weights{" 1".repeat(columns + 1)}") == "accepted"
+}
+
+fn any_spelling(tenths: Int, entries: Int, edit rng: random.Rng) -> Text {
+  if tenths == 10 * (entries + 1) { return "DNF" }
+  points = Tenths.units(tenths)
+  ["{points}", "({points})", "RDG={points}", "DNE={points}"][rng.below(4)]
+}
+
+test "a file's other mistakes come before its totals" {
+  (line, message) = each(
+    ("Di: 4 4", "5: Di has 2 scores"),
+    ("Di: 4 4 x", "5: 'x' isn't a score"),
+    ("ann: 4 4 8", "5: ann is listed twice"),
+    ("keep 5", "5: 'keep' takes"),
+    ("weights 1 1 1", "5: 'weights' takes"),
+    ("finalists 4", "5: 'finalists 4' doesn't match"),
+    ("entries 4", "0: the file lists only 3 of the 4 entries"),
+  )
+  expect mistake_in("discards 0\nAnn: 1 1 2\nBo: 2 2 4\nCy: 3 3 6\n{line}").starts_with(message)
+}
+
 test "a damaged file is read or refused, without a panic" (position: u16, new_byte: u8?) {
   var input = copy "discards 1\nentries 9\nfinalists 2\nweights 1 1 2\nkeep 3\ntiebreaks finale\nA: 1 DNF\nB: (2) RDG=1.5".bytes
   index = Int(position) % input.size

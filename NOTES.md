@@ -65,6 +65,8 @@ With `--if`, a finishing order is one that agrees with the results that were giv
   aren't checked against each other, since ties, redress and split fleets repeat them.
 - A wrong or missing `finalists` is reported only once the boats and the other rules have no mistake,
   since mending those may change the count.
+- A column of totals is reported after all of the file's other mistakes, even `finalists`. The message
+  gives the first such column, counting the first score's as column 1.
 - The number of other entries has commas from 1,000 on, as the counts of orders do.
 - Two names that differ only in case, spacing or invisible characters are the same boat, and the file
   is refused. So is a name that, compared in that way, is a rule's word or begins like a comment. A

@@ -61,6 +61,11 @@ how many don't.
 **A file with neither `entries` nor `finalists` is taken to list the whole fleet,** whatever its
 scores suggest. If it has only the leaders, nothing warns you, and its guarantees may be false.
 
+**Leave out any column of totals or net points.** A file with three or more boats and no `weights`
+line is refused if a column of scores, from the third on, is every boat's sum of her earlier ones,
+taking codes at their points. If that column really is a race, add a `weights` line. A column of net
+points alone isn't caught. It's read as a race, and the guarantees may then be false.
+
 A name that's only nearly a rule's word is a boat. So if one race has been sailed, a rule that's both
 misspelled and given a colon, as in `discard: 1`, adds a boat.
 

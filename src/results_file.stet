@@ -61,6 +61,12 @@ pub fn parse(text: Str) -> Regatta {
 
   entered = entries else boats.size
   check_finalists(lines, entered)
+
+  // `weights` counts the races, and with fewer than three boats a race is often a sum by chance.
+  if not lines.rules.has("weights") and boats.size >= 3 {
+    check_no_totals(boats, rules.sailed.size)
+  }
+
   Regatta { rules, boats, other_entries: entered - boats.size }
 }
 
@@ -224,6 +230,30 @@ fn check_finalists(lines: Lines, entered: Int) {
       message: "the file lists only {listed} of the {entered} entries. "
         + "List every boat that sails the finale or, if only these do, add 'finalists {listed}'",
     }
+  }
+}
+
+fn check_no_totals(boats: [Boat], columns: Size) {
+  claim succeeds == every column in 2..columns { not is_totals(boats, column) }
+
+  var sums = List.filled(boats.size, 0)
+  for column in 0..columns {
+    invariant sums.size == boats.size and every at, boat in boats {
+      column <= boat.scores.size
+        and sums[at] == boat.scores[..column].sum(earlier => earlier.points.units)
+    }
+
+    invariant every earlier in 2..column { not is_totals(boats, earlier) }
+
+    tenths = boats.map(boat => boat.scores[column].points.units)
+    if column >= 2 and tenths == sums {
+      fail Mistake {
+        message: "column {column + 1} of the scores looks like totals, since it's every boat's sum "
+          + "of her earlier scores. Either remove it or, if it really is a race, add a 'weights' line",
+      }
+    }
+
+    sums = List.filled_by(boats.size, at => sums[at] + tenths[at])
   }
 }
 

@@ -1303,6 +1303,19 @@ test "a 'weights' line says that a column which looks like totals is a race" wit
   })
 }
 
+test "a penalty's points alone get no report" with scenarios {
+  with_tool(() => {
+    expect run_command("--if Ana:9/SCP=2", input: medal_race) == CommandResult {
+      exit_code: 2,
+      stderr: "medals: --if Ana:9/SCP=2: the points are her whole score, place included, "
+        + "so they can't be fewer than 9\n",
+    }
+
+    expect run_command("--brief --if Ana:9/SCP=11", input: medal_race).stdout
+      .contains("Ana         12    2%")
+  })
+}
+
 test "each failure has its exit code, and prints no report" with scenarios {
   crowd = "discards 0\n" + List.filled_by(1001, number => "B{number}: 1\n").join("")
   with_tool(() => {

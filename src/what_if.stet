@@ -1,6 +1,6 @@
 // Reads the `--if NAME:RESULT` arguments, which give some boats' results in the finale.
 import unicode
-import ./regatta { Given, RacePoints, Regatta, Score }
+import ./regatta { Boat, Given, RacePoints, Regatta, Score }
 import ./results_file { name_key }
 
 pub data BadArgument { argument: Text, message: Text }
@@ -8,6 +8,11 @@ pub data BadArgument { argument: Text, message: Text }
 const codes_needing_place: List<Text> = ["SCP", "ZFP", "DPI", "STP"]
 
 pub fn suppose(take regatta: Regatta, arguments: [Text]) -> Regatta {
+  // Only redress scores better than the place that was given with it.
+  claim if succeeds and (old regatta).boats.all(boat => boat.given is none) {
+    every boat in result.boats { not gains_without_redress(boat) }
+  }
+
   names = regatta.boats.map(boat => name_key(boat.name))
   penalty = results_file.penalty_points(regatta.boats.size)
   var argument_by_place = Map<Int, Text>()
@@ -45,6 +50,13 @@ pub fn suppose(take regatta: Regatta, arguments: [Text]) -> Regatta {
   }
 
   regatta
+}
+
+spec fn gains_without_redress(boat: Boat) -> Bool {
+  boat.given is some(given)
+    and given.code != "RDG"
+    and given.place is some(place)
+    and given.score.points.units < 10 * place
 }
 
 fn parse_result(word: Str, penalty: RacePoints) -> Given? {

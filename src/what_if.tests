@@ -1,3 +1,5 @@
+import ./regatta { Tenths }
+
 const four_boats = "entries 24\nfinalists 4\ndiscards 0\nAna: 1\nBo: 2\nZoë Lee: 3\nEd: II: 4"
 
 fn results_from(arguments: [Text]) -> List<Given?> {
@@ -38,6 +40,21 @@ test "the other codes need their points, and all but RDG need a place" {
     expect (refusal_of(["Ana:{code}=5"]) == "accepted") == (code == "RDG")
     expect refusal_of(["Ana:{code}"]).contains("expected a result")
     expect refusal_of(["Ana:1/{code}"]).contains("expected a result")
+  }
+}
+
+test "a penalty scores her place or more, and redress may score anything" {
+  code = each("RDG", "SCP", "ZFP", "DPI", "STP", "rdg", "scp")
+  place = each(1..5)
+  for tenths in 0..=60 {
+    points = Tenths.units(tenths)
+    argument = "Ana:{place}/{code}={points}"
+    if tenths >= 10 * place or code.upper_ascii() == "RDG" {
+      expect results_from([argument])[0]
+        == Given { place, code: code.upper_ascii(), score: Score { points } }
+    } else {
+      expect refusal_of([argument]).starts_with("{argument}: the points are her whole score")
+    }
   }
 }
 

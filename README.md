@@ -101,6 +101,9 @@ colon, and its case and spacing needn't match the file's.
 | `OCS`, `dnf=21`, `RDG=2.5` | She takes no place. Without its own points, a code scores the boats listed plus one, whatever `entries` says. RDG needs its own |
 | `3/SCP=5` | She keeps that place, with other points. SCP, ZFP, DPI and STP need this form, RDG may use it, and no other code may |
 
+The points are her whole score, place included, so 9th with a 2-point penalty is `9/SCP=11`. SCP, ZFP,
+DPI and STP can't have fewer points than their place. RDG can.
+
 Places run from 1 to the number of boats that take one. The report lists what it supposes, and counts
 every order of the open boats in the places left, or 1 order if none is open. Its contenders, shares
 and guarantees are about those orders alone. "Points" is still the total before the finale.
@@ -124,8 +127,8 @@ this result" or in doubt. Ana's are all in doubt here:
 She wins a medal in doubt exactly when its sentence is met. Boats that always beat her aren't listed,
 but the sentences allow for them.
 
-An unknown boat, a boat or place given twice, a place out of range or any other RESULT is a wrong
-argument, and gets no report.
+An unknown boat, a boat or place given twice, a place out of range, a penalty with fewer points than
+its place or any other RESULT is a wrong argument, and gets no report.
 
 ## A brief report
 

@@ -84,8 +84,11 @@ fn random_result(edit rng: random.Rng, place: Int?, size: Int) -> Given {
   }
 
   codes = if place is none { ["OCS", "DNE", "RDG"] } else { ["SCP", "DPI", "RDG"] }
-  code = codes[rng.below(3)]
+  var code = codes[rng.below(3)]
   points = Tenths.units(10 * rng.below(size + 2) + if rng.below(6) == 0 { 5 } else { 0 })
+
+  // Only redress can score better than the place.
+  if place is some(taken) and points.units < 10 * taken { code = "RDG" }
   Given { place, code, score: Score { points, is_discardable: code != "DNE" } }
 }
 

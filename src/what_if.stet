@@ -15,8 +15,14 @@ pub fn suppose(take regatta: Regatta, arguments: [Text]) -> Regatta {
 
   names = regatta.boats.map(boat => name_key(boat.name))
   penalty = results_file.penalty_points(regatta.boats.size)
-  var argument_by_place = Map<Int, Text>()
+  var by_place = Map<Int, (Text, Given)>()
   for argument in arguments {
+    invariant if (old regatta).boats.all(boat => boat.given is none) {
+      every boat in regatta.boats {
+        if boat.given?.place is some(place) { by_place.get(place)?.1 == boat.given }
+      }
+    }
+
     (name, some(word)) = argument.cut_last(':')
       else fail BadArgument { argument, message: "expected NAME:RESULT, as in Ann:3" }
     at = names.find(name_key(name))
@@ -31,11 +37,11 @@ pub fn suppose(take regatta: Regatta, arguments: [Text]) -> Regatta {
     }
 
     if given.place is some(place) {
-      if argument_by_place.has(place) {
+      if by_place.has(place) {
         fail BadArgument { argument, message: "place {place} is given twice" }
       }
 
-      argument_by_place[place] = argument
+      by_place[place] = (argument, given)
     }
 
     regatta.boats[at].given = given
@@ -43,9 +49,16 @@ pub fn suppose(take regatta: Regatta, arguments: [Text]) -> Regatta {
 
   // A later argument may take a boat out of the race, so the range isn't known until now.
   last = regatta.last_place()
-  for place, argument in argument_by_place {
+  for place, (argument, given) in by_place {
     if not (1 <= place <= last) {
       fail BadArgument { argument, message: "the places run from 1 to {last}" }
+    }
+
+    if given.code != "RDG" and given.score.points < Score.for_place(place).points {
+      fail BadArgument {
+        argument,
+        message: "the points are her whole score, place included, so they can't be fewer than {place}",
+      }
     }
   }
 

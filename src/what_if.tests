@@ -35,8 +35,8 @@ test "a penalty code scores the boats listed plus one, and takes no place" {
 
 test "the other codes need their points, and all but RDG need a place" {
   for code in "RDG SCP ZFP DPI STP".words() {
-    expect results_from(["Ana:4/{code}=0"])[0]
-      == Given { place: 4, code, score: Score { points: 0 } }
+    expect results_from(["Ana:4/{code}=4"])[0]
+      == Given { place: 4, code, score: Score { points: 4 } }
     expect (refusal_of(["Ana:{code}=5"]) == "accepted") == (code == "RDG")
     expect refusal_of(["Ana:{code}"]).contains("expected a result")
     expect refusal_of(["Ana:1/{code}"]).contains("expected a result")

@@ -1,3 +1,4 @@
+import random
 import ./regatta { Tenths }
 
 const four_boats = "entries 24\nfinalists 4\ndiscards 0\nAna: 1\nBo: 2\nZoë Lee: 3\nEd: II: 4"
@@ -18,6 +19,34 @@ test "reads each kind of result, for a name that matches as the file's do" {
     Given { place: none, code: "RDG", score: Score { points: 2.5 } },
     Given { place: 3, code: "SCP", score: Score { points: 5 } },
   ]
+}
+
+// Puts any kind of space, or none, between each character and the next.
+fn spaced_anyhow(name: Str, edit rng: random.Rng) -> Text {
+  spaces = ["", "", "", "", " ", "  ", "\u{a0}", "\u{2009}", "\u{202f}", "\u{3000}"]
+  var typed = ""
+  for c in name.chars {
+    if not typed.is_empty() { typed += spaces[rng.below(spaces.size)] }
+    typed.push_char(c)
+  }
+
+  typed
+}
+
+test "spaces never tell two names apart, in the file or in --if" (seed: u64) {
+  var rng = random.new(seed)
+  names = ["GBR1", "GBR11", "Ann", "AnnLee", "Cy/Di", "山田太郎", "Chloé", "Chloe"]
+  listed = names.map(name => spaced_anyhow(name, edit rng))
+  text = "discards 0\n" + listed.map(name => "{name}: 1\n").join("")
+  for at, name in names {
+    retyped = spaced_anyhow(name, edit rng)
+    boats = suppose(results_file.parse(text), ["{retyped}:1"]).boats
+    expect boats[at].given is not none and boats[at].name == listed[at]
+    expect results_file.parse("{text}{retyped}: 1") fails results_file.Mistake {
+      line_number: some(10),
+      ..,
+    }
+  }
 }
 
 test "a penalty code scores the boats listed plus one, and takes no place" {

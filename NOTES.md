@@ -69,9 +69,8 @@ With `--if`, a finishing order is one that agrees with the results that were giv
 - A column of totals is reported after all of the file's other mistakes, even `finalists`. The message
   gives the first such column, counting the first score's as column 1.
 - The number of other entries has commas from 1,000 on, as the counts of orders do.
-- Two names that differ only in case, spacing or invisible characters are the same boat, and the file
-  is refused. So is a name that, compared in that way, is a rule's word or begins like a comment. A
-  name that's only nearly a rule's word is a boat.
+- A name is refused if, apart from case and invisible characters, it's a rule's word, or begins with #
+  and any kind of space. Spaces do count for that, so `#12` and `Tie Breaks` are boats.
 - Lines that have run together are refused. So a line that begins with a rule's word, in lower case,
   is that rule, and a colon in a name can't be followed by what begins like a score. A line ends
   with LF or CR LF, and any other line break inside it is refused, even in a comment.

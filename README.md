@@ -66,6 +66,9 @@ line is refused if a column of scores, from the third on, is every boat's sum of
 taking codes at their points. If that column really is a race, add a `weights` line. A column of net
 points alone isn't caught. It's read as a race, and the guarantees may then be false.
 
+Case, spaces and invisible characters never tell two names apart. So `GBR 1` and `gbr1` are one boat,
+and a file that lists both is refused. Reports keep the file's spelling.
+
 A name that's only nearly a rule's word is a boat. So if one race has been sailed, a rule that's both
 misspelled and given a colon, as in `discard: 1`, adds a boat.
 

@@ -82,16 +82,19 @@ spec fn is_totals(boats: [Boat], column: Int) -> Bool {
   }
 }
 
-// Names have the same key if they differ only in case, spacing or characters that can't be seen.
-pub fn name_key(name: Str) -> Text {
+// Names have the same key if they differ only in case, spaces or characters that can't be seen.
+pub fn name_key(name: Str) -> Text { folded(name, between_words: "") }
+
+fn folded(name: Str, between_words: Str) -> Text {
   visible = unicode.split_where(name, unicode.is_default_ignorable).join("")
-  unicode.name_key(unicode.words(visible).join(" "))
+  unicode.name_key(unicode.words(visible).join(between_words))
 }
 
 // Any line with a colon looks like a boat's, so this refuses those that were meant as something
 // else.
 fn check_name(line: Line) {
-  key = name_key(line.name)
+  // A space counts here, since it's what tells a comment from the boat "#12".
+  key = folded(line.name, between_words: " ")
   if key.is_empty() { fail line.mistake("the boat has no name") }
   if rule_names.has(key) { fail line.mistake("write the rule '{key}' without a colon") }
   if key.starts_with("# ") {

@@ -214,13 +214,16 @@ test "a rule, a comment or a boat isn't taken for one more boat because of how i
     ("#\u{a0}Races sailed: 1", "a comment begins with # and a plain space"),
     ("\u{feff}# Races sailed: 1", "a comment begins with # and a plain space"),
     ("Ann  Lee: 1", "Ann  Lee is listed twice"),
+    ("AnnLee: 1", "AnnLee is listed twice"),
     ("\u{200b}: 1", "the boat has no name"),
   )
   expect mistake_in("discards 1\nAnn Lee: 1\n{line}") == "3: {message}"
 }
 
 test "names that only resemble a rule, a comment or each other are boats" {
-  names = ["Keep Calm", "#12", "Boat # 12", "Ann Lee", "AnnLee", "Chloé", "Chloe", "Ed: II"]
+  names = [
+    "Keep Calm", "#12", "Boat # 12", "Ann Lee", "Ann-Lee", "Tie Breaks", "Chloé", "Chloe", "Ed: II",
+  ]
   regatta = parse("discards 0\n{names.map(name => "{name}: 1\n").join("")}")
   expect regatta.boats.map(boat => boat.name).join("|") == names.join("|")
 }

@@ -3,7 +3,7 @@
 import ./census { Census, Counts }
 import ./conditions { Condition, Gap }
 import ./model
-import ./regatta { Regatta }
+import ./regatta { Race, Regatta, Rules, Tenths }
 
 data Sailor { boat: Int, name: Text, points: Int, counts: Counts }
 
@@ -78,13 +78,47 @@ fn expect_heading(lines: [Str], regatta: Regatta, total: Int) {
   expect rest[0].contains(" x{F64(rules.finale.weight.units) / 10.0} ")
   expect rest[0].contains("can't") == (rules.discards == 0 or not rules.finale.is_discardable)
 
+  ties_at = rest.find_where(line => line.starts_with("Ties: ")) else panic("there's a line on ties")
+  expect_sailed_races(rest[1..ties_at], rules)
+
   ties = rules.tiebreaks.map(tiebreak => "{model.word_for(tiebreak)}, then ").join("")
-  expect rest[1] == "Ties: {ties}the medal is shared."
+  expect rest[ties_at] == "Ties: {ties}the medal is shared."
 
   supposed = supposed_lines(regatta)
-  expect rest[2..2 + supposed.size].join("\n") == supposed.join("\n")
-  expect rest[3 + supposed.size]
+  below = rest[ties_at + 1..]
+  expect below[..supposed.size].join("\n") == supposed.join("\n")
+  expect below[supposed.size + 1]
     == "Each condition is enough by itself, and there may be other ways."
+}
+
+// These lines alone tell a reader how each race sailed is scored. Nothing is listed needlessly.
+pub fn expect_sailed_races(lines: [Str], rules: Rules) {
+  var races = List.filled(rules.sailed.size, Race {}), left = lines.map(line => "{line}")
+  for item in take_races(edit left, "Weighted races: ") {
+    weight = item.cut_text(" (x").1?.strip_suffix(")") else panic("that has no weight")
+    races[number_in(item) - 1].weight = Tenths.read(weight) else panic("that's not a weight")
+    expect weight != "1" and not weight.ends_with(".0")
+  }
+
+  for item in take_races(edit left, "Races that can't be discarded: ") {
+    races[number_in(item) - 1].is_discardable = false
+  }
+
+  expect left.is_empty()
+  expect races == rules.sailed.map(race => Race {
+    weight: race.weight,
+    is_discardable: race.is_discardable or rules.discards == 0,
+  })
+}
+
+// If the first line has this label, removes it and returns what it lists.
+fn take_races(edit lines: List<Text>, label: Str) -> List<Text> {
+  listed = lines.first()?.strip_prefix(label)?.strip_suffix(".") else return []
+  items = listed.split_text(", ").map(item => "{item}")
+  numbers = items.map(item => number_in(item))
+  expect numbers == Set.of(numbers).keys().sorted()
+  _ = lines.remove(0)
+  items
 }
 
 fn supposed_lines(regatta: Regatta) -> List<Text> {

@@ -1,3 +1,5 @@
+import ./read_back
+
 fn share_text(count: Int, total: Int, style: Style) -> Text {
   share_of(Integer.from_int(count), Integer.from_int(total), style).words(style)
 }
@@ -16,4 +18,10 @@ test "a brief share is rounded once, with a half going up" {
   expect share_text(15, 24, :brief) == "63%"
   expect share_text(25, 720, :full) == "3.5%"
   expect share_text(25, 720, :brief) == "3%"
+}
+
+test "every weight and 'keep' that can change a score reads back from the heading" (rules: Rules) {
+  text = describe_rules(rules)
+  lines = text.lines()
+  read_back.expect_sailed_races(lines[1..lines.size - 1], rules)
 }

@@ -28,6 +28,7 @@ With `--if`, a finishing order is one that agrees with the results that were giv
 12. The brief report lists the same sailors as the full one, in the same order, with the same points,
     and with the same guarantees and threats, word for word.
 13. A penalty never scores better than the place that I gave with it.
+14. The heading shows every weight and `keep` that can change anyone's score.
 
 ## Other rules
 - In a counted order every open boat finishes, in a place of her own. A sailor who retires or stays

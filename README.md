@@ -81,6 +81,14 @@ misspelled and given a colon, as in `discard: 1`, adds a boat.
 | `entries N` | Boats entered in the series. A code such as DNF scores N + 1 | Each code needs its points |
 | `finalists N` | Boats that sail the finale, which has to be the number listed | It's required if `entries` is more than the boats listed |
 
+So that a reader can check the rules, both reports list the races sailed whose weight isn't 1, and
+those that `keep` names, just after "Races sailed":
+
+    Weighted races: 1 (x0.5), 3 (x2).
+    Races that can't be discarded: 2, 3.
+
+A line that would list none is left out, and so is the second with `discards 0`.
+
 The tiebreaks are `finale` (the better place in it), `best-scores` (rule A8.1 of the Racing Rules of
 Sailing) and `latest-scores` (A8.2). Boats that are still level share the medal.
 

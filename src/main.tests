@@ -102,6 +102,7 @@ test "a report with discards and weights that was worked out by hand" with scena
     Boats: 4. Finishing orders: 24.
     5 other entries don't sail the finale, and can't win a medal.
     Races sailed: 3. Discards: 1. The finale counts x2 and can't be discarded.
+    Weighted races: 2 (x1.5).
     Ties: finale, then the medal is shared.
     Every boat is taken to finish, with no penalty, redress or dead heat.
     A share is a fraction of the orders, and not a forecast.

@@ -6,7 +6,7 @@ import ./counting { Tally }
 import ./finale { Medal }
 import ./outlook { Outlook }
 import ./places_left { PlacesLeft }
-import ./regatta { Boat, Regatta, Rules }
+import ./regatta { Boat, Race, Regatta, Rules }
 import ./what_if
 
 // The brief report is for the press. It has no counts, and its shares are in whole percents.
@@ -59,13 +59,28 @@ fn describe_fleet(regatta: Regatta, left: PlacesLeft, style: Style) -> Text {
 }
 
 fn describe_rules(rules: Rules) -> Text {
-  weight = rules.finale.weight.text().without_trailing_zeros()
   can = if rules.finale.is_discardable and rules.discards > 0 { "can" } else { "can't" }
   ties = (rules.tiebreaks.map(tiebreak => tiebreak.word) + ["the medal is shared"]).join(", then ")
-  """
-    Races sailed: {rules.sailed.size}. Discards: {rules.discards}. The finale counts x{weight} and {can} be discarded.
-    Ties: {ties}.
-    """
+  "Races sailed: {rules.sailed.size}. Discards: {rules.discards}. "
+    + "The finale counts {multiplier(rules.finale)} and {can} be discarded.\n"
+    + describe_sailed(rules)
+    + "Ties: {ties}."
+}
+
+fn describe_sailed(rules: Rules) -> Text {
+  var weighted = List<Text>(), kept = List<Text>()
+  for at, race in rules.sailed {
+    if race.weight != 1 { weighted.push("{at + 1} ({multiplier(race)})") }
+    if not race.is_discardable and rules.discards > 0 { kept.push("{at + 1}") }
+  }
+
+  line_listing("Weighted races", weighted) + line_listing("Races that can't be discarded", kept)
+}
+
+fn multiplier(race: Race) -> Text { "x{race.weight.text().without_trailing_zeros()}" }
+
+fn line_listing(label: Str, items: [Text]) -> Text {
+  if items.is_empty() { "" } else { "{label}: {items.join(", ")}.\n" }
 }
 
 fn describe_supposed(boats: [Boat]) -> Text {

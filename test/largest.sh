@@ -44,6 +44,9 @@ fleet 1000 2 11 | "$PROGRAM" --if B1:DNE > out
 expect_contenders 10
 fleet 1000 2 11 | expect_refused --if B1:1
 
+# A code would score this fleet's size plus one, which is more than a file can give.
+fleet 100000 1 100000 | expect_refused
+
 # Runs 316 boats, of which one has the scores $2 and the rest have $3, with the tiebreaks $1.
 # Choosing their conditions mustn't take much longer than counting does, on this machine.
 expect_quick_advice() {

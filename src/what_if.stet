@@ -8,6 +8,9 @@ pub data BadArgument { argument: Text, message: Text }
 const codes_needing_place: List<Text> = ["SCP", "ZFP", "DPI", "STP"]
 
 pub fn suppose(take regatta: Regatta, arguments: [Text]) -> Regatta {
+  // A fleet that's too large is refused only after this, so it may be of any size.
+  claim never panics
+
   // Only redress scores better than the place that was given with it.
   claim if succeeds and (old regatta).boats.all(boat => boat.given is none) {
     every boat in result.boats { not gains_without_redress(boat) }

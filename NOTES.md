@@ -63,8 +63,9 @@ With `--if`, a finishing order is one that agrees with the results that were giv
   more than the races sailed, so at least one race counts.
 - So two boats may count different numbers of scores. If `best-scores` finds no difference before one
   of them runs out, which takes scores of 0, that boat is ahead.
-- A score is from 0 to 100,000 and a weight from 0.1 to 1,000, both in tenths. The scores of one race
-  aren't checked against each other, since ties, redress and split fleets repeat them.
+- Points that are written out are from 0 to 100,000, and a weight from 0.1 to 1,000, both in tenths.
+  The scores of one race aren't checked against each other, since ties, redress and split fleets repeat
+  them.
 - A wrong or missing `finalists` is reported only once the boats and the other rules have no mistake,
   since mending those may change the count.
 - A column of totals is reported after all of the file's other mistakes, even `finalists`. The message

@@ -1,8 +1,12 @@
 // A regatta as it stands before its last race, the finale.
 
-// The ranges are far beyond any real event's, and keep a series total from overflowing.
 pub type Tenths = Decimal(1)
-pub type RacePoints = Tenths where 0 <= it <= 100_000
+
+// What a place or a code scores grows with the fleet, whose size is limited before it's scored.
+pub type RacePoints = Tenths where 0 <= it
+
+// These ranges are far beyond any real event's, and keep a series total from overflowing.
+pub type WrittenPoints = Tenths where 0 <= it <= 100_000
 pub type Weight = Tenths where 0 < it <= 1_000
 
 // A boat's result in one race, before the race's weight is applied.

@@ -1,6 +1,8 @@
 // Reads a results file: a line for each of the event's rules, and one for each boat.
 import unicode
-import ./regatta { Boat, Race, RacePoints, Regatta, Rules, Score, Tenths, Tiebreak, Weight }
+import ./regatta {
+  Boat, Race, RacePoints, Regatta, Rules, Score, Tenths, Tiebreak, Weight, WrittenPoints,
+}
 
 pub data Mistake { line_number: Int? = none, message: Text }
 
@@ -262,7 +264,7 @@ fn check_no_totals(boats: [Boat], columns: Size) {
 
 // Returns the points for a penalty code. They aren't guessed from the boats that are listed, since
 // a medal race is sailed by only some of the entries.
-pub fn penalty_points(entries: Int) -> RacePoints { Tenths.units((entries + 1) * 10) }
+pub fn penalty_points(entries: Size) -> RacePoints { Tenths.units((entries + 1) * 10) }
 
 // Reads a score such as 4, 2.5, DNF or RDG=3.4. Published results put a discard in parentheses,
 // which are ignored because the finale may change what's discarded.
@@ -298,5 +300,5 @@ pub fn score_for_code(code: Str, digits: Str?, penalty: RacePoints?) -> Score {
   Score { points, is_discardable: not undiscardable_codes.has(code) }
 }
 
-pub fn parse_points(word: Str) -> RacePoints? { RacePoints.of(try Tenths.read(word)) }
+fn parse_points(word: Str) -> WrittenPoints? { WrittenPoints.of(try Tenths.read(word)) }
 fn parse_weight(word: Str) -> Weight? { Weight.of(try Tenths.read(word)) }

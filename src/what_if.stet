@@ -1,6 +1,6 @@
 // Reads the `--if NAME:RESULT` arguments, which give some boats' results in the finale.
 import unicode
-import ./regatta { Boat, Given, RacePoints, Regatta, Score }
+import ./regatta { Boat, Given, RacePoints, Regatta, Score, Tenths }
 import ./results_file { name_key }
 
 pub data BadArgument { argument: Text, message: Text }
@@ -77,7 +77,11 @@ spec fn gains_without_redress(boat: Boat) -> Bool {
 
 fn parse_result(word: Str, penalty: RacePoints) -> Given? {
   if word.parse_digits(10) is some(place) {
-    return Given { place, code: none, score: Score { points: try results_file.parse_points(word) } }
+    return Given {
+      place,
+      code: none,
+      score: Score { points: try RacePoints.of(try Tenths.read(word)) },
+    }
   }
 
   if word.cut('/') is (place, some(code)) {

@@ -85,12 +85,12 @@ test "a crew's name isn't mistaken for two rivals" {
   for name in ["Ann & Bo", "ANN AND BO"] { expect as_one_name(name) == "\"{name}\"" }
 }
 
-type NamePiece = Int where 0 <= it < 6
+type NamePiece = Int where 0 <= it < 9
 
-test "a condition reads back the same, even if names have its words in them" (
+test "a condition reads back the same, even if names have its words or quotes in them" (
   drawn: [[NamePiece; 3]; 3],
 ) {
-  pieces = ["", " Bo", " and", ",", " ahead of", " 2nd or better"]
+  pieces = ["", " Bo", " and", ",", " ahead of", " 2nd or better", `"`, ` "A"`, ` "`]
   var names: List<Text> = ["Own", "Ann", "Bo"]
   for choices in drawn {
     names.push_unique("Ann" + choices.map(at => pieces[at]).join(""))

@@ -272,15 +272,31 @@ pub fn read_condition(text: Str, boat: Int, names: [Text]) -> Condition {
   condition
 }
 
-// Splits at each comma or "and" that's outside quotes, and drops the quotes.
+// Splits at each comma or "and" that's outside a quoted name, and takes such names out of quotes.
 fn demands_in(text: Str) -> List<Text> {
-  var one_per_line = ""
-  for at, piece in text.split('"').list() {
-    is_quoted = at % 2 == 1
-    one_per_line += if is_quoted { piece } else { piece.replace(" and ", "\n").replace(", ", "\n") }
+  var demands = List<Text>(), rest = text
+  while not rest.is_empty() {
+    plain = rest.cut_text(" and ").0.cut_text(", ").0
+    if plain.cut_text(" of ") is (gap, some(start)) and start.starts_with(`"`) {
+      quoted = quoted_prefix(rest[plain.size - start.size..])
+      name = quoted[1..quoted.size - 1].replace(`""`, `"`)
+      demands.push("{gap} of {name}")
+      rest = rest["{gap} of {quoted}".size..]
+    } else {
+      demands.push(plain)
+      rest = rest[plain.size..]
+    }
+
+    rest = rest.trim_prefix(", ").trim_prefix(" and ")
   }
 
-  one_per_line.lines().map(line => "{line}")
+  demands
+}
+
+// The text begins with a quoted name, which ends at the first quote that isn't doubled.
+fn quoted_prefix(text: Str) -> Str {
+  inside = text[1..].replace(`""`, "__").find('"') else panic("that name has no closing quote")
+  text[..inside + 2]
 }
 
 fn read_lead(gap: Str) -> Int {

@@ -53,7 +53,8 @@ With `--if`, a finishing order is one that agrees with the results that were giv
 - A condition's gap to a rival is the strictest that any of its places needs. A place needs only
   to keep the rival out of the places left from which she'd be ahead in the series. So if just 1st, 3rd
   and 5th are left, "within 1 place of" her may be said, and comes to the same as "ahead of" her.
-- In a condition, a rival's name is put in quotes if it has a comma, an & or the word "and".
+- In a condition, a rival's name is put in quotes if it has a comma, an & or the word "and". Its own
+  quotes are then doubled. Any other name is printed as it is.
 - Parentheses around a score are ignored, since the finale may change what's discarded.
 - In `--if`, a place is just digits, RDG needs its points as it does in the file, and a result can't
   have parentheses, or spaces inside it.

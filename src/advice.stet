@@ -57,10 +57,11 @@ fn describe(boats: [Boat], last_place: Int, condition: Condition) -> Text {
   if parts.is_empty() { last } else { "{parts.join(", ")} and {last}" }
 }
 
-// Without its quotes, a crew such as "Ann and Bo" would read as two rivals.
+// Without its quotes, a crew such as "Ann and Bo" would read as two rivals. A name's own quotes are
+// then doubled, so that it doesn't seem to end at one.
 fn as_one_name(name: Str) -> Text {
   is_list = name.has(',') or name.has('&') or unicode.words(name.lower_ascii()).has("and")
-  if is_list { "\"{name}\"" } else { name }
+  if is_list { `"` + name.replace(`"`, `""`) + `"` } else { name }
 }
 
 fn describe_gap(gap: Gap, rival: Str) -> Text {

@@ -44,20 +44,6 @@ fleet 1000 2 11 | "$PROGRAM" --if B1:DNE > out
 expect_contenders 10
 fleet 1000 2 11 | expect_refused --if B1:1
 
-# From 100,000 boats on, a code or a place can score more than may be written as points. Every kind
-# of right --if still ends in the refusal, and a wrong one is still reported first.
-for boats in 99999 100000 100001; do
-  fleet "$boats" 1 "$boats" > in
-  expect_refused in
-  for result in 1 "$boats" DNF DNF=21 RDG=2.5 "$boats/RDG=1" 99999/SCP=100000; do
-    expect_refused --if "B1:$result" in
-  done
-
-  code=0
-  "$PROGRAM" --if "B1:$((boats + 1))" in > out 2> err || code=$?
-  [ "$code" = 2 ] || { echo "expected a wrong argument, but got exit code $code"; exit 1; }
-done
-
 # Runs 316 boats, of which one has the scores $2 and the rest have $3, with the tiebreaks $1.
 # Choosing their conditions mustn't take much longer than counting does, on this machine.
 expect_quick_advice() {

@@ -1,10 +1,7 @@
 # Notes
 
 ## Open questions
-- **Are "<1%" and ">99%" right for the press?** The ticket for `--brief` rounds shares to whole
-  percents. That would print 0% for a medal that can be won, as with Elin's silver in
-  examples/medal-race.txt, and 100% for one that can be lost. Rule 5 forbids both, so just those shares
-  read "<1%" and ">99%", like the full report's "<0.1%" and ">99.9%".
+None.
 
 ## Rules that must always hold
 With `--if`, a finishing order is one that agrees with the results that were given.

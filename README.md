@@ -213,7 +213,15 @@ Once a file has been split into rules and boats, it's proved to be accepted only
 boats as `finalists` gives or, without that line, as `entries` does. The number that don't sail is
 proved to be `entries` less the boats listed. That a right file is accepted is only tested.
 
-It isn't proved that the program never stops with a panic. It would stop, with no report, if one of
+A file with three or more boats and no `weights` line is proved to be accepted only if no column,
+from the third on, is every boat's sum of her earlier scores, as those were read. That the message
+gives the first such column is only tested.
+
+It's proved that no result that's accepted from `--if`, other than RDG, has fewer points than its
+place. Reading those two numbers from the argument is only tested. Reading `--if` is also proved never
+to panic, however many boats there are.
+
+It isn't proved that the rest never stops with a panic. It would stop, with no report, if one of
 three more checks failed on a run: that a later place never improves a boat's standing, that there are
 as many places left as open boats, and that each open contender really has a way to a medal.
 
@@ -223,7 +231,10 @@ The rest is only tested:
   line break are refused, and a rule, comment or duplicate with odd case, spacing or invisible
   characters adds no boat. Other lines with a colon and scores can still read as boats, such as a
   misspelled rule, a heading like `Race: 1 2`, or `#Ed: 1 1` with no space after the #.
-- Reading `--if`, and refusing a wrong one.
+- Reading `--if`, and refusing any other wrong one.
+- That spaces never tell two names apart, on names that are drawn with spaces anywhere.
+- That the heading shows every weight and `keep` that can change a score. They're read back from the
+  headings of generated rules and regattas.
 - The points that a code such as DNF scores, and that DNE and DGM can't be discarded, both in the file
   and in `--if`. The proofs take those as they were read.
 - That the list of a given boat's threats has just the open boats that beat her from some places left

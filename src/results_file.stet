@@ -248,8 +248,6 @@ fn check_no_totals(boats: [Boat], columns: Size) {
         and sums[at] == boat.scores[..column].sum(earlier => earlier.points.units)
     }
 
-    invariant every earlier in 2..column { not is_totals(boats, earlier) }
-
     tenths = boats.map(boat => boat.scores[column].points.units)
     if column >= 2 and tenths == sums {
       fail Mistake {

@@ -1,0 +1,46 @@
+// The full report, and its heading.
+import server/scenarios { run_command }
+import ../main { expect_report, with_tool }
+import ./samples { two_duels }
+
+test "a report that was worked out by hand" with scenarios {
+  with_tool(() => {
+    expect_report(run_command("in"), "two-duels.txt")
+    expect_report(run_command("", input: "\u{feff}" + two_duels), "two-duels.txt")
+  })
+}
+
+// Ann discards her DNF, Bo her 4 because it weighs 6, and Cy has to keep her DNE. Two places of the
+// finale are 4 points, which takes Bo past Ann, and takes Cy or Di past Bo on the tiebreak.
+test "a report with discards and weights that was worked out by hand" with scenarios {
+  input = """
+    entries 9
+    finalists 4
+    discards 1
+    weights 1 1.5 1 2
+    keep finale
+    tiebreaks finale
+    Cy: DNE 1 1
+    Bo: 2 4 5
+    Di: 3 6 8
+    Ann: 1 2 DNF
+    """
+  with_tool(() => {
+    expect_report(run_command("", input: input), "discards-and-weights.txt")
+  })
+}
+
+// Without `keep 3`, Ann discards her DSQ, and Bo has gold in only 42% of the orders.
+test "the heading shows a 'keep' that decides gold" with scenarios {
+  input = "discards 1\nkeep 3\nAnn: 1 1 DSQ=5\nBo: 2 2 1\nCy: 3 3 2\nDi: 4 4 3\n"
+  with_tool(() => {
+    expect_report(run_command("", input: input), "heading-keep.txt")
+  })
+}
+
+test "the heading lists weighted and kept races once each, in order" with scenarios {
+  input = "discards 1\nweights 0.5 1 2.0 2\nkeep 3 finale 2 3\nAnn: 1 1 2\nBo: 2 2 1\n"
+  with_tool(() => {
+    expect_report(run_command("--brief", input: input), "heading-weights.txt")
+  })
+}

@@ -15,3 +15,8 @@ pub fn expect_report(ran: CommandResult, file: Str) {
     else panic("that's not an expected report")
   expect ran == CommandResult { stdout: report.utf8_lossy() }
 }
+
+// The command has to stop with this code, and print nothing but the message.
+pub fn expect_refusal(ran: CommandResult, exit_code: Int, message: Str) {
+  expect ran == CommandResult { exit_code, stderr: "medals: {message}\n" }
+}

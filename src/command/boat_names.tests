@@ -1,12 +1,11 @@
 // How boats' names are matched, and how they're printed.
-import server/scenarios { CommandResult, run_command }
-import ../main { expect_report, with_tool }
+import server/scenarios { run_command }
+import ../main { expect_refusal, expect_report, with_tool }
 
 test "a missing space doesn't make a second boat" with scenarios {
   input = "discards 0\nGBR 1: 1 1\nFRA 2: 2 2\nNZL 3: 3 3\nUSA 4: 4 4\nGBR1: 1 1\n"
   with_tool(() => {
-    expect run_command("", input: input)
-      == CommandResult { exit_code: 1, stderr: "medals: line 6: GBR1 is listed twice\n" }
+    expect_refusal(run_command("", input: input), 1, "line 6: GBR1 is listed twice")
   })
 }
 

@@ -1,6 +1,6 @@
 // `--brief`, the report for the press.
-import server/scenarios { CommandResult, run_command, write_file }
-import ../main { expect_report, with_tool }
+import server/scenarios { run_command, write_file }
+import ../main { expect_refusal, expect_report, with_tool }
 import ./samples { crowd, four_boats, medal_race }
 
 test "a brief report has whole percents, and no counts" with scenarios {
@@ -103,21 +103,23 @@ test "a brief report calls no long shot impossible, and no favorite certain" wit
 test "--brief takes no value" with scenarios {
   with_tool(() => {
     ran = run_command(each("--brief=yes in", "--brief=true in", "--brief= in"))
-    expect ran.exit_code == 2 and ran.stdout == "" and ran.stderr.contains("--brief")
+    expect_refusal(ran, 2, "--brief doesn't take a value (see --help)")
   })
 }
 
-fn expect_same_refusal(arguments: Str, input: Str, exit_code: Int, reason: Str) {
-  ran = run_command("--brief {arguments}", input: input)
-  expect ran.exit_code == exit_code and ran.stdout == "" and ran.stderr.contains(reason)
-  expect ran == run_command(arguments, input: input)
+fn expect_both_refused(arguments: Str, input: Str, exit_code: Int, message: Str) {
+  expect_refusal(run_command("--brief {arguments}", input: input), exit_code, message)
+  expect_refusal(run_command(arguments, input: input), exit_code, message)
 }
 
 test "--brief changes no refusal" with scenarios {
+  too_few = "the file lists only 4 of the 20 entries. List every boat that sails the finale or, "
+    + "if only these do, add 'finalists 4'"
+  too_many = "too large to count: there are 1001 boats, and the most is 1000"
   with_tool(() => {
-    expect_same_refusal("", "entries 20\n" + four_boats, 1, "finalists")
-    expect_same_refusal("--if Zoe:1", four_boats, 2, "no boat has that name")
-    expect_same_refusal("x", "", 2, "no such file")
-    expect_same_refusal("", crowd, 4, "too large")
+    expect_both_refused("", "entries 20\n" + four_boats, 1, too_few)
+    expect_both_refused("--if Zoe:1", four_boats, 2, "--if Zoe:1: no boat has that name")
+    expect_both_refused("x", "", 2, `"x": no such file or folder`)
+    expect_both_refused("", crowd, 4, too_many)
   })
 }

@@ -1,30 +1,37 @@
 // `entries` and `finalists`, which say whether the boats listed are all that sail the finale.
 import random
 import server/scenarios { CommandResult, run_command }
-import ../main { expect_report, with_tool }
+import ../main { expect_refusal, expect_report, with_tool }
 import ../model
 import ./samples { four_leaders }
+
+fn missing_finalists(listed: Int, entered: Int) -> Text {
+  "the file lists only {listed} of the {entered} entries. "
+    + "List every boat that sails the finale or, if only these do, add 'finalists {listed}'"
+}
+
+fn wrong_finalists(line_number: Int, finalists: Int, listed: Int) -> Text {
+  boats = if listed == 1 { "boat" } else { "boats" }
+  "line {line_number}: 'finalists {finalists}' doesn't match the {listed} {boats} listed. "
+    + "List every boat that sails the finale, and count them in one whole number"
+}
 
 // If all 24 sail, Ana can finish 20th and get no medal.
 test "the leaders of a larger fleet get no report" with scenarios {
   with_tool(() => {
-    expect run_command("", input: "entries 24\n" + four_leaders) == CommandResult {
-      exit_code: 1,
-      stderr: "medals: the file lists only 4 of the 24 entries. List every boat that sails the "
-        + "finale or, if only these do, add 'finalists 4'\n",
-    }
+    ran = run_command("", input: "entries 24\n" + four_leaders)
+    expect_refusal(ran, 1, missing_finalists(listed: 4, entered: 24))
   })
 }
 
 test "a wrong or mistyped 'finalists' gets no report" with scenarios {
   (rules, message) = each(
-    ("entries 24\nfinalists 10", "line 2: 'finalists 10' doesn't match the 4 boats listed"),
-    ("finalists 3", "line 1: 'finalists 3' doesn't match the 4 boats listed"),
+    ("entries 24\nfinalists 10", wrong_finalists(line_number: 2, finalists: 10, listed: 4)),
+    ("finalists 3", wrong_finalists(line_number: 1, finalists: 3, listed: 4)),
     ("Finalists: 4", "line 1: write the rule 'finalists' without a colon"),
   )
   with_tool(() => {
-    ran = run_command("", input: "{rules}\n{four_leaders}")
-    expect ran.exit_code == 1 and ran.stdout == "" and ran.stderr.starts_with("medals: {message}")
+    expect_refusal(run_command("", input: "{rules}\n{four_leaders}"), 1, message)
   })
 }
 
@@ -101,8 +108,11 @@ test "boats are left out only if the file and the report say so, and nothing els
         if sailing == size {
           expect ran
             == CommandResult { stdout: "{first_line}\n{absence_notice(entered - size)}{rest}" }
+        } else if finalists is some(count) {
+          at = input.lines().find("finalists {count}") else panic("that line was put in")
+          expect_refusal(ran, 1, wrong_finalists(at + 1, count, size))
         } else {
-          expect ran.exit_code == 1 and ran.stdout == "" and ran.stderr.contains("finalists")
+          expect_refusal(ran, 1, missing_finalists(size, entered))
         }
       }
     }

@@ -1,6 +1,6 @@
 // `--if`, which gives some boats' results in the finale.
-import server/scenarios { CommandResult, run_command }
-import ../main { expect_report, with_tool }
+import server/scenarios { run_command }
+import ../main { expect_refusal, expect_report, with_tool }
 import ./samples { four_finalists, medal_race }
 
 test "the leader may stay ashore" with scenarios {
@@ -66,19 +66,15 @@ test "a wrong --if is named, and gets no report" with scenarios {
     ("--if Bo:SCP=5", "Bo:SCP=5: expected a result such as 3, OCS, DNF=21, RDG=2.5 or 3/SCP=5"),
   )
   with_tool(() => {
-    expect run_command(arguments, input: four_finalists)
-      == CommandResult { exit_code: 2, stderr: "medals: --if {message}\n" }
+    expect_refusal(run_command(arguments, input: four_finalists), 2, "--if {message}")
   })
 }
 
 test "a penalty's points alone get no report" with scenarios {
+  message = "--if Ana:9/SCP=2: the points are her whole score, place included, "
+    + "so they can't be fewer than 9"
   with_tool(() => {
-    expect run_command("--if Ana:9/SCP=2", input: medal_race) == CommandResult {
-      exit_code: 2,
-      stderr: "medals: --if Ana:9/SCP=2: the points are her whole score, place included, "
-        + "so they can't be fewer than 9\n",
-    }
-
+    expect_refusal(run_command("--if Ana:9/SCP=2", input: medal_race), 2, message)
     expect run_command("--brief --if Ana:9/SCP=11", input: medal_race).stdout
       .contains("Ana         12    2%")
   })

@@ -131,3 +131,18 @@ test "places run to the number of boats that take one, whichever argument comes 
   expect refusal_of(["Ana:RDG=1", "Bo:4"]) == "Bo:4: the places run from 1 to 3"
   expect refusal_of(["Ana:1/RDG=1", "Bo:4"]) == "accepted"
 }
+
+test "a place is out of range until its points can't be held, and is then no result at all" {
+  expect refusal_of(["Ana:922337203685477580"]).ends_with("the places run from 1 to 4")
+  expect refusal_of(["Ana:922337203685477581"]).contains("expected a result")
+  expect refusal_of(["Ana:922337203685477581/SCP=5"]).ends_with("the places run from 1 to 4")
+}
+
+test "every argument is read in turn, and then each place is checked with its points" {
+  expect refusal_of(["Zed:XYZ"]) == "Zed:XYZ: no boat has that name"
+  expect refusal_of(["Ana:1", "Ana:XYZ"]).starts_with("Ana:XYZ: expected a result")
+  expect refusal_of(["Ana:1", "ana:1", "Zed:2"]) == "ana:1: Ana is given twice"
+  expect refusal_of(["Ana:3/SCP=1", "Bo:9", "Zed:2"]) == "Zed:2: no boat has that name"
+  expect refusal_of(["Bo:3/SCP=1", "Ana:9"]).starts_with("Bo:3/SCP=1: the points are")
+  expect refusal_of(["Bo:9", "Ana:3/SCP=1"]) == "Bo:9: the places run from 1 to 4"
+}

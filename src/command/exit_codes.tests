@@ -17,6 +17,13 @@ test "each failure has its exit code, and prints no report" with scenarios {
   })
 }
 
+test "a mistake in the file is reported before one in --if" with scenarios {
+  with_tool(() => {
+    ran = run_command("--if Zoe:1", input: "Ann: 1\nBo: 2\n")
+    expect_refusal(ran, 1, "say how many scores are discarded, as in 'discards 1'")
+  })
+}
+
 test "a reader that goes away ends the tool with 141" with scenarios {
   with_tool(() => {
     process = start_command("in")

@@ -1,5 +1,5 @@
 // The full report, and its heading.
-import server/scenarios { run_command }
+import server/scenarios { run_command, write_file }
 import ../main { expect_report, with_tool }
 import ./samples { two_duels }
 
@@ -27,6 +27,30 @@ test "a report with discards and weights that was worked out by hand" with scena
     """
   with_tool(() => {
     expect_report(run_command("", input: input), "discards-and-weights.txt")
+  })
+}
+
+test "boats that end level share the medal, if there's no tiebreak" with scenarios {
+  input = "discards 0\ntiebreaks none\nAnn: 1\nBo: 2\nCy: 3\n"
+  with_tool(() => {
+    expect_report(run_command("", input: input), "shared-medals.txt")
+  })
+}
+
+test "results are read as they were published, with CR LF, codes and parentheses" with scenarios {
+  results = "# Day 2: as published\r\nentries 4\r\ndiscards 1\r\n\r\n"
+    + "Ann: 1 DNE 1\r\nBo: (4) 1 2\r\nCy: 2 2 (RDG=2.5)\r\nDi: 3 3 (dnf)\r\n"
+  with_tool(() => {
+    write_file("day2.txt", results)
+    expect_report(run_command("day2.txt"), "as-published.txt")
+  })
+}
+
+// Ed has gold in 2 of the 5,040 orders, and has to hold off four rivals for it.
+test "a long shot isn't shown as 0%, and is told of every rival" with scenarios {
+  input = "discards 0\ntiebreaks finale\nAnn: 1\nBo: 2\nCy: 3\nDi: 4\nEd: 7\nFlo: 30\nGus: 30\n"
+  with_tool(() => {
+    expect_report(run_command("", input: input), "long-shot.txt")
   })
 }
 

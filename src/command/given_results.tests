@@ -39,6 +39,14 @@ test "one open boat has one order" with scenarios {
   })
 }
 
+test "two given boats without a place stay level on the 'finale' tiebreak" with scenarios {
+  input = "discards 0\ntiebreaks finale\nAnn: 1\nBo: 1\nCy: 5\nDi: 5\n"
+  arguments = "--brief --if Ann:DNF --if Bo:OCS --if Cy:1 --if Di:2"
+  with_tool(() => {
+    expect_report(run_command(arguments, input: input), "given-all.txt")
+  })
+}
+
 test "the sample medal race's leader is in doubt once she's OCS" with scenarios {
   expected = """
     All orders  362,880
@@ -60,6 +68,7 @@ test "the sample medal race's leader is in doubt once she's OCS" with scenarios 
 test "a wrong --if is named, and gets no report" with scenarios {
   (arguments, message) = each(
     ("--if Ana:DNF --if Bo:4", "Bo:4: the places run from 1 to 3"),
+    ("--if Ana:4/SCP=1 --if Bo:DNF", "Ana:4/SCP=1: the places run from 1 to 3"),
     ("--if Ana:2 --if Bo:2/SCP=4", "Bo:2/SCP=4: place 2 is given twice"),
     ("--if Zoe:1", "Zoe:1: no boat has that name"),
     ("--if -Zoe:1", "-Zoe:1: no boat has that name"),

@@ -1,5 +1,6 @@
 // Reads a results file: a line for each of the event's rules, and one for each boat.
 import unicode
+import ./boat_names { name_key, spaced_key }
 import ./regatta {
   Boat, Race, RacePoints, Regatta, Rules, Score, Tenths, Tiebreak, Weight, WrittenPoints,
 }
@@ -84,19 +85,11 @@ spec fn is_totals(boats: [Boat], column: Int) -> Bool {
   }
 }
 
-// Names have the same key if they differ only in case, spaces or characters that can't be seen.
-pub fn name_key(name: Str) -> Text { folded(name, between_words: "") }
-
-fn folded(name: Str, between_words: Str) -> Text {
-  visible = unicode.split_where(name, unicode.is_default_ignorable).join("")
-  unicode.name_key(unicode.words(visible).join(between_words))
-}
-
 // Any line with a colon looks like a boat's, so this refuses those that were meant as something
 // else.
 fn check_name(line: Line) {
   // A space counts here, since it's what tells a comment from the boat "#12".
-  key = folded(line.name, between_words: " ")
+  key = spaced_key(line.name)
   if key.is_empty() { fail line.mistake("the boat has no name") }
   if rule_names.has(key) { fail line.mistake("write the rule '{key}' without a colon") }
   if key.starts_with("# ") {

@@ -1,7 +1,8 @@
 // Reads the `--if NAME:RESULT` arguments, which give some boats' results in the finale.
 import unicode
+import ./boat_names { name_key }
 import ./regatta { Boat, Given, RacePoints, Regatta, Score, Tenths }
-import ./results_file { name_key }
+import ./results_file
 
 pub data BadArgument { argument: Text, message: Text }
 

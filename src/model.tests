@@ -1,8 +1,10 @@
 // Generated regattas, and a slow scorer of whole finishing orders to check the code against.
 // It's written from the racing rules, and calls none of the code's scoring or counting.
 import random
+import ./codes { Code }
 import ./conditions { Condition }
-import ./regatta { Boat, Given, Race, Regatta, Rules, Score, Tenths, Tiebreak }
+import ./race_score { Score, Tenths }
+import ./regatta { Boat, Given, Race, Regatta, Rules, Tiebreak }
 
 pub type FleetSize = Int where 1 <= it <= 6
 
@@ -28,7 +30,7 @@ pub fn regatta_from(seed: u64, size: Int) -> Regatta {
   Regatta { rules, boats }
 }
 
-// A longer series, in which any number of scores may be discarded, and some are 0 or a penalty.
+// A longer series, in which any number of scores may be discarded, and some are 0 or as for a DNF.
 // Half of these end in a medal race, which counts double and can't be discarded.
 pub fn series_from(seed: u64, size: Int) -> Regatta {
   var rng = random.new(seed), regatta = regatta_from(rng.next(), size)
@@ -83,13 +85,13 @@ fn random_result(edit rng: random.Rng, place: Int?, size: Int) -> Given {
     return Given { place, code: none, score: Score { points: Tenths.units(10 * taken) } }
   }
 
-  codes = if place is none { ["OCS", "DNE", "RDG"] } else { ["SCP", "DPI", "RDG"] }
-  var code = codes[rng.below(3)]
+  choices: [Code; 3] = if place is none { [:ocs, :dne, :rdg] } else { [:scp, :dpi, :rdg] }
+  var code = choices[rng.below(3)]
   points = Tenths.units(10 * rng.below(size + 2) + if rng.below(6) == 0 { 5 } else { 0 })
 
   // Only redress can score better than the place.
-  if place is some(taken) and points.units < 10 * taken { code = "RDG" }
-  Given { place, code, score: Score { points, is_discardable: code != "DNE" } }
+  if place is some(taken) and points.units < 10 * taken { code = :rdg }
+  Given { place, code, score: Score { points, is_discardable: code != :dne } }
 }
 
 fn random_race(edit rng: random.Rng) -> Race {
@@ -130,8 +132,8 @@ pub fn results_text(regatta: Regatta) -> Text {
 pub fn result_text(given: Given) -> Text {
   points = F64(given.score.points.units) / 10.0
   match (given.place, given.code) {
-    (some(place), some(code)) => "{place}/{code}={points}"
-    (none, some(code)) => "{code}={points}"
+    (some(place), some(code)) => "{place}/{code.name.upper_ascii()}={points}"
+    (none, some(code)) => "{code.name.upper_ascii()}={points}"
     (_, none) => "{points}"
   }
 }

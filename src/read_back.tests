@@ -3,7 +3,8 @@
 import ./census { Census, Counts }
 import ./conditions { Condition, Gap }
 import ./model
-import ./regatta { Race, Regatta, Rules, Tenths }
+import ./race_score { Tenths }
+import ./regatta { Race, Regatta, Rules }
 
 data Sailor { boat: Int, name: Text, points: Int, counts: Counts }
 

@@ -1,21 +1,12 @@
 // A regatta as it stands before its last race, the finale.
+import ./codes { Code }
+import ./race_score { Score, Tenths }
 
-pub type Tenths = Decimal(1)
-
-// What a place or a code scores grows with the fleet, whose size is limited before it's scored.
-pub type RacePoints = Tenths where 0 <= it
-
-// These ranges are far beyond any real event's, and keep a series total from overflowing.
-pub type WrittenPoints = Tenths where 0 <= it <= 100_000
+// This range is far beyond any real event's, and keeps a series total from overflowing.
 pub type Weight = Tenths where 0 < it <= 1_000
 
-// A boat's result in one race, before the race's weight is applied.
-pub data Score { points: RacePoints, is_discardable: Bool = true }
-
-pub fn Score.for_place(place: Int) -> Score { Score { points: Tenths.units(place * 10) } }
-
 // A result in the finale that the report supposes. It has a place, a code or both.
-pub data Given { place: Int?, code: Text?, score: Score }
+pub data Given { place: Int?, code: Code?, score: Score }
 
 // A boat has one score for each race sailed, in the order of the races. She's *open* unless her
 // result in the finale is given.

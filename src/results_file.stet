@@ -1,9 +1,9 @@
 // Reads a results file: a line for each of the event's rules, and one for each boat.
 import unicode
 import ./boat_names { name_key, spaced_key }
-import ./regatta {
-  Boat, Race, RacePoints, Regatta, Rules, Score, Tenths, Tiebreak, Weight, WrittenPoints,
-}
+import ./codes { Code }
+import ./race_score { Score, Tenths, parse_points }
+import ./regatta { Boat, Race, Regatta, Rules, Tiebreak, Weight }
 
 pub data Mistake { line_number: Int? = none, message: Text }
 
@@ -12,14 +12,6 @@ data Line { number: Int, name: Text, words: List<Text> }
 data Lines { rules: Map<Text, Line>, boats: List<Line> }
 
 const rule_names: List<Text> = ["discards", "weights", "keep", "tiebreaks", "entries", "finalists"]
-
-// Each scores one more than the number of entries (rule A5.2), unless the file gives its points.
-const penalty_codes: List<Text> = [
-  "DNC", "DNS", "OCS", "UFD", "BFD", "NSC", "DNF", "RET", "DSQ", "DNE", "DGM",
-]
-
-const codes_needing_points: List<Text> = ["RDG", "SCP", "ZFP", "DPI", "STP"]
-const undiscardable_codes: List<Text> = ["DNE", "DGM"]
 
 pub fn parse(text: Str) -> Regatta {
   // No boat that sails the finale is missing. Every entry sails it, unless `finalists` says not.
@@ -45,7 +37,6 @@ pub fn parse(text: Str) -> Regatta {
     else fail Mistake { message: "there are no boats. List each as in 'Ann: 1 4 2'" }
   rules = parse_rules(lines.rules, first.words.size)
   entries = lines.rules.get("entries")?.only_number(lines.boats.size, 99_999)
-  penalty = entries.map(penalty_points)
 
   var boats = List<Boat>(), names = Set<Text>()
   for line in lines.boats {
@@ -58,7 +49,7 @@ pub fn parse(text: Str) -> Regatta {
 
     boats.push(Boat {
       name: line.name,
-      scores: line.words.map(word => parse_score(line, word, penalty)),
+      scores: line.words.map(word => parse_score(line, word, entries)),
     })
   }
 
@@ -110,8 +101,7 @@ fn check_name(line: Line) {
 fn begins_like_score(text: Str) -> Bool {
   upper = text.trim().upper_ascii()
   first = upper.get(0) else return false
-  first is '0'..='9' | '.' | '+' | '-' | '('
-    or (penalty_codes + codes_needing_points).any(code => upper.starts_with(code))
+  first is '0'..='9' | '.' | '+' | '-' | '(' or Code.all.any(code => upper.starts_with(code.word))
 }
 
 fn Line.mistake(self, message: Str) -> Mistake { Mistake { line_number: @number, message } }
@@ -253,43 +243,23 @@ fn check_no_totals(boats: [Boat], columns: Size) {
   }
 }
 
-// Returns the points for a penalty code. They aren't guessed from the boats that are listed, since
-// a medal race is sailed by only some of the entries.
-pub fn penalty_points(entries: Size) -> RacePoints { Tenths.units((entries + 1) * 10) }
-
 // Reads a score such as 4, 2.5, DNF or RDG=3.4. Published results put a discard in parentheses,
 // which are ignored because the finale may change what's discarded.
-fn parse_score(line: Line, word: Str, penalty: RacePoints?) -> Score {
+fn parse_score(line: Line, word: Str, entries: Size?) -> Score {
   bare = word.strip_prefix("(")?.strip_suffix(")") else word
   if parse_points(bare) is some(points) { return Score { points } }
 
-  upper = bare.upper_ascii()
-  (code, digits) = upper.cut('=')
-  score_for_code(code, digits, penalty) catch problem {
+  // The fleet isn't guessed from the boats listed, since only some entries sail a medal race.
+  (_, score) = codes.parse(bare, fleet_size: entries) catch problem {
     fail line.mistake(match problem {
       :not_a_score => "'{word}' isn't a score such as 4, 2.5, DNF or RDG=3.4"
-      :needs_points => "{code} needs its points, as in {code}=3.4"
-      :needs_entries => "{code} needs an 'entries' line, or its points, as in {code}=21"
+      :needs_points(code) => "{code.word} needs its points, as in {code.word}=3.4"
+      :needs_fleet_size(code) =>
+        "{code.word} needs an 'entries' line, or its points, as in {code.word}=21"
     })
   }
+
+  score
 }
 
-pub type BadCode = not_a_score | needs_points | needs_entries
-
-// The code is in capitals, and `digits` are what follows its `=`.
-pub fn score_for_code(code: Str, digits: Str?, penalty: RacePoints?) -> Score {
-  if not penalty_codes.has(code) and not codes_needing_points.has(code) { fail BadCode.not_a_score }
-
-  points = if digits is some(own) {
-    parse_points(own) else fail BadCode.not_a_score
-  } else if codes_needing_points.has(code) {
-    fail BadCode.needs_points
-  } else {
-    penalty else fail BadCode.needs_entries
-  }
-
-  Score { points, is_discardable: not undiscardable_codes.has(code) }
-}
-
-fn parse_points(word: Str) -> WrittenPoints? { WrittenPoints.of(try Tenths.read(word)) }
 fn parse_weight(word: Str) -> Weight? { Weight.of(try Tenths.read(word)) }

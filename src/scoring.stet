@@ -1,8 +1,9 @@
 // Scores one boat's series: weights, discards and tiebreaks.
 part proofs/scoring
 
+import ./race_score { Score }
 import ./racing_rules { Mark, Series }
-import ./regatta { Boat, Race, Rules, Score, Tiebreak }
+import ./regatta { Boat, Race, Rules, Tiebreak }
 
 // Tenths of a point times tenths of a weight are hundredths, so nothing is ever rounded.
 pub type Points = Decimal(2)

@@ -1,4 +1,5 @@
-import ./regatta { Given, Tenths }
+import ./race_score { Tenths }
+import ./regatta { Given }
 
 fn boat(places: [Int]) -> Boat {
   Boat { name: "Ann", scores: places.map(place => Score { points: Tenths.units(place * 10) }) }
@@ -74,7 +75,7 @@ test "no other choice of discards gives a lower total" (drawn: [(u8, Bool); 5]) 
 }
 
 fn Boat.with_result(self, place: Int?, score: Score) -> Boat {
-  Boat { ..self, given: Given { place, code: "RDG", score } }
+  Boat { ..self, given: Given { place, code: :rdg, score } }
 }
 
 test "a given result is weighted, and discarded unless it or the finale has to count" {

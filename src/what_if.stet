@@ -1,12 +1,11 @@
 // Reads the `--if NAME:RESULT` arguments, which give some boats' results in the finale.
 import unicode
 import ./boat_names { name_key }
-import ./regatta { Boat, Given, RacePoints, Regatta, Score, Tenths }
-import ./results_file
+import ./codes
+import ./race_score { RacePoints, Score, Tenths }
+import ./regatta { Boat, Given, Regatta }
 
 pub data BadArgument { argument: Text, message: Text }
-
-const codes_needing_place: List<Text> = ["SCP", "ZFP", "DPI", "STP"]
 
 pub fn suppose(take regatta: Regatta, arguments: [Text]) -> Regatta {
   // A fleet that's too large is refused only after this, so it may be of any size.
@@ -18,7 +17,6 @@ pub fn suppose(take regatta: Regatta, arguments: [Text]) -> Regatta {
   }
 
   names = regatta.boats.map(boat => name_key(boat.name))
-  penalty = results_file.penalty_points(regatta.boats.size)
   var by_place = Map<Int, (Text, Given)>()
   for argument in arguments {
     invariant if (old regatta).boats.all(boat => boat.given is none) {
@@ -31,7 +29,7 @@ pub fn suppose(take regatta: Regatta, arguments: [Text]) -> Regatta {
       else fail BadArgument { argument, message: "expected NAME:RESULT, as in Ann:3" }
     at = names.find(name_key(name))
       else fail BadArgument { argument, message: "no boat has that name" }
-    given = parse_result(unicode.trim(word), penalty) else fail BadArgument {
+    given = parse_result(unicode.trim(word), names.size) else fail BadArgument {
       argument,
       message: "expected a result such as 3, OCS, DNF=21, RDG=2.5 or 3/SCP=5",
     }
@@ -58,7 +56,7 @@ pub fn suppose(take regatta: Regatta, arguments: [Text]) -> Regatta {
       fail BadArgument { argument, message: "the places run from 1 to {last}" }
     }
 
-    if given.code != "RDG" and given.score.points < Score.for_place(place).points {
+    if given.code?.kind == :penalty and given.score.points < Score.for_place(place).points {
       fail BadArgument {
         argument,
         message: "the points are her whole score, place included, so they can't be fewer than {place}",
@@ -71,12 +69,12 @@ pub fn suppose(take regatta: Regatta, arguments: [Text]) -> Regatta {
 
 spec fn gains_without_redress(boat: Boat) -> Bool {
   boat.given is some(given)
-    and given.code != "RDG"
+    and given.code != :rdg
     and given.place is some(place)
     and given.score.points.units < 10 * place
 }
 
-fn parse_result(word: Str, penalty: RacePoints) -> Given? {
+fn parse_result(word: Str, fleet_size: Size) -> Given? {
   if word.parse_digits(10) is some(place) {
     return Given {
       place,
@@ -86,20 +84,16 @@ fn parse_result(word: Str, penalty: RacePoints) -> Given? {
   }
 
   if word.cut('/') is (place, some(code)) {
-    parse_code(try place.parse_digits(10), code, penalty)
+    parse_code(try place.parse_digits(10), code, fleet_size)
   } else {
-    parse_code(none, word, penalty)
+    parse_code(none, word, fleet_size)
   }
 }
 
-fn parse_code(place: Int?, word: Str, penalty: RacePoints) -> Given? {
-  upper = word.upper_ascii()
-  (code, digits) = upper.cut('=')
-
-  // Redress is the only code that can go with a place or without one.
-  if code != "RDG" and codes_needing_place.has(code) != (place is not none) { return none }
-  score = results_file.score_for_code(code, digits, penalty) catch _ { return none }
-  Given { place, code, score }
+fn parse_code(place: Int?, word: Str, fleet_size: Size) -> Given? {
+  (code, score) = codes.parse(word, fleet_size) catch _ { return none }
+  is_allowed = if place is none { code.kind.may_lack_place } else { code.kind.may_have_place }
+  if is_allowed { Given { place, code, score } } else { none }
 }
 
 // Writes a result as an argument would give it, with a code's points spelled out.
@@ -107,7 +101,7 @@ pub fn result_text(given: Given) -> Text {
   var parts = List<Text>()
   if given.place is some(place) { parts.push("{place}") }
   if given.code is some(code) {
-    parts.push("{code}={given.score.points.text().without_trailing_zeros()}")
+    parts.push("{code.word}={given.score.points.text().without_trailing_zeros()}")
   }
 
   parts.join("/")

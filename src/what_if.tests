@@ -1,10 +1,16 @@
 import random
-import ./regatta { Tenths }
+import ./codes { Code }
+import ./race_score { Tenths }
+import ./results_file
 
 const four_boats = "entries 24\nfinalists 4\ndiscards 0\nAna: 1\nBo: 2\nZoë Lee: 3\nEd: II: 4"
 
 fn results_from(arguments: [Text]) -> List<Given?> {
   suppose(results_file.parse(four_boats), arguments).boats.map(boat => boat.given)
+}
+
+fn code_for(word: Str) -> Code {
+  Code.from_name(word.lower_ascii()) else panic("that's not a code")
 }
 
 fn refusal_of(arguments: [Text]) -> Text {
@@ -16,8 +22,8 @@ test "reads each kind of result, for a name that matches as the file's do" {
   expect results_from(["ed: ii:3/scp=5", " ZOË \u{200b} lee : rdg=2.5 ", "Ana:\t2"]) == [
     Given { place: 2, code: none, score: Score { points: 2 } },
     none,
-    Given { place: none, code: "RDG", score: Score { points: 2.5 } },
-    Given { place: 3, code: "SCP", score: Score { points: 5 } },
+    Given { place: none, code: :rdg, score: Score { points: 2.5 } },
+    Given { place: 3, code: :scp, score: Score { points: 5 } },
   ]
 }
 
@@ -49,12 +55,12 @@ test "spaces never tell two names apart, in the file or in --if" (seed: u64) {
   }
 }
 
-test "a penalty code scores the boats listed plus one, and takes no place" {
+test "a code such as DNF scores the boats listed plus one, and takes no place" {
   for code in "DNC DNS OCS UFD BFD NSC DNF RET DSQ DNE DGM".words() {
     is_discardable = code != "DNE" and code != "DGM"
     expect results_from(["Ana:{code}", "Bo:{code}=21"]) == [
-      Given { place: none, code, score: Score { points: 5, is_discardable } },
-      Given { place: none, code, score: Score { points: 21, is_discardable } },
+      Given { place: none, code: code_for(code), score: Score { points: 5, is_discardable } },
+      Given { place: none, code: code_for(code), score: Score { points: 21, is_discardable } },
       none,
       none,
     ]
@@ -65,7 +71,7 @@ test "a penalty code scores the boats listed plus one, and takes no place" {
 test "the other codes need their points, and all but RDG need a place" {
   for code in "RDG SCP ZFP DPI STP".words() {
     expect results_from(["Ana:4/{code}=4"])[0]
-      == Given { place: 4, code, score: Score { points: 4 } }
+      == Given { place: 4, code: code_for(code), score: Score { points: 4 } }
     expect (refusal_of(["Ana:{code}=5"]) == "accepted") == (code == "RDG")
     expect refusal_of(["Ana:{code}"]).contains("expected a result")
     expect refusal_of(["Ana:1/{code}"]).contains("expected a result")
@@ -80,7 +86,7 @@ test "a penalty scores her place or more, and redress may score anything" {
     argument = "Ana:{place}/{code}={points}"
     if tenths >= 10 * place or code.upper_ascii() == "RDG" {
       expect results_from([argument])[0]
-        == Given { place, code: code.upper_ascii(), score: Score { points } }
+        == Given { place, code: code_for(code), score: Score { points } }
     } else {
       expect refusal_of([argument]).starts_with("{argument}: the points are her whole score")
     }

@@ -6,8 +6,7 @@ import ./counting { Tally }
 import ./finale { Medal }
 import ./outlook { Outlook }
 import ./places_left { PlacesLeft }
-import ./regatta { Boat, Race, Regatta, Rules }
-import ./what_if
+import ./regatta { Boat, Given, Race, Regatta, Rules }
 
 // The brief report is for the press. It has no counts, and its shares are in whole percents.
 pub table Style | parts_in_whole: Int {
@@ -85,11 +84,22 @@ fn line_listing(label: Str, items: [Text]) -> Text {
 
 fn describe_supposed(boats: [Boat]) -> Text {
   finishes = "is taken to finish, with no penalty, redress or dead heat."
-  given = boats.filter_map(boat => "  {boat.name}: {what_if.result_text(try boat.given)}\n")
+  given = boats.filter_map(boat => "  {boat.name}: {result_text(try boat.given)}\n")
   if given.is_empty() { return "Every boat {finishes}" }
   "All of this report supposes these results in the finale:\n"
     + given.join("")
     + "Every other boat {finishes}"
+}
+
+// Writes a result as `--if` would give it, with a code's points spelled out.
+fn result_text(given: Given) -> Text {
+  var parts = List<Text>()
+  if given.place is some(place) { parts.push("{place}") }
+  if given.code is some(code) {
+    parts.push("{code.word}={given.score.points.text().without_trailing_zeros()}")
+  }
+
+  parts.join("/")
 }
 
 fn share_table(regatta: Regatta, listed: [Outlook], style: Style) -> Text {

@@ -11,27 +11,21 @@ pub data Gap { rival: Int, lead: Int }
 // Finish in `worst_place` or better, and keep every gap.
 pub data Condition { worst_place: Int, gaps: List<Gap> }
 
+// Finish at least `lead` slots ahead of the rival.
+data SlotGap { rival: Int, lead: Int }
+
+// What a condition asks of a boat that finishes in just this slot. Given boats play no part in it.
+data SlotCondition { slot: Int, gaps: List<SlotGap> }
+
 pub spec fn Condition.is_met(self, boat: Int, places: [Int]) -> Bool {
   own = entry(places, boat)
   own <= @worst_place and every gap in @gaps { entry(places, gap.rival) - own >= gap.lead }
-}
-
-// True if some order of a whole fleet meets the condition with the boat in its worst place.
-spec fn Condition.can_be_met(self, boat: Int, fleet_size: Int) -> Bool {
-  any places in all_orders(fleet_size) {
-    @is_met(boat, places) and entry(places, boat) == @worst_place
-  }
 }
 
 // True if the condition names only open rivals, and some order of the open boats meets it.
 pub spec fn Condition.can_be_met_in(self, boat: Int, left: PlacesLeft) -> Bool {
   @gaps.all(gap => 0 <= gap.rival < left.size())
     and any slots in all_orders(left.size()) { @is_met(boat, left.places_for(slots)) }
-}
-
-// True if the place is one of the fleet's, and each gap is to a different one of the boat's rivals.
-pub spec fn Condition.is_well_formed(self, boat: Int, fleet_size: Int) -> Bool {
-  1 <= @worst_place <= fleet_size and @names_different_rivals(boat, fleet_size)
 }
 
 pub spec fn Condition.names_different_rivals(self, boat: Int, fleet_size: Int) -> Bool {
@@ -53,14 +47,16 @@ pub spec fn Condition.renumbers(self, other: Condition, numbers: [Int]) -> Bool 
 }
 
 // Returns what the condition asks of a boat in this slot, counted in slots and not in places.
-fn Condition.in_slots(self, left: PlacesLeft, slot: Int) -> Condition {
-  claim result.is_in_slots(self, left, slot)
+fn Condition.in_slots(self, left: PlacesLeft, slot: Int) -> SlotCondition {
+  claim result.stands_for(self, left, slot)
 
   place = left.place_of(slot)
-  Condition {
-    worst_place: slot,
-    gaps: @gaps.map(gap => Gap { ..gap, lead: left.slots_up_to(place + gap.lead - 1) + 1 - slot }),
-  }
+  gaps = @gaps.map(gap => SlotGap {
+    rival: gap.rival,
+    lead: left.slots_up_to(place + gap.lead - 1) + 1 - slot,
+  })
+
+  SlotCondition { slot, gaps }
 }
 
 // True if every order that meets the condition gives the boat this medal or a better one.
@@ -121,24 +117,24 @@ fn Condition.guarantees_at(self, finale: Finale, boat: Int, slot: Int, medal: Me
 }
 
 // Clears the cutoff of each rival whom a gap keeps behind it.
-fn hold_off(cutoffs: [Int], slot: Int, gaps: [Gap]) -> List<Int> {
+fn hold_off(cutoffs: [Int], slot: Int, gaps: [SlotGap]) -> List<Int> {
   claim only_clears_held(result, cutoffs, slot, gaps)
   claim every gap in gaps {
     if slot + gap.lead > entry(cutoffs, gap.rival) { entry(result, gap.rival) == 0 }
   }
 
-  var left = copy cutoffs
+  var cleared = copy cutoffs
   for gap in gaps {
-    if slot + gap.lead > cutoffs[gap.rival] { left[gap.rival] = 0 }
+    if slot + gap.lead > cutoffs[gap.rival] { cleared[gap.rival] = 0 }
   }
 
-  left
+  cleared
 }
 
-spec fn only_clears_held(left: [Int], cutoffs: [Int], slot: Int, gaps: [Gap]) -> Bool {
-  left.size == cutoffs.size and every rival in 0..left.size {
-    left[rival] == cutoffs[rival]
-      or (left[rival] == 0
+spec fn only_clears_held(cleared: [Int], cutoffs: [Int], slot: Int, gaps: [SlotGap]) -> Bool {
+  cleared.size == cutoffs.size and every rival in 0..cleared.size {
+    cleared[rival] == cutoffs[rival]
+      or (cleared[rival] == 0
         and any gap in gaps { gap.rival == rival and slot + gap.lead > cutoffs[rival] })
   }
 }
@@ -172,54 +168,70 @@ pub fn Condition.is_possible_in(self, left: PlacesLeft) -> Bool {
   in_slots = @in_slots(left, slot)
   proof slots_ask_the_same(self, in_slots, left, slot)
   proof slots_have_the_same_room(self, in_slots, left, slot)
-  in_slots.is_possible(left.size())
+  in_slots.fits(left.size())
 }
 
-// True if the fleet has room for every gap while the boat is in her worst place.
-fn Condition.is_possible(self, fleet_size: Int) -> Bool {
-  claim every boat in 0..fleet_size {
-    if result and @is_well_formed(boat, fleet_size) { @can_be_met(boat, fleet_size) }
-  }
-
-  claim if @has_room_behind(fleet_size) { result }
-
-  nearest_first = @gaps.sorted_by(gap => gap.lead)
-  proof room_for_the_rest(self, fleet_size, nearest_first)
-  var taken = 0
-  spec var places: List<Int> = []
-  for at, gap in nearest_first {
-    invariant taken >= 0 and keeps_gaps(places, nearest_first[..at], @worst_place, taken)
-    invariant if @has_room_behind(fleet_size) { taken + nearest_first.size - at <= fleet_size }
-
-    taken = max(taken + 1, @worst_place + gap.lead)
-    if taken == @worst_place { taken += 1 }
-    spec places = places + [taken]
-  }
-
-  prove every boat in 0..fleet_size {
-    if taken <= fleet_size and @is_well_formed(boat, fleet_size) { @can_be_met(boat, fleet_size) }
-  } by {
-    places_make_an_order(self, boat, fleet_size, nearest_first, places)
-  }
-
-  taken <= fleet_size
-}
-
-// True if all the rivals have to be behind the boat, and there are enough places from each gap's on
-// for those who have to be at least that far back.
-pub spec fn Condition.has_room_behind(self, fleet_size: Int) -> Bool {
-  1 <= @worst_place <= fleet_size and every gap in @gaps {
-    gap.lead >= 1
-      and @gaps.count(other => other.lead >= gap.lead) <= fleet_size + 1 - (@worst_place + gap.lead)
-  }
-}
-
-// The same, where the boats can take only the places left.
+// True if all the rivals have to be behind the boat, and there are enough places left from each
+// gap's on for those who have to be at least that far back.
 pub spec fn Condition.has_room_behind_in(self, left: PlacesLeft) -> Bool {
   every gap in @gaps {
     as_far_back = @gaps.count(other => other.lead >= gap.lead)
     gap.lead >= 1
       and as_far_back <= left.size()
       and entry(left.places, left.size() - as_far_back) >= @worst_place + gap.lead
+  }
+}
+
+// True if each rival can have a slot of her own that keeps her gap.
+fn SlotCondition.fits(self, slot_count: Int) -> Bool {
+  claim every boat in 0..slot_count {
+    if result and @is_well_formed(boat, slot_count) { @has_order(boat, slot_count) }
+  }
+
+  claim if @has_slots_behind(slot_count) { result }
+
+  nearest_first = @gaps.sorted_by(gap => gap.lead)
+  proof room_for_the_rest(self, slot_count, nearest_first)
+  var taken = 0
+  spec var slots: List<Int> = []
+  for at, gap in nearest_first {
+    invariant taken >= 0 and keeps_gaps(slots, nearest_first[..at], @slot, taken)
+    invariant if @has_slots_behind(slot_count) { taken + nearest_first.size - at <= slot_count }
+
+    taken = max(taken + 1, @slot + gap.lead)
+    if taken == @slot { taken += 1 }
+    spec slots = slots + [taken]
+  }
+
+  prove every boat in 0..slot_count {
+    if taken <= slot_count and @is_well_formed(boat, slot_count) { @has_order(boat, slot_count) }
+  } by {
+    slots_make_an_order(self, boat, slot_count, nearest_first, slots)
+  }
+
+  taken <= slot_count
+}
+
+// True if there's such a slot, and each gap is to a different one of the boat's rivals.
+spec fn SlotCondition.is_well_formed(self, boat: Int, slot_count: Int) -> Bool {
+  1 <= @slot <= slot_count
+    and @gaps.all_distinct(gap => gap.rival)
+    and every gap in @gaps { 0 <= gap.rival < slot_count and gap.rival != boat }
+}
+
+// True if some order of the open boats has the boat in her slot, and keeps every gap.
+spec fn SlotCondition.has_order(self, boat: Int, slot_count: Int) -> Bool {
+  any slots in all_orders(slot_count) {
+    entry(slots, boat) == @slot
+      and every gap in @gaps { entry(slots, gap.rival) - @slot >= gap.lead }
+  }
+}
+
+// True if all the rivals have to be behind the boat, and there are enough slots from each gap's on
+// for those who have to be at least that far back.
+spec fn SlotCondition.has_slots_behind(self, slot_count: Int) -> Bool {
+  1 <= @slot <= slot_count and every gap in @gaps {
+    gap.lead >= 1
+      and @gaps.count(other => other.lead >= gap.lead) <= slot_count + 1 - (@slot + gap.lead)
   }
 }

@@ -36,7 +36,11 @@ test "any condition is judged as the model would" (
   }
 
   met = model.all_outcomes(regatta).filter(outcome => outcome.meets(0, condition))
-  expect condition.is_possible(6) == met.any(outcome => outcome.places[0] == worst_place)
+
+  // No result is given, so each slot is that place.
+  gaps = condition.gaps.map(gap => SlotGap { rival: gap.rival, lead: gap.lead })
+  expect SlotCondition { slot: worst_place, gaps }.fits(6)
+    == met.any(outcome => outcome.places[0] == worst_place)
   if condition.guarantees(Finale(regatta), 0, medal) {
     expect met.all(outcome => outcome.ranks[0] <= medal.rank)
   }

@@ -1,4 +1,5 @@
 // What the claims mean by a finishing order. None of this runs.
+// It knows of no given boats. Applied to the open boats, its places are their slots.
 
 // An order lists each boat's place. Every place from 1 to `size` is taken by one boat.
 pub spec fn is_order(places: [Int], size: Int) -> Bool {

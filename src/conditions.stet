@@ -61,11 +61,11 @@ fn Condition.in_slots(self, left: PlacesLeft, slot: Int) -> SlotCondition {
 
 // True if every order that meets the condition gives the boat this medal or a better one.
 pub fn Condition.guarantees(self, finale: Finale, boat: Int, medal: Medal) -> Bool {
-  require 0 <= boat < finale.size()
+  require 0 <= boat < finale.open_count()
 
   claim if result {
     every slots: List<Int> {
-      if is_order(slots, finale.size()) and @is_met(boat, finale.left.places_for(slots)) {
+      if is_order(slots, finale.open_count()) and @is_met(boat, finale.left.places_for(slots)) {
         finale.rank(boat, slots) <= medal.rank
       }
     }
@@ -79,11 +79,11 @@ pub fn Condition.guarantees(self, finale: Finale, boat: Int, medal: Medal) -> Bo
 }
 
 fn Condition.guarantees_at(self, finale: Finale, boat: Int, slot: Int, medal: Medal) -> Bool {
-  require 0 <= boat < finale.size(), 1 <= slot <= finale.size()
+  require 0 <= boat < finale.open_count(), 1 <= slot <= finale.open_count()
 
   claim every slots: List<Int> {
     if result
-        and is_order(slots, finale.size())
+        and is_order(slots, finale.open_count())
         and @is_met(boat, finale.left.places_for(slots))
         and slots[boat] == slot {
       finale.rank(boat, slots) <= medal.rank
@@ -95,7 +95,7 @@ fn Condition.guarantees_at(self, finale: Finale, boat: Int, slot: Int, medal: Me
   if not is_safe(threats, slot, rank) { return false }
 
   prove every slots: List<Int> {
-    if is_order(slots, finale.size())
+    if is_order(slots, finale.open_count())
         and @is_met(boat, finale.left.places_for(slots))
         and slots[boat] == slot {
       finale.rank(boat, slots) <= medal.rank

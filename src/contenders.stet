@@ -39,7 +39,7 @@ pub fn prepare_finale(regatta: Regatta) -> Finale {
 }
 
 pub spec fn can_reach_podium(finale: Finale, boat: Int) -> Bool {
-  any slots in all_orders(finale.size()) { finale.rank(boat, slots) <= 3 }
+  any slots in all_orders(finale.open_count()) { finale.rank(boat, slots) <= 3 }
 }
 
 pub fn find(finale: Finale, work_limit: Int = max_work) -> List<Contender> {

@@ -25,7 +25,7 @@ pub fn Tally.count_or_better(self, medal: Medal) -> Integer {
   claim every finale: Finale, boat: Int {
     if @is_exact(finale, boat) {
       result.value()
-        == all_orders(finale.size()).count(slots => finale.rank(boat, slots) <= medal.rank)
+        == all_orders(finale.open_count()).count(slots => finale.rank(boat, slots) <= medal.rank)
     }
   }
 
@@ -90,7 +90,7 @@ pub spec fn Tally.exact_total(self) -> Int {
 
 // True if each count is what scoring every finishing order, one by one, would give.
 pub spec fn Tally.is_exact(self, finale: Finale, boat: Int) -> Bool {
-  all = all_orders(finale.size())
+  all = all_orders(finale.open_count())
   @gold.value() == all.count(slots => finale.rank(boat, slots) == 1)
     and @silver.value() == all.count(slots => finale.rank(boat, slots) == 2)
     and @bronze.value() == all.count(slots => finale.rank(boat, slots) == 3)
@@ -99,7 +99,7 @@ pub spec fn Tally.is_exact(self, finale: Finale, boat: Int) -> Bool {
 
 // How many orders give the boat this medal from a slot in `first..=last`.
 spec fn medal_orders(finale: Finale, boat: Int, medal: Medal, first: Int, last: Int) -> Int {
-  all_orders(finale.size())
+  all_orders(finale.open_count())
     .count(slots => first <= entry(slots, boat) <= last and finale.rank(boat, slots) == medal.rank)
 }
 
@@ -129,13 +129,13 @@ fn tally_rivals(cutoffs: [Int], given_ahead: Size) -> Tally {
 
 // Tallies the orders in which the boat finishes in this slot.
 fn tally_at_slot(finale: Finale, boat: Int, slot: Int) -> Tally {
-  require 0 <= boat < finale.size(), 1 <= slot <= finale.size()
+  require 0 <= boat < finale.open_count(), 1 <= slot <= finale.open_count()
 
   claim every medal: Medal {
     result.exact_count(medal) == medal_orders(finale, boat, medal, slot, slot)
   }
 
-  claim result.exact_total() == factorial(finale.size() - 1)
+  claim result.exact_total() == factorial(finale.open_count() - 1)
 
   var rivals = finale.cutoffs(boat, slot)
   spec cutoffs = rivals
@@ -159,17 +159,17 @@ pub fn tally_boat(finale: Finale, boat: Int) -> Tally {
   claim result.is_exact(finale, boat)
 
   // No finishing order is lost or counted twice.
-  claim result.exact_total() == factorial(finale.size())
+  claim result.exact_total() == factorial(finale.open_count())
 
   if finale.is_given(boat) { return tally_given(finale, boat) }
 
   var tally = Tally.all_gold(0)
-  for done in 0..finale.size() {
+  for done in 0..finale.open_count() {
     invariant every medal: Medal {
       tally.exact_count(medal) == medal_orders(finale, boat, medal, 1, done)
     }
 
-    invariant tally.exact_total() == done * factorial(finale.size() - 1)
+    invariant tally.exact_total() == done * factorial(finale.open_count() - 1)
 
     tally = tally.plus(tally_at_slot(finale, boat, done + 1))
   }
@@ -183,7 +183,7 @@ fn tally_given(finale: Finale, boat: Int) -> Tally {
   require finale.is_given(boat)
 
   claim result.is_exact(finale, boat)
-  claim result.exact_total() == factorial(finale.size())
+  claim result.exact_total() == factorial(finale.open_count())
 
   var rivals = finale.cutoffs(boat, no_slot)
   spec cutoffs = rivals
@@ -204,15 +204,15 @@ proof fn bulk_counts_given_medals(
 
   require finale.is_given(boat), finale.are_cutoffs(cutoffs, boat, no_slot)
   require is_permutation(sorted, cutoffs), recurrence.is_ascending(sorted)
-  require tally.exact_total() == factorial(finale.size())
+  require tally.exact_total() == factorial(finale.open_count())
   require every medal: Medal {
     tally.exact_count(medal) == bulk(sorted, medal.rank - 1 - given_ahead)
   }
 
   claim tally.is_exact(finale, boat)
 
-  all = all_orders(finale.size())
-  orders.lists_each_order_once(finale.size())
+  all = all_orders(finale.open_count())
+  orders.lists_each_order_once(finale.open_count())
   prove every slots in all {
     finale.rank(boat, slots) == 1 + given_ahead + within_cutoffs(slots, cutoffs)
   }
@@ -234,16 +234,16 @@ proof fn bulk_counts_medals(
   cutoffs: [Int],
   sorted: [Int],
 ) {
-  require 0 <= boat < finale.size(), 1 <= slot <= finale.size()
+  require 0 <= boat < finale.open_count(), 1 <= slot <= finale.open_count()
   require finale.are_cutoffs(cutoffs, boat, slot)
   require is_permutation(sorted, cutoffs.without(boat)), recurrence.is_ascending(sorted)
 
   spec ahead = medal.rank - 1 - finale.given_beating(boat, slot)
   claim medal_orders(finale, boat, medal, slot, slot) == bulk(close_up(sorted, slot), ahead)
 
-  orders.lists_each_order_once(finale.size())
+  orders.lists_each_order_once(finale.open_count())
   prove not finale.beats(boat, slot, boat, slot) and cutoffs[boat] < slot
-  prove every slots in all_orders(finale.size()) {
+  prove every slots in all_orders(finale.open_count()) {
     if entry(slots, boat) == slot {
       finale.rank(boat, slots)
         == 1 + finale.given_beating(boat, slot) + within_cutoffs(slots, cutoffs)
@@ -258,21 +258,21 @@ proof fn bulk_counts_medals(
 }
 
 proof fn all_slots_are_all_orders(tally: Tally, finale: Finale, boat: Int) {
-  require 0 <= boat < finale.size(), tally.exact_total() == factorial(finale.size())
+  require 0 <= boat < finale.open_count(), tally.exact_total() == factorial(finale.open_count())
   require every medal: Medal {
-    tally.exact_count(medal) == medal_orders(finale, boat, medal, 1, finale.size())
+    tally.exact_count(medal) == medal_orders(finale, boat, medal, 1, finale.open_count())
   }
 
   claim tally.is_exact(finale, boat)
 
-  orders.lists_each_order_once(finale.size())
+  orders.lists_each_order_once(finale.open_count())
   the_rest_give_no_medal(tally, finale, boat)
 }
 
 proof fn the_rest_give_no_medal(tally: Tally, finale: Finale, boat: Int) {
-  spec all = all_orders(finale.size())
+  spec all = all_orders(finale.open_count())
 
-  require tally.exact_total() == factorial(finale.size())
+  require tally.exact_total() == factorial(finale.open_count())
   require every medal: Medal {
     tally.exact_count(medal) == all.count(slots => finale.rank(boat, slots) == medal.rank)
   }

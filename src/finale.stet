@@ -41,23 +41,31 @@ pub fn Finale.new(regatta: Regatta) -> Finale {
   open = listed.filter(boat => regatta.boats[boat].given is none)
   given = listed.filter(boat => regatta.boats[boat].given is not none)
   left = PlacesLeft(regatta)
-  size = open.size
-  standings = List.filled_by(size * size + given.size, cell => if cell < size * size {
+  open_count = open.size
+
+  // All the standings go in one list of *cells*, so that one sort ranks them. Each open boat has a
+  // row, with a cell for each slot, so `cell / open_count` is the boat and the remainder is her
+  // slot less one. After those rows, each given boat has one cell.
+  open_cells = open_count * open_count
+  standings = List.filled_by(open_cells + given.size, cell => if cell < open_cells {
     scoring.standing(
       regatta.rules,
-      regatta.boats[open[cell / size]],
-      left.place_of(cell % size + 1),
+      regatta.boats[open[cell / open_count]],
+      left.place_of(cell % open_count + 1),
     )
   } else {
-    scoring.given_standing(regatta.rules, regatta.boats[given[cell - size * size]])
+    scoring.given_standing(regatta.rules, regatta.boats[given[cell - open_cells]])
   })
 
   cells = levels_of(standings)
   finale = Finale {
     fleet: open + given,
     left,
-    levels: List.filled_by(size, boat => List.filled_by(size, at => cells[boat * size + at])),
-    given_levels: cells[size * size..],
+    levels: List.filled_by(
+      open_count,
+      boat => List.filled_by(open_count, at => cells[boat * open_count + at]),
+    ),
+    given_levels: cells[open_cells..],
   }
 
   proof table_follows_rules(finale, regatta, standings, cells)
@@ -66,7 +74,7 @@ pub fn Finale.new(regatta: Regatta) -> Finale {
 
 // True if the table ranks every boat in every counted order just as the event's rules do.
 pub spec fn Finale.follows_rules(self, regatta: Regatta) -> Bool {
-  @has_lineup_of(regatta) and every slots in all_orders(@size()) {
+  @has_lineup_of(regatta) and every slots in all_orders(@open_count()) {
     every boat in 0..@fleet.size {
       @rank(boat, slots)
         == racing_rules.rank(regatta, entry(@fleet, boat), whole_order(regatta, slots))
@@ -76,7 +84,7 @@ pub spec fn Finale.follows_rules(self, regatta: Regatta) -> Bool {
 
 pub spec fn Finale.has_lineup_of(self, regatta: Regatta) -> Bool {
   @fleet == open_boats(regatta) + given_boats(regatta)
-    and @size() == open_boats(regatta).size
+    and @open_count() == open_boats(regatta).size
     and @left.places == counted_orders.places_left(regatta)
 }
 
@@ -120,9 +128,9 @@ spec fn are_levels(levels: [Int], standings: [Standing]) -> Bool {
 }
 
 // There are this many open boats, and as many slots.
-pub fn Finale.size(self) -> Size { @levels.size }
+pub fn Finale.open_count(self) -> Size { @levels.size }
 
-pub fn Finale.is_given(self, boat: Int) -> Bool { @size() <= boat < @fleet.size }
+pub fn Finale.is_given(self, boat: Int) -> Bool { @open_count() <= boat < @fleet.size }
 
 // True if `rival`, finishing in `rival_slot`, ends the series ahead of `boat` finishing in
 // `slot`.
@@ -144,7 +152,7 @@ pub spec fn Finale.given_beating(self, boat: Int, slot: Int) -> Int {
 
 // True if some finishing order gives the boat this medal or a better one.
 pub spec fn Finale.can_win(self, boat: Int, medal: Medal) -> Bool {
-  any slots in all_orders(@size()) { @rank(boat, slots) <= medal.rank }
+  any slots in all_orders(@open_count()) { @rank(boat, slots) <= medal.rank }
 }
 
 spec fn Finale.level(self, boat: Int, slot: Int) -> Int {
@@ -158,7 +166,7 @@ spec fn Finale.level(self, boat: Int, slot: Int) -> Int {
 fn Finale.own_level(self, boat: Int, slot: Int) -> Int {
   claim result == @level(boat, slot)
 
-  if @is_given(boat) { @given_levels[boat - @size()] } else { @levels[boat][slot - 1] }
+  if @is_given(boat) { @given_levels[boat - @open_count()] } else { @levels[boat][slot - 1] }
 }
 
 // Returns how many given boats end the series ahead of `boat` finishing in `slot`.
@@ -176,8 +184,8 @@ pub fn Finale.rank_needed(self, boat: Int, slot: Int, medal: Medal) -> OpenRank 
 // A rival's *cutoff* is the last slot from which she beats `boat` finishing in `slot`,
 // or 0 if there's none.
 pub spec fn Finale.are_cutoffs(self, cutoffs: [Int], boat: Int, slot: Int) -> Bool {
-  cutoffs.size == @size() and every rival, cutoff in cutoffs {
-    0 <= cutoff <= @size() and every rival_slot in 1..=@size() {
+  cutoffs.size == @open_count() and every rival, cutoff in cutoffs {
+    0 <= cutoff <= @open_count() and every rival_slot in 1..=@open_count() {
       @beats(rival, rival_slot, boat, slot) == (rival_slot <= cutoff)
     }
   }
@@ -187,7 +195,7 @@ pub fn Finale.cutoffs(self, boat: Int, slot: Int) -> List<Int> {
   claim @are_cutoffs(result, boat, slot)
 
   own = @own_level(boat, slot)
-  List.filled_by(@size(), rival => if rival == boat {
+  List.filled_by(@open_count(), rival => if rival == boat {
     0
   } else {
     @levels[rival].partition_point(level => level < own)

@@ -19,12 +19,13 @@ fn Risk.new(finale: Finale, boat: Int, slot: Int, medal: Medal) -> Risk {
 
 // Returns conditions that each guarantee this medal or a better one, in order of their worst place.
 pub fn find(finale: Finale, boat: Int, medal: Medal) -> List<Condition> {
-  require 0 <= boat < finale.size()
+  require 0 <= boat < finale.open_count()
 
   // No finishing order takes the medal from a boat that meets one of these.
   claim every condition in result {
     every slots: List<Int> {
-      if is_order(slots, finale.size()) and condition.is_met(boat, finale.left.places_for(slots)) {
+      if is_order(slots, finale.open_count())
+          and condition.is_met(boat, finale.left.places_for(slots)) {
         finale.rank(boat, slots) <= medal.rank
       }
     }
@@ -36,7 +37,7 @@ pub fn find(finale: Finale, boat: Int, medal: Medal) -> List<Condition> {
   // There are none exactly when the medal is out of reach.
   claim result.is_empty() == not finale.can_win(boat, medal)
 
-  proof orders.lists_each_order_once(finale.size())
+  proof orders.lists_each_order_once(finale.open_count())
   found = propose(finale, boat, medal)
     .map(condition => without_needless_place(condition, finale, boat, medal))
   for condition in found { check_guarantee(condition, finale, boat, medal) }
@@ -46,14 +47,14 @@ pub fn find(finale: Finale, boat: Int, medal: Medal) -> List<Condition> {
 
 // The first slot is a boat's best chance, so no other has to be tried.
 pub fn is_in_reach(finale: Finale, boat: Int, medal: Medal) -> Bool {
-  require 0 <= boat < finale.size()
+  require 0 <= boat < finale.open_count()
 
   claim result == finale.can_win(boat, medal)
 
   win = Risk(finale, boat, 1, medal)
   prove not finale.beats(boat, 1, boat, 1) and win.cutoffs[boat] == 0
   proof winning_is_her_best_chance(finale, boat, medal, win)
-  proof orders.lists_each_order_once(finale.size())
+  proof orders.lists_each_order_once(finale.open_count())
   choices = conditions_up_to(win, [win], finale.left)
   condition = choices.first() else return false
   check_guarantee(condition, finale, boat, medal)
@@ -67,13 +68,13 @@ fn check_guarantee(condition: Condition, finale: Finale, boat: Int, medal: Medal
 }
 
 fn propose(finale: Finale, boat: Int, medal: Medal) -> List<Condition> {
-  require 0 <= boat < finale.size()
+  require 0 <= boat < finale.open_count()
 
   claim every condition in result { condition.can_be_met_in(boat, finale.left) }
   claim if finale.can_win(boat, medal) { not result.is_empty() }
 
   var found = List<Condition>(), risks = List<Risk>()
-  for slot in 1..=finale.size() {
+  for slot in 1..=finale.open_count() {
     here = Risk(finale, boat, slot, medal)
     if not is_safe(here.cutoffs, slot, here.rank) { risks.push(here) }
 
@@ -221,7 +222,7 @@ fn without_needless_place(
 ) -> Condition {
   claim if condition.can_be_met_in(boat, finale.left) { result.can_be_met_in(boat, finale.left) }
 
-  proof orders.lists_each_order_once(finale.size())
+  proof orders.lists_each_order_once(finale.open_count())
   anywhere = Condition { ..condition, worst_place: finale.left.last() }
   if anywhere.guarantees(finale, boat, medal) { anywhere } else { condition }
 }

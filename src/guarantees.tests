@@ -124,7 +124,7 @@ test "the guarantees stand up to every order that agrees with the given results"
   finale = Finale(regatta)
   orders = Census(regatta)
   left = model.places_left(regatta)
-  for boat, listed in finale.fleet[..finale.size()] {
+  for boat, listed in finale.fleet[..finale.open_count()] {
     for medal in Medal.all {
       found = find(finale, boat, medal).map(condition => condition.renumbered(finale.fleet))
       expect found.is_empty() == (orders.count(listed)[..medal.rank].sum() == 0)

@@ -157,14 +157,14 @@ pub fn points_so_far(rules: Rules, boat: Boat) -> Int {
 
 fn score_races(races: [Race], scores: [Score], discards: Int) -> Sheet {
   all = List.filled_by(races.size, race => scores[race].points.units * races[race].weight.units)
-  var left = List.filled_by(races.size, race => race)
+  var counting = List.filled_by(races.size, race => race)
   for _ in 0..discards {
-    allowed = left.filter(race => races[race].is_discardable and scores[race].is_discardable)
+    allowed = counting.filter(race => races[race].is_discardable and scores[race].is_discardable)
     worst = allowed.max_by(race => all[race]) else break
-    left.retain(race => race != worst)
+    counting.retain(race => race != worst)
   }
 
-  Sheet { counted: left.map(race => all[race]).sorted(), all }
+  Sheet { counted: counting.map(race => all[race]).sorted(), all }
 }
 
 pub fn is_ahead(rules: Rules, a: Sheet, b: Sheet) -> Bool {

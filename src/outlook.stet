@@ -150,7 +150,7 @@ fn outlook_of(regatta: Regatta, finale: Finale, contender: Contender) -> Outlook
 }
 
 fn open_goal(regatta: Regatta, finale: Finale, boat: Int, medal: Medal) -> Goal {
-  require 0 <= boat < finale.size()
+  require 0 <= boat < finale.open_count()
   proved require finale.follows_rules(regatta)
 
   claim result.medal == medal and result.is_true(regatta, finale.fleet[boat], [])
@@ -177,8 +177,8 @@ fn opposition_to(regatta: Regatta, finale: Finale, boat: Int) -> Opposition {
 
   found = threats.find(finale, boat)
   listed = found.threats.map(threat => Threat { ..threat, rival: finale.fleet[threat.rival] })
-  proof orders.lists_each_order_once(finale.size())
-  prove every slots in all_orders(finale.size()) {
+  proof orders.lists_each_order_once(finale.open_count())
+  prove every slots in all_orders(finale.open_count()) {
     threats.carried_out(listed, whole_order(regatta, slots))
       == threats.carried_out(found.threats, finale.left.places_for(slots))
   } by {

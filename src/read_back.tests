@@ -94,18 +94,18 @@ fn expect_heading(lines: [Str], regatta: Regatta, total: Int) {
 
 // These lines alone tell a reader how each race sailed is scored. Nothing is listed needlessly.
 pub fn expect_sailed_races(lines: [Str], rules: Rules) {
-  var races = List.filled(rules.sailed.size, Race {}), left = lines.map(line => "{line}")
-  for item in take_races(edit left, "Weighted races: ") {
+  var races = List.filled(rules.sailed.size, Race {}), unread = lines.map(line => "{line}")
+  for item in take_races(edit unread, "Weighted races: ") {
     weight = item.cut_text(" (x").1?.strip_suffix(")") else panic("that has no weight")
     races[number_in(item) - 1].weight = Tenths.read(weight) else panic("that's not a weight")
     expect weight != "1" and not weight.ends_with(".0")
   }
 
-  for item in take_races(edit left, "Races that can't be discarded: ") {
+  for item in take_races(edit unread, "Races that can't be discarded: ") {
     races[number_in(item) - 1].is_discardable = false
   }
 
-  expect left.is_empty()
+  expect unread.is_empty()
   expect races == rules.sailed.map(race => Race {
     weight: race.weight,
     is_discardable: race.is_discardable or rules.discards == 0,
@@ -219,10 +219,10 @@ fn given_advice(sailor: Sailor, regatta: Regatta) -> List<Text> {
 fn expect_advice(lines: [Str], sailor: Sailor, orders: Census, regatta: Regatta) {
   names = regatta.boats.map(boat => boat.name)
   places = model.places_left(regatta)
-  var left = lines.map(line => line.trim())
+  var unread = lines.map(line => line.trim())
   for at, goal in goal_names {
     rank = at + 1
-    verdict = left.remove(0)
+    verdict = unread.remove(0)
     if sailor.counts[rank..].sum() == 0 {
       expect verdict == "{goal} is guaranteed by finishing, in any place."
       break
@@ -235,10 +235,10 @@ fn expect_advice(lines: [Str], sailor: Sailor, orders: Census, regatta: Regatta)
 
     expect verdict == "{goal} is guaranteed by:"
     var ways = List<Str>()
-    while left.first()?.strip_prefix(if ways.is_empty() { "finishing " } else { "or finishing " })
+    while unread.first()?.strip_prefix(if ways.is_empty() { "finishing " } else { "or finishing " })
         is some(way) {
       ways.push(way)
-      _ = left.remove(0)
+      _ = unread.remove(0)
     }
 
     expect not ways.is_empty()
@@ -254,7 +254,7 @@ fn expect_advice(lines: [Str], sailor: Sailor, orders: Census, regatta: Regatta)
     }
   }
 
-  expect left.is_empty()
+  expect unread.is_empty()
 }
 
 pub fn read_condition(text: Str, boat: Int, names: [Text]) -> Condition {

@@ -17,20 +17,20 @@ pub spec fn carried_out(threats: [Threat], places: [Int]) -> Int {
 pub fn find(finale: Finale, boat: Int) -> Opposition {
   require finale.is_given(boat)
 
-  claim every slots in all_orders(finale.size()) {
+  claim every slots in all_orders(finale.open_count()) {
     finale.rank(boat, slots)
       == 1 + result.always_ahead + carried_out(result.threats, finale.left.places_for(slots))
   }
 
-  claim every threat in result.threats { 0 <= threat.rival < finale.size() }
+  claim every threat in result.threats { 0 <= threat.rival < finale.open_count() }
 
-  size = finale.size()
+  open_count = finale.open_count()
   cutoffs = finale.cutoffs(boat, no_slot)
-  rivals = List.filled_by(size, rival => rival)
+  rivals = List.filled_by(open_count, rival => rival)
   threats = rivals
-    .filter(rival => 0 < cutoffs[rival] < size)
+    .filter(rival => 0 < cutoffs[rival] < open_count)
     .map(rival => Threat { rival, last_place: finale.left.place_of(cutoffs[rival]) })
-  always = rivals.count(rival => cutoffs[rival] == size)
+  always = rivals.count(rival => cutoffs[rival] == open_count)
 
   proof threats_decide_rank(finale, boat, cutoffs, rivals, threats)
   Opposition { always_ahead: finale.given_ahead(boat, no_slot) + always, threats }

@@ -7,7 +7,7 @@ test "the threats are the open boats that beat her from some places left, but no
   regatta = model.what_if_from(seed, size)
   finale = Finale(regatta)
   outcomes = model.all_outcomes(regatta)
-  for boat in finale.size()..size {
+  for boat in finale.open_count()..size {
     listed = finale.fleet[boat]
     found = find(finale, boat)
     threats = found.threats.map(threat => (finale.fleet[threat.rival], threat.last_place))

@@ -20,7 +20,11 @@ spec fn Finale.has_cell(
 }
 
 spec fn Finale.cell_for(self, boat: Int, slot: Int) -> Int {
-  if boat < @size() { cell_of(@size(), boat, slot) } else { @size() * @size() + boat - @size() }
+  if boat < @open_count() {
+    cell_of(@open_count(), boat, slot)
+  } else {
+    @open_count() * @open_count() + boat - @open_count()
+  }
 }
 
 proof fn table_follows_rules(
@@ -29,21 +33,21 @@ proof fn table_follows_rules(
   standings: [Standing],
   cells: [Int],
 ) {
-  spec size = finale.size()
+  spec open_count = finale.open_count()
 
   require finale.has_lineup_of(regatta), are_levels(cells, standings)
-  require every boat in 0..size {
-    every slot in 1..=size { finale.has_cell(regatta, standings, cells, boat, slot) }
+  require every boat in 0..open_count {
+    every slot in 1..=open_count { finale.has_cell(regatta, standings, cells, boat, slot) }
   }
 
-  require every boat in size..finale.fleet.size {
+  require every boat in open_count..finale.fleet.size {
     finale.has_cell(regatta, standings, cells, boat, no_slot)
   }
 
   claim finale.follows_rules(regatta)
 
-  orders.lists_each_order_once(size)
-  prove every slots in all_orders(size) {
+  orders.lists_each_order_once(open_count)
+  prove every slots in all_orders(open_count) {
     every boat in 0..finale.fleet.size {
       finale.rank(boat, slots)
         == racing_rules.rank(regatta, entry(finale.fleet, boat), whole_order(regatta, slots))
@@ -133,7 +137,9 @@ spec fn series_in(
 
 // Counting the open boats ahead and then the given ones counts each of the fleet once.
 proof fn ranks_follow_levels(finale: Finale, regatta: Regatta, slots: [Int], boat: Int) {
-  require finale.has_lineup_of(regatta), slots.size == finale.size(), 0 <= boat < finale.fleet.size
+  require finale.has_lineup_of(regatta),
+    slots.size == finale.open_count(),
+    0 <= boat < finale.fleet.size
   require every other in 0..finale.fleet.size {
     finale.compares_by_rules(regatta, slots, other, boat)
   }
@@ -144,8 +150,8 @@ proof fn ranks_follow_levels(finale: Finale, regatta: Regatta, slots: [Int], boa
 
   counted_orders.every_boat_is_open_or_given(regatta)
   all = range_list(0, finale.fleet.size)
-  open = range_list(0, finale.size())
-  given = range_list(finale.size(), finale.fleet.size)
+  open = range_list(0, finale.open_count())
+  given = range_list(finale.open_count(), finale.fleet.size)
   prove all == open + given
   prove given.map(other => finale.level(other, entry(slots, other))) == finale.given_levels
   prove given.count(other => finale.is_ahead_in(slots, other, boat))
@@ -157,10 +163,12 @@ proof fn ranks_follow_levels(finale: Finale, regatta: Regatta, slots: [Int], boa
   permutation_filter(finale.fleet, all, other => beats_in(regatta, places, other, listed))
 }
 
-spec fn cell_of(size: Int, boat: Int, slot: Int) -> Int {
-  claim if 0 <= boat < size and 1 <= slot <= size {
-    0 <= result < size * size and result / size == boat and result % size + 1 == slot
+spec fn cell_of(open_count: Int, boat: Int, slot: Int) -> Int {
+  claim if 0 <= boat < open_count and 1 <= slot <= open_count {
+    0 <= result < open_count * open_count
+      and result / open_count == boat
+      and result % open_count + 1 == slot
   }
 
-  boat * size + slot - 1
+  boat * open_count + slot - 1
 }

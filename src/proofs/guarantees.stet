@@ -36,18 +36,18 @@ spec fn Risk.is_hopeful_win(self) -> Bool {
 }
 
 proof fn winning_is_her_best_chance(finale: Finale, boat: Int, medal: Medal, risk: Risk) {
-  require 0 <= boat < finale.size(), finale.are_cutoffs(risk.cutoffs, boat, risk.slot)
+  require 0 <= boat < finale.open_count(), finale.are_cutoffs(risk.cutoffs, boat, risk.slot)
   require risk.rank == medal.rank - finale.given_beating(boat, risk.slot)
 
   claim if risk.slot == 1 and finale.can_win(boat, medal) { risk.is_hopeful_win() }
 
-  size = finale.size()
-  fleet = range_list(0, size)
-  orders.lists_each_order_once(size)
+  open_count = finale.open_count()
+  fleet = range_list(0, open_count)
+  orders.lists_each_order_once(open_count)
   if risk.slot == 1
-      and all_orders(size).first_where(order => finale.rank(boat, order) <= medal.rank)
+      and all_orders(open_count).first_where(order => finale.rank(boat, order) <= medal.rank)
         is some(slots) {
-    prove every rival in 0..size {
+    prove every rival in 0..open_count {
       if slots[rival] <= risk.cutoffs[rival] {
         finale.beats(rival, slots[rival], boat, 1)
           and finale.beats(rival, slots[rival], boat, slots[boat])
@@ -56,7 +56,7 @@ proof fn winning_is_her_best_chance(finale: Finale, boat: Int, medal: Medal, ris
 
     prove orders.within_cutoffs(slots, risk.cutoffs) < risk.rank
     prove every line in risk.cutoffs {
-      risk.count_reaching(fleet, line) < size - line + risk.rank
+      risk.count_reaching(fleet, line) < open_count - line + risk.rank
     } by {
       orders.line_forces_rivals(slots, risk.cutoffs, line)
     }

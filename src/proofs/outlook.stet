@@ -7,7 +7,7 @@ proof fn counts_follow_rules(tally: Tally, regatta: Regatta, finale: Finale, boa
   claim are_exact_counts(tally, regatta, finale.fleet[boat])
 
   listed = finale.fleet[boat]
-  ranks = all_orders(finale.size()).map(slots => finale.rank(boat, slots))
+  ranks = all_orders(finale.open_count()).map(slots => finale.rank(boat, slots))
   prove ranks == orders_of(regatta).map(places => rank(regatta, listed, places))
   prove every each in ranks { each >= 1 }
   prove tally.gold.value() == ranks.count(each => each == 1)
@@ -45,11 +45,12 @@ proof fn conditions_follow_rules(
   boat: Int,
   medal: Medal,
 ) {
-  require 0 <= boat < finale.size(), finale.follows_rules(regatta)
+  require 0 <= boat < finale.open_count(), finale.follows_rules(regatta)
   require ways.size == found.size, every at, way in ways { way.renumbers(found[at], finale.fleet) }
   require every way in found {
     way.can_be_met_in(boat, finale.left) and every slots: List<Int> {
-      if orders.is_order(slots, finale.size()) and way.is_met(boat, finale.left.places_for(slots)) {
+      if orders.is_order(slots, finale.open_count())
+          and way.is_met(boat, finale.left.places_for(slots)) {
         finale.rank(boat, slots) <= medal.rank
       }
     }
@@ -61,12 +62,13 @@ proof fn conditions_follow_rules(
     == any places in orders_of(regatta) { rank(regatta, listed, places) <= medal.rank }
   claim every way in ways { is_guarantee(way, regatta, listed, medal) }
   claim every way in found {
-    if way.gaps.is_empty() and way.worst_place == entry(finale.left.places, finale.size() - 1) {
+    if way.gaps.is_empty()
+        and way.worst_place == entry(finale.left.places, finale.open_count() - 1) {
       every places in orders_of(regatta) { rank(regatta, listed, places) <= medal.rank }
     }
   }
 
-  orders.lists_each_order_once(finale.size())
+  orders.lists_each_order_once(finale.open_count())
   prove every at, way in ways { is_guarantee(way, regatta, finale.fleet[boat], medal) } by {
     condition_follows_rules(found[at], way, regatta, finale, boat, medal)
   }
@@ -80,19 +82,19 @@ proof fn condition_follows_rules(
   boat: Int,
   medal: Medal,
 ) {
-  require 0 <= boat < finale.size(),
+  require 0 <= boat < finale.open_count(),
     finale.follows_rules(regatta),
     renumbered.renumbers(way, finale.fleet)
-  require every gap in way.gaps { 0 <= gap.rival < finale.size() }
+  require every gap in way.gaps { 0 <= gap.rival < finale.open_count() }
   require way.can_be_met_in(boat, finale.left),
-    every slots in all_orders(finale.size()) {
+    every slots in all_orders(finale.open_count()) {
       if way.is_met(boat, finale.left.places_for(slots)) { finale.rank(boat, slots) <= medal.rank }
     }
 
   claim is_guarantee(renumbered, regatta, finale.fleet[boat], medal)
 
-  orders.lists_each_order_once(finale.size())
-  prove every slots in all_orders(finale.size()) {
+  orders.lists_each_order_once(finale.open_count())
+  prove every slots in all_orders(finale.open_count()) {
     renumbered.is_met(finale.fleet[boat], whole_order(regatta, slots))
       == way.is_met(boat, finale.left.places_for(slots))
   } by {
@@ -101,9 +103,9 @@ proof fn condition_follows_rules(
 }
 
 proof fn places_follow_fleet(regatta: Regatta, finale: Finale, slots: [Int]) {
-  require finale.has_lineup_of(regatta), slots.size == finale.size()
+  require finale.has_lineup_of(regatta), slots.size == finale.open_count()
 
-  claim every boat in 0..finale.size() {
+  claim every boat in 0..finale.open_count() {
     entry(whole_order(regatta, slots), entry(finale.fleet, boat))
       == entry(finale.left.places_for(slots), boat)
   }

@@ -31,20 +31,16 @@ pub fn overview(regatta: Regatta, style: Style) -> Text {
   sections.join("\n")
 }
 
+// Each part of the heading is a list of lines, which are ended only here.
 fn heading(regatta: Regatta, left: PlacesLeft, style: Style) -> Text {
-  orders = if style is :full { "orders" } else { "finishing orders" }
-  """
-    {describe_fleet(regatta, left, style)}
-    {describe_rules(regatta.rules)}
-    {describe_supposed(regatta.boats)}
-    A share is a fraction of the {orders}, and not a forecast.
-    Each condition is enough by itself, and there may be other ways.
-    "Within 2 places of" a rival means at most 2 behind, or anywhere ahead.
-
-    """
+  lines = describe_fleet(regatta, left, style)
+    + describe_rules(regatta.rules)
+    + describe_supposed(regatta.boats)
+    + describe_terms(style)
+  lines.join("\n") + "\n"
 }
 
-fn describe_fleet(regatta: Regatta, left: PlacesLeft, style: Style) -> Text {
+fn describe_fleet(regatta: Regatta, left: PlacesLeft, style: Style) -> List<Text> {
   var sailing = "Boats: {regatta.boats.size}."
   if style is :full {
     var orders = Integer.from_int(1)
@@ -52,21 +48,20 @@ fn describe_fleet(regatta: Regatta, left: PlacesLeft, style: Style) -> Text {
     sailing += " Finishing orders: {orders.decimal().with_commas()}."
   }
 
-  if regatta.other_entries == 0 { return sailing }
+  if regatta.other_entries == 0 { return [sailing] }
   others = regatta.other_entries.with_noun("other entry doesn't", "other entries don't")
-  "{sailing}\n{others} sail the finale, and can't win a medal."
+  [sailing, "{others} sail the finale, and can't win a medal."]
 }
 
-fn describe_rules(rules: Rules) -> Text {
+fn describe_rules(rules: Rules) -> List<Text> {
   can = if rules.finale.is_discardable and rules.discards > 0 { "can" } else { "can't" }
+  races = "Races sailed: {rules.sailed.size}. Discards: {rules.discards}. "
+    + "The finale counts {multiplier(rules.finale)} and {can} be discarded."
   ties = (rules.tiebreaks.map(tiebreak => tiebreak.word) + ["the medal is shared"]).join(", then ")
-  "Races sailed: {rules.sailed.size}. Discards: {rules.discards}. "
-    + "The finale counts {multiplier(rules.finale)} and {can} be discarded.\n"
-    + describe_sailed(rules)
-    + "Ties: {ties}."
+  [races] + describe_sailed(rules) + ["Ties: {ties}."]
 }
 
-fn describe_sailed(rules: Rules) -> Text {
+fn describe_sailed(rules: Rules) -> List<Text> {
   var weighted = List<Text>(), kept = List<Text>()
   for at, race in rules.sailed {
     if race.weight != 1 { weighted.push("{at + 1} ({multiplier(race)})") }
@@ -78,17 +73,17 @@ fn describe_sailed(rules: Rules) -> Text {
 
 fn multiplier(race: Race) -> Text { "x{race.weight.text().without_trailing_zeros()}" }
 
-fn line_listing(label: Str, items: [Text]) -> Text {
-  if items.is_empty() { "" } else { "{label}: {items.join(", ")}.\n" }
+fn line_listing(label: Str, items: [Text]) -> List<Text> {
+  if items.is_empty() { [] } else { ["{label}: {items.join(", ")}."] }
 }
 
-fn describe_supposed(boats: [Boat]) -> Text {
+fn describe_supposed(boats: [Boat]) -> List<Text> {
   finishes = "is taken to finish, with no penalty, redress or dead heat."
-  given = boats.filter_map(boat => "  {boat.name}: {result_text(try boat.given)}\n")
-  if given.is_empty() { return "Every boat {finishes}" }
-  "All of this report supposes these results in the finale:\n"
-    + given.join("")
-    + "Every other boat {finishes}"
+  given = boats.filter_map(boat => "  {boat.name}: {result_text(try boat.given)}")
+  if given.is_empty() { return ["Every boat {finishes}"] }
+  ["All of this report supposes these results in the finale:"]
+    + given
+    + ["Every other boat {finishes}"]
 }
 
 // Writes a result as `--if` would give it, with a code's points spelled out.
@@ -100,6 +95,15 @@ fn result_text(given: Given) -> Text {
   }
 
   parts.join("/")
+}
+
+fn describe_terms(style: Style) -> List<Text> {
+  orders = if style is :full { "orders" } else { "finishing orders" }
+  [
+    "A share is a fraction of the {orders}, and not a forecast.",
+    "Each condition is enough by itself, and there may be other ways.",
+    `"Within 2 places of" a rival means at most 2 behind, or anywhere ahead.`,
+  ]
 }
 
 fn share_table(regatta: Regatta, listed: [Outlook], style: Style) -> Text {

@@ -21,7 +21,6 @@ test "a brief share is rounded once, with a half going up" {
 }
 
 test "every weight and 'keep' that can change a score reads back from the heading" (rules: Rules) {
-  text = describe_rules(rules)
-  lines = text.lines()
+  lines = describe_rules(rules)
   read_back.expect_sailed_races(lines[1..lines.size - 1], rules)
 }

@@ -13,14 +13,6 @@ fn Tally.all_gold(count: Int) -> Tally {
   Tally { gold: Integer.from_int(count), silver: zero, bronze: zero, no_medal: zero }
 }
 
-pub fn Tally.count(self, medal: Medal) -> Integer {
-  match medal {
-    :gold => @gold
-    :silver => @silver
-    :bronze => @bronze
-  }
-}
-
 pub fn Tally.count_or_better(self, medal: Medal) -> Integer {
   claim every finale: Finale, boat: Int {
     if @is_exact(finale, boat) {

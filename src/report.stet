@@ -3,15 +3,41 @@ import big { Integer }
 import unicode
 import ./advice
 import ./counting { Tally }
-import ./finale { Medal }
 import ./outlook { Outlook }
 import ./places_left { PlacesLeft }
 import ./regatta { Boat, Given, Race, Regatta, Rules }
 
-// The brief report is for the press. It has no counts, and its shares are in whole percents.
-pub table Style | parts_in_whole: Int {
-  full          | 1000
-  brief         | 100
+// This is all that differs between the two reports. The brief one is for the press.
+pub table Style | has_counts: Bool | precision: Precision | last_column: Column | orders: Str {
+  full          | true             | :tenths              | :no_medal           | "orders"
+  brief         | false            | :whole               | :any_medal          | "finishing orders"
+}
+
+// A share is given in tenths of a percent, or in whole percents.
+table Precision | parts_in_whole: Int {
+  tenths        | 1000
+  whole         | 100
+}
+
+// Each column of shares is about one result in the series.
+table Column | title: Str {
+  gold       | "Gold"
+  silver     | "Silver"
+  bronze     | "Bronze"
+  no_medal   | "No medal"
+  any_medal  | "Any medal"
+}
+
+fn Style.columns(self) -> List<Column> { [:gold, :silver, :bronze, @last_column] }
+
+fn Column.count_in(self, tally: Tally) -> Integer {
+  match self {
+    :gold => tally.gold
+    :silver => tally.silver
+    :bronze => tally.bronze
+    :no_medal => tally.no_medal
+    :any_medal => tally.count_or_better(:bronze)
+  }
 }
 
 pub fn overview(regatta: Regatta, style: Style) -> Text {
@@ -23,7 +49,7 @@ pub fn overview(regatta: Regatta, style: Style) -> Text {
     share_table(regatta, leaders_first, style),
   ]
   for sailor in leaders_first {
-    var details = if style is :full { count_table(sailor.tally) } else { "" }
+    var details = if style.has_counts { count_table(sailor.tally, style.columns()) } else { "" }
     details += advice.guarantee_lines(regatta.boats, left, sailor.threats, sailor.goals)
     sections.push("{sailor.name}\n{indent(details)}")
   }
@@ -42,7 +68,7 @@ fn heading(regatta: Regatta, left: PlacesLeft, style: Style) -> Text {
 
 fn describe_fleet(regatta: Regatta, left: PlacesLeft, style: Style) -> List<Text> {
   var sailing = "Boats: {regatta.boats.size}."
-  if style is :full {
+  if style.has_counts {
     var orders = Integer.from_int(1)
     for slot in 1..=left.size() { orders = orders.mul_int(slot) }
     sailing += " Finishing orders: {orders.decimal().with_commas()}."
@@ -98,9 +124,8 @@ fn result_text(given: Given) -> Text {
 }
 
 fn describe_terms(style: Style) -> List<Text> {
-  orders = if style is :full { "orders" } else { "finishing orders" }
   [
-    "A share is a fraction of the {orders}, and not a forecast.",
+    "A share is a fraction of the {style.orders}, and not a forecast.",
     "Each condition is enough by itself, and there may be other ways.",
     `"Within 2 places of" a rival means at most 2 behind, or anywhere ahead.`,
   ]
@@ -108,7 +133,7 @@ fn describe_terms(style: Style) -> List<Text> {
 
 fn share_table(regatta: Regatta, listed: [Outlook], style: Style) -> Text {
   var rows: List<List<Text>> = [["Sailor", "Points"]]
-  rows[0].extend(result_names(style))
+  for column in style.columns() { rows[0].push(column.title) }
   for sailor in listed {
     points = sailor.points.text().without_trailing_zeros()
     rows.push([sailor.name, points] + shares(sailor.tally, style))
@@ -123,25 +148,14 @@ fn share_table(regatta: Regatta, listed: [Outlook], style: Style) -> Text {
   text
 }
 
-fn count_table(tally: Tally) -> Text {
+fn count_table(tally: Tally, columns: [Column]) -> Text {
   var rows = List<List<Text>>()
-  names = result_names(:full)
-  for at, count in counts(tally, :full) {
-    rows.push([names[at], "{count.decimal().with_commas()}"])
+  for column in columns {
+    rows.push([column.title, column.count_in(tally).decimal().with_commas()])
   }
 
   rows.push(["All orders", tally.total().decimal().with_commas()])
   unicode.format_table(rows, [:left, :right])
-}
-
-fn result_names(style: Style) -> List<Text> {
-  ["Gold", "Silver", "Bronze", if style is :full { "No medal" } else { "Any medal" }]
-}
-
-// These are in the order of `result_names`.
-fn counts(tally: Tally, style: Style) -> List<Integer> {
-  last = if style is :full { tally.no_medal } else { tally.count_or_better(:bronze) }
-  Medal.all.map(medal => tally.count(medal)) + [last]
 }
 
 fn shares(tally: Tally, style: Style) -> List<Text> {
@@ -160,7 +174,8 @@ fn shares(tally: Tally, style: Style) -> List<Text> {
       and (result[column] == "0%") == (count == 0)
   }
 
-  counts(tally, style).map(count => share_of(count, tally.total(), style).words(style))
+  counts = style.columns().map(column => column.count_in(tally))
+  counts.map(count => share_of(count, tally.total(), style).words(style.precision))
 }
 
 type Share = impossible | almost_impossible | rounded(parts: Int) | almost_certain | certain
@@ -181,30 +196,31 @@ fn share_of(count: Integer, total: Integer, style: Style) -> Share {
 
   if count.is_zero() { return :impossible }
   if count.compare(total) == 0 { return :certain }
-  parts = count.mul_int(style.parts_in_whole).div_rounded(total, :half_up)?.to_int()
+  parts_in_whole = style.precision.parts_in_whole
+  parts = count.mul_int(parts_in_whole).div_rounded(total, :half_up)?.to_int()
     else panic("a count is part of its total")
   if parts < 1 {
     :almost_impossible
-  } else if parts >= style.parts_in_whole {
+  } else if parts >= parts_in_whole {
     :almost_certain
   } else {
     :rounded(parts)
   }
 }
 
-fn Share.words(self, style: Style) -> Text {
-  require if self is :rounded(parts) { 0 < parts < style.parts_in_whole }
+fn Share.words(self, precision: Precision) -> Text {
+  require if self is :rounded(parts) { 0 < parts < precision.parts_in_whole }
   claim (result == "0%") == (self is :impossible)
   claim (result == "100%") == (self is :certain)
 
-  match (self, style) {
+  match (self, precision) {
     (:impossible, _) => "0%"
-    (:almost_impossible, :full) => "<0.1%"
-    (:almost_impossible, :brief) => "<1%"
-    (:rounded(thousandths), :full) => "{thousandths / 10}.{thousandths % 10}%"
-    (:rounded(percents), :brief) => "{percents}%"
-    (:almost_certain, :full) => ">99.9%"
-    (:almost_certain, :brief) => ">99%"
+    (:almost_impossible, :tenths) => "<0.1%"
+    (:almost_impossible, :whole) => "<1%"
+    (:rounded(thousandths), :tenths) => "{thousandths / 10}.{thousandths % 10}%"
+    (:rounded(percents), :whole) => "{percents}%"
+    (:almost_certain, :tenths) => ">99.9%"
+    (:almost_certain, :whole) => ">99%"
     (:certain, _) => "100%"
   }
 }

@@ -1,7 +1,7 @@
 import ./read_back
 
 fn share_text(count: Int, total: Int, style: Style) -> Text {
-  share_of(Integer.from_int(count), Integer.from_int(total), style).words(style)
+  share_of(Integer.from_int(count), Integer.from_int(total), style).words(style.precision)
 }
 
 test "a share is rounded, but never to 0% or 100%" {

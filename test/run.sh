@@ -1,42 +1,18 @@
 #!/bin/sh
-# Tests the output and exit codes of the built program, $PROGRAM. It runs in an empty folder.
+# Tests the output and exit codes of the built program, $PROGRAM.
 set -eu
-
-# Runs a command, saves what it prints in the files out and err, and checks its exit code.
-expect_exit() {
-  expected_code=$1
-  shift
-  code=0
-  "$@" > out 2> err || code=$?
-  if [ "$code" != "$expected_code" ]; then
-    echo "$*: expected exit code $expected_code, but got $code: $(cat err)"
-    exit 1
-  fi
-}
-
-expect_text() {
-  grep -qF -- "$2" "$1" || { echo "expected '$2' in $1, but got: $(cat "$1")"; exit 1; }
-}
+. "$(dirname "$0")/helpers.sh"
 
 printf 'discards 0\nAnn: 1\nBo: 2.5\nCy: 9\n' > in
-expect_exit 0 "$PROGRAM" in
-expect_text out 'Ann          1  83.3%   16.7%'
+expect_exit 0 'Ann          1  83.3%   16.7%' "$PROGRAM" in
+expect_exit 0 '  Ann: 3/SCP=4' "$PROGRAM" --if 'ann: 3/scp=4' in
+expect_exit 0 'Ann          1   83%     17%      0%       100%' "$PROGRAM" --brief in
 
-expect_exit 0 "$PROGRAM" --if 'ann: 3/scp=4' in
-expect_text out '  Ann: 3/SCP=4'
-
-expect_exit 0 "$PROGRAM" --brief in
-expect_text out 'Ann          1   83%     17%      0%       100%'
-
-expect_exit 2 "$PROGRAM" missing
-expect_text err 'no such file or folder'
-
+expect_exit 2 'no such file or folder' "$PROGRAM" missing
 if [ -w /dev/full ]; then
-  expect_exit 3 sh -c '"$PROGRAM" in > /dev/full'
-  expect_text err 'the output is incomplete'
+  expect_exit 3 'the output is incomplete' sh -c '"$PROGRAM" in > /dev/full'
 fi
 
-expect_exit 0 "$PROGRAM" --help
-expect_text out usage
+expect_exit 0 usage "$PROGRAM" --help
 expect_text out '--if NAME:RESULT'
 expect_text out '--brief'

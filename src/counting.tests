@@ -51,11 +51,12 @@ fn tallies_by_boat(regatta: Regatta) -> Map<Int, Tally> {
   )
 }
 
-type LargerFleetSize = Int where 1 <= it <= 24
+// The next test compares only bulk counts, so its fleets can be too large for the model.
+type BulkFleetSize = Int where 1 <= it <= 24
 
 test "giving an open boat each place left adds up to the counts with her open" (
   seed: u64,
-  size: LargerFleetSize,
+  size: BulkFleetSize,
 ) {
   regatta = model.what_if_from(seed, size)
   open = regatta.boats.first_where(boat => boat.given is none) else return

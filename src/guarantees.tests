@@ -1,5 +1,6 @@
-import ./census { Census }
+import ./census { Census, Counts }
 import ./model
+import ./regatta { Regatta }
 import ./results_file
 import ./what_if
 
@@ -66,86 +67,64 @@ fn has_every_demand(condition: Condition, other: Condition) -> Bool {
     and other.gaps.all(gap => leads.get(gap.rival) is some(lead) and lead >= gap.lead)
 }
 
-test "the guarantees stand up to scoring every order" (seed: u64, size: model.FleetSize) {
-  regatta = model.regatta_from(seed, size)
+// `count_meeting` tallies the orders in which a boat meets a condition, by the regatta's numbering.
+fn expect_true_guarantees(regatta: Regatta, count_meeting: fn(Int, Condition) -> Counts) {
   finale = Finale(regatta)
-  outcomes = model.all_outcomes(regatta)
-  for boat in 0..size {
-    for medal in Medal.all {
-      found = find(finale, boat, medal)
-      losses = outcomes.filter(outcome => outcome.ranks[boat] > medal.rank)
-      expect found.is_empty() == (losses.size == outcomes.size)
-      for condition in found {
-        expect outcomes.any(outcome => outcome.meets(boat, condition))
-        expect not losses.any(outcome => outcome.meets(boat, condition))
-        expect found.count(other => has_every_demand(condition, other)) == 1
-      }
-
-      // The place that's enough by itself is the worst one that could be given.
-      first_unsafe = losses.map(outcome => outcome.places[boat]).min() else (size + 1)
-      by_place = found.first_where(condition => condition.gaps.is_empty())?.worst_place else 0
-      expect by_place == first_unsafe - 1
-    }
-  }
-}
-
-test "the guarantees stand up to every order of ten boats" (seed: u64) {
-  regatta = model.series_from(seed, 10)
-  finale = Finale(regatta)
-  orders = Census(regatta)
-  for boat in 0..10 {
-    counts = orders.count(boat)
-    for medal in Medal.all {
-      found = find(finale, boat, medal)
-      expect found.is_empty() == (counts[..medal.rank].sum() == 0)
-      for condition in found {
-        met = orders.count_meeting(boat, condition)
-        expect met.sum() > 0 and met[medal.rank..].sum() == 0
-        expect found.count(other => has_every_demand(condition, other)) == 1
-      }
-
-      // From one place later than the one that's enough by itself, the medal can be lost.
-      by_place = found.first_where(condition => condition.gaps.is_empty())?.worst_place else 0
-      if by_place < 10 {
-        one_later = Condition { worst_place: by_place + 1, gaps: [] }
-        expect orders.count_meeting(boat, one_later)[medal.rank..].sum() > 0
-      }
-    }
-  }
-}
-
-type LargerFleetSize = Int where 1 <= it <= 10
-
-test "the guarantees stand up to every order that agrees with the given results" (
-  seed: u64,
-  size: LargerFleetSize,
-) {
-  regatta = model.what_if_from(seed, size)
-  finale = Finale(regatta)
-  orders = Census(regatta)
   left = model.places_left(regatta)
   for boat, listed in finale.fleet[..finale.open_count()] {
+    counts = count_meeting(listed, Condition { worst_place: regatta.boats.size, gaps: [] })
     for medal in Medal.all {
       found = find(finale, boat, medal).map(condition => condition.renumbered(finale.fleet))
-      expect found.is_empty() == (orders.count(listed)[..medal.rank].sum() == 0)
+      expect found.is_empty() == (counts[..medal.rank].sum() == 0)
       expect is_in_reach(finale, boat, medal) == not found.is_empty()
       for condition in found {
-        met = orders.count_meeting(listed, condition)
+        met = count_meeting(listed, condition)
         expect met.sum() > 0 and met[medal.rank..].sum() == 0
         expect found.count(other => has_every_demand(condition, other)) == 1
         expect left.has(condition.worst_place)
         expect condition.gaps.all(gap => regatta.boats[gap.rival].given is none)
       }
 
-      last_safe = left.last_where(
-        place => orders.count_meeting(listed, Condition {
-          worst_place: place,
-          gaps: [],
-        })[medal.rank..].sum() == 0
-      )
-      expect found.first_where(condition => condition.gaps.is_empty())?.worst_place == last_safe
+      // From the next place left after the one that's enough by itself, the medal can be lost.
+      enough = found.first_where(condition => condition.gaps.is_empty())?.worst_place else 0
+      if left.first_where(place => place > enough) is some(next) {
+        met = count_meeting(listed, Condition { worst_place: next, gaps: [] })
+        expect met[medal.rank..].sum() > 0
+      }
     }
   }
+}
+
+fn expect_true_by_census(regatta: Regatta) {
+  orders = Census(regatta)
+  expect_true_guarantees(regatta, (boat, condition) => orders.count_meeting(boat, condition))
+}
+
+test "the guarantees stand up to scoring every order" (seed: u64, size: model.FleetSize) {
+  regatta = model.regatta_from(seed, size)
+  outcomes = model.all_outcomes(regatta)
+  expect_true_guarantees(regatta, (boat, condition) => {
+    var counts = [0; 4]
+    for outcome in outcomes {
+      if outcome.meets(boat, condition) { counts[min(outcome.ranks[boat], 4) - 1] += 1 }
+    }
+
+    counts
+  })
+}
+
+test "the guarantees stand up to every order of ten boats" (seed: u64) {
+  expect_true_by_census(model.series_from(seed, 10))
+}
+
+// The census's work doubles with each boat.
+type CensusFleetSize = Int where 1 <= it <= 10
+
+test "the guarantees stand up to every order that agrees with the given results" (
+  seed: u64,
+  size: CensusFleetSize,
+) {
+  expect_true_by_census(model.what_if_from(seed, size))
 }
 
 type Cutoff = Int where 0 <= it <= 6

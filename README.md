@@ -1,45 +1,89 @@
 # medals
 
-Before a regatta's last race, the *finale*, this command counts the finishing orders that give each
-sailor gold, silver, bronze or nothing, and says what guarantees her a medal.
+Before a regatta's last race, the *finale*, this command tells you who needs what. You give it the
+results so far and the event's rules. It counts the finishing orders that give each sailor gold,
+silver, bronze or nothing, and says what guarantees her a medal. A boat scores her place in each race,
+her worst scores may be discarded, and the lowest total wins.
+
+## A first report
+
+The file examples/small.txt has one rule, and the scores of four boats:
+
+    # Three races have been sailed, and each boat will discard her worst score.
+    discards 1
+
+    Ann: 1 1 3
+    Bo:  2 2 1
+    Cy:  3 3 2
+    Di:  4 4 4
+
+Build the command, and run it on that file. If you name no file, it reads standard input.
 
     stet build -o tmp/medals
-    tmp/medals examples/medal-race.txt
+    tmp/medals examples/small.txt
 
-It reads standard input if there's no file. Here is part of that report:
+It prints this report:
 
-    Boats: 10. Finishing orders: 3,628,800.
-    14 other entries don't sail the finale, and can't win a medal.
-    …
+    Boats: 4. Finishing orders: 24.
+    Races sailed: 3. Discards: 1. The finale counts x1 and can be discarded.
+    Ties: best-scores, then latest-scores, then the medal is shared.
+    Every boat is taken to finish, with no penalty, redress or dead heat.
+    A share is a fraction of the orders, and not a forecast.
+    Each condition is enough by itself, and there may be other ways.
+    "Within 2 places of" a rival means at most 2 behind, or anywhere ahead.
 
     Sailor  Points   Gold  Silver  Bronze  No medal
-    Ana         12  64.1%   27.0%    8.2%      0.8%
-    Bruno       17  29.3%   39.9%   22.7%      8.1%
-    Chloé       24   5.4%   20.5%   32.4%     41.7%
-    Dev         27   1.3%   12.3%   28.8%     57.7%
-    Elin        34     0%    0.3%    7.9%     91.7%
-    5 other boats can't reach the podium.
+    Ann          2  75.0%   25.0%      0%        0%
+    Bo           3  25.0%   75.0%      0%        0%
+    Cy           5     0%      0%    100%        0%
+    1 other boat can't reach the podium.
 
-    Ana
-      Gold        2,326,320
-      Silver        979,200
-      Bronze        295,920
-      No medal       27,360
-      All orders  3,628,800
+    Ann
+      Gold        18
+      Silver       6
+      Bronze       0
+      No medal     0
+      All orders  24
       Gold is guaranteed by:
-           finishing 3rd or better
-        or finishing 6th or better and within 2 places of Bruno
-      …
-      A medal is guaranteed by:
-           finishing 8th or better
-        or finishing within 2 places of Bruno
+           finishing 1st
+        or finishing ahead of Bo
+      Silver or better is guaranteed by finishing, in any place.
 
-Each line under "guaranteed by" is enough by itself, whatever the other boats do. There may be other
-ways too. A share counts every order once, so it isn't a forecast. **Only orders in which every
-listed boat finishes are counted,** with no penalty, redress or dead heat, except as `--if` says. So a
-sailor whose medal is "guaranteed by finishing, in any place" can still lose it by staying ashore.
+    Bo
+      Gold         6
+      Silver      18
+      Bronze       0
+      No medal     0
+      All orders  24
+      Gold is guaranteed by:
+           finishing 1st
+      Silver or better is guaranteed by finishing, in any place.
+
+    Cy
+      Gold         0
+      Silver       0
+      Bronze      24
+      No medal     0
+      All orders  24
+      Gold is out of reach.
+      Silver or better is out of reach.
+      A medal is guaranteed by finishing, in any place.
+
+The heading repeats the rules, so that you can check them. The table has a row for each *contender*,
+who is a sailor that some order puts on the podium, with her points so far and the share of the orders
+that give her each result. A share counts every order once, so it isn't a forecast.
+
+Below the table are each contender's exact counts and her *conditions*. Each line under "guaranteed
+by" is enough by itself, whatever the other boats do. There may be other ways too.
+
+**Only orders in which every listed boat finishes are counted,** with no penalty, redress or dead
+heat, except as `--if` says. So a sailor whose medal is "guaranteed by finishing, in any place" can
+still lose it by staying ashore.
 
 ## The results file
+
+The file has a line for each of the event's rules, and one for each boat that sails the finale. A
+boat's line has her name, a colon, and her score in each race so far.
 
     # A comment is a line that begins with # and a space.
     entries 24
@@ -53,10 +97,52 @@ sailor whose medal is "guaranteed by finishing, in any place" can still lose it 
     Bruno: 4  DNF  1
     Chloé: 2  1    RDG=2.5
 
-List every boat that sails the finale, with her score in each race so far. A boat that isn't listed
-takes no place and no medal, as with those who miss a medal race. So if `entries` is more than the
-boats listed, the file is refused unless `finalists` says that only these sail. The report then says
-how many don't.
+The later sections use examples/medal-race.txt, in which the top ten of 24 entries sail the finale.
+
+### Scores
+
+A score is a number with at most one decimal, or a code. Any code can give its own points, as in
+`DNF=21`. Give scores before their weights.
+
+| Codes | Meaning | Without its own points |
+|-|-|-|
+| DNC, DNS, OCS, UFD, BFD, NSC, DNF, RET, DSQ | She has no place in the race | It scores `entries` + 1 |
+| DNE, DGM | She has no place, and the score can't be discarded | It scores `entries` + 1 |
+| SCP, ZFP, DPI, STP | She has a *penalty* | It's refused |
+| RDG | She has *redress* | It's refused |
+
+### Rules
+
+| Rule | Meaning | If it's left out |
+|-|-|-|
+| `discards N` | How many scores each boat discards, once the finale has been sailed | It's required |
+| `weights W…` | Each race's multiplier, with the finale's last | All are 1 |
+| `keep R…` | Races that can't be discarded, by number or as `finale` | Any race can be |
+| `tiebreaks T…` | How equal totals are split, in order, or `none` | `best-scores latest-scores` |
+| `entries N` | Boats entered in the series | Each code needs its points |
+| `finalists N` | Boats that sail the finale, which has to be the number listed | It's required if `entries` is more than the boats listed |
+
+The tiebreaks are `finale` (the better place in it), `best-scores` (rule A8.1 of the Racing Rules of
+Sailing) and `latest-scores` (A8.2). Boats that are still level share the medal.
+
+Just after "Races sailed", every report's heading lists the races sailed whose weight isn't 1, and
+those that `keep` names:
+
+    Weighted races: 1 (x0.5), 3 (x2).
+    Races that can't be discarded: 2, 3.
+
+A line that would list none is left out, and so is the second with `discards 0`.
+
+### Boats
+
+List every boat that sails the finale. A boat that isn't listed takes no place and no medal, as with
+those who miss a medal race. So if `entries` is more than the boats listed, the file is refused unless
+`finalists` says that only these sail. The report then says how many don't.
+
+Case, spaces and invisible characters never tell two names apart. So `GBR 1` and `gbr1` are one boat,
+and a file that lists both is refused. Reports keep the file's spelling.
+
+### Mistakes that can make a report false
 
 **A file with neither `entries` nor `finalists` is taken to list the whole fleet,** whatever its
 scores suggest. If it has only the leaders, nothing warns you, and its guarantees may be false.
@@ -66,35 +152,10 @@ line is refused if a column of scores, from the third on, is every boat's sum of
 taking codes at their points. If that column really is a race, add a `weights` line. A column of net
 points alone isn't caught. It's read as a race, and the guarantees may then be false.
 
-Case, spaces and invisible characters never tell two names apart. So `GBR 1` and `gbr1` are one boat,
-and a file that lists both is refused. Reports keep the file's spelling.
-
-A name that's only nearly a rule's word is a boat. So if one race has been sailed, a rule that's both
-misspelled and given a colon, as in `discard: 1`, adds a boat.
-
-| Rule | Meaning | If it's left out |
-|-|-|-|
-| `discards N` | How many scores each boat discards, once the finale has been sailed | It's required |
-| `weights W…` | Each race's multiplier, with the finale's last | All are 1 |
-| `keep R…` | Races that can't be discarded, by number or as `finale` | Any race can be |
-| `tiebreaks T…` | How equal totals are split, in order, or `none` | `best-scores latest-scores` |
-| `entries N` | Boats entered in the series. A code such as DNF scores N + 1 | Each code needs its points |
-| `finalists N` | Boats that sail the finale, which has to be the number listed | It's required if `entries` is more than the boats listed |
-
-So that a reader can check the rules, both reports list the races sailed whose weight isn't 1, and
-those that `keep` names, just after "Races sailed":
-
-    Weighted races: 1 (x0.5), 3 (x2).
-    Races that can't be discarded: 2, 3.
-
-A line that would list none is left out, and so is the second with `discards 0`.
-
-The tiebreaks are `finale` (the better place in it), `best-scores` (rule A8.1 of the Racing Rules of
-Sailing) and `latest-scores` (A8.2). Boats that are still level share the medal.
-
-A score is a number with at most one decimal, or a code: DNC, DNS, OCS, UFD, BFD, NSC, DNF, RET, DSQ,
-or DNE or DGM, which can't be discarded. Any code can give its own points, as in `DNF=21`, and RDG,
-SCP, ZFP, DPI and STP have to. Give scores before their weights.
+**A stray line with a colon and scores can add a boat.** That goes for a heading like `Race: 1 2`, and
+for `#Ed: 1 1`, which has no space after the #. A name that's only nearly a rule's word is a boat too.
+So if one race has been sailed, a rule that's both misspelled and given a colon, as in `discard: 1`,
+adds a boat.
 
 ## What if?
 
@@ -125,7 +186,7 @@ level. The other tiebreaks go by points.
 
 An open boat's conditions name only open rivals and places left. A gap is the difference between two
 places, even with given boats between them. A given boat's medal is "out of reach", "guaranteed by
-this result" or in doubt. Ana's are all in doubt here:
+this result" or in doubt. With the command above, Ana's are all in doubt:
 
       These may yet beat her:
         Bruno, by finishing 8th or better
@@ -180,12 +241,15 @@ The exit code is 1 for a mistake in the results, 2 for a wrong argument or a fil
 ## What's proved, and what's tested
 
 The calculation is proved (src/outlook.stet), against a separate, plain statement of the scoring rules
-(src/racing_rules.stet). Reading the file and `--if` before it, and wording the report after it, are
-only tested, except where this section says otherwise.
+(src/racing_rules.stet). Reading the input before it, and wording the report after it, are only tested,
+apart from the few rules that are listed as proved. To check all of it, run `stet prove --thorough` and
+then `stet test --thorough --scripts`.
 
-Below, a *finishing order* is one in which the given boats have their results and every other listed
-boat finishes, with no penalty, redress or dead heat. A shared medal counts as won. These are proved
-for every regatta that gets a report, of any size, with or without `--if`:
+### Proved
+
+Here a *finishing order* is one in which the given boats have their results and every other listed
+boat finishes, with no penalty, redress or dead heat. A shared medal counts as won. These hold for
+every regatta that gets a report, of any size, with or without `--if`:
 
 - Every finishing order is counted once, and nothing else is (src/counted_orders.stet).
 - In every finishing order, the boats are ranked by the event's weights, discards and tiebreaks. A
@@ -206,49 +270,55 @@ for every regatta that gets a report, of any size, with or without `--if`:
 - A share reads 100% exactly when it's every order, and 0% exactly when it's none. That holds with
   `--brief` too, and for its "Any medal".
 
-It's also proved that a regatta is refused as too large exactly when it's over one of the three limits
-above, and so never with up to 316 boats and 250 races, counting the finale.
+These are proved about what's refused:
 
-Once a file has been split into rules and boats, it's proved to be accepted only if it lists as many
-boats as `finalists` gives or, without that line, as `entries` does. The number that don't sail is
-proved to be `entries` less the boats listed. That a right file is accepted is only tested.
+- A regatta is refused as too large exactly when it's over one of the three limits above, and so never
+  with up to 316 boats and 250 races, counting the finale.
+- Once a file has been split into rules and boats, it's accepted only if it lists as many boats as
+  `finalists` gives or, without that line, as `entries` does. The number that don't sail is `entries`
+  less the boats listed.
+- A file with three or more boats and no `weights` line is accepted only if no column, from the third
+  on, is every boat's sum of her earlier scores, as those were read.
+- No result that's accepted from `--if`, other than RDG, has fewer points than its place, as those two
+  numbers were read.
+- Reading `--if` never panics, however many boats there are.
 
-A file with three or more boats and no `weights` line is proved to be accepted only if no column,
-from the third on, is every boat's sum of her earlier scores, as those were read. That the message
-gives the first such column is only tested.
+It isn't proved that the rest of the program never stops with a panic. It would stop, with no report,
+if one of three more checks failed on a run: that a later place never improves a boat's standing, that
+there are as many places left as open boats, and that each open contender really has a way to a medal.
 
-It's proved that no result that's accepted from `--if`, other than RDG, has fewer points than its
-place. Reading those two numbers from the argument is only tested. Reading `--if` is also proved never
-to panic, however many boats there are.
+### Only tested
 
-It isn't proved that the rest never stops with a panic. It would stop, with no report, if one of
-three more checks failed on a run: that a later place never improves a boat's standing, that there are
-as many places left as open boats, and that each open contender really has a way to a medal.
+These are tested about reading the input:
 
-The rest is only tested:
+- A right file is accepted, and read as it was meant. Generated regattas are written out and read back.
+- A file with a damaged line break is refused, and a rule, comment or duplicate with odd case, spacing
+  or invisible characters adds no boat. Both are tried on generated files.
+- Spaces never tell two names apart. Names are generated with spaces anywhere.
+- The message about totals gives the first such column.
+- Each `--if` is read as it was meant, including its place and points, and a wrong one is refused.
+- A code such as DNF scores the right points, and DNE and DGM can't be discarded, both in the file and
+  in `--if`. The proofs take those as they were read.
 
-- Reading the file. Generated regattas are written out and read back. Generated files with a damaged
-  line break are refused, and a rule, comment or duplicate with odd case, spacing or invisible
-  characters adds no boat. Other lines with a colon and scores can still read as boats, such as a
-  misspelled rule, a heading like `Race: 1 2`, or `#Ed: 1 1` with no space after the #.
-- Reading `--if`, and refusing any other wrong one.
-- That spaces never tell two names apart, on names that are drawn with spaces anywhere.
-- That the heading shows every weight and `keep` that can change a score. They're read back from the
-  headings of generated rules and regattas.
-- The points that a code such as DNF scores, and that DNE and DGM can't be discarded, both in the file
-  and in `--if`. The proofs take those as they were read.
-- That the list of a given boat's threats has just the open boats that beat her from some places left
-  but not all, in the file's order, and that a condition names only open rivals and places left.
-- That giving an open boat each place left in turn adds up to the counts with her open, on generated
-  fleets of up to 24 boats. It follows from the exact counts, but has no proof of its own.
-- That the report says how many entries don't sail, and that `finalists` changes nothing else in it.
-  Generated regattas are run with right, wrong and missing `entries` and `finalists` lines.
-- Wording, laying out and printing the report. Generated regattas of up to eleven boats, including
-  ten-boat medal races and ones with given results, are run through the command. The printed names,
-  points, shares, counts, conditions and threats are read back, and checked against a separate, slow
-  scorer over all the orders.
-- That the brief report says the same as the full one. Each of those regattas is also run with
-  `--brief`. Its lines are compared with the full report's, and its percents with the counts there.
-- That the advice is useful, on generated fleets of up to six boats and of ten. A medal that's certain
-  is called so, a place that's enough by itself is the worst one that is, and no condition just adds
+These are tested about the calculation:
+
+- A given boat's list of threats has just the open boats that beat her from some places left but not
+  all, in the file's order. A condition names only open rivals and places left.
+- Giving an open boat each place left in turn adds up to the counts with her open, on generated fleets
+  of up to 24 boats. That follows from the exact counts, but has no proof of its own.
+- The advice is useful, on generated fleets of up to six boats and of ten. A medal that's certain is
+  called so, a place that's enough by itself is the worst one that is, and no condition just adds
   demands to another. A condition that names rivals may still ask for more than is needed.
+
+These are tested about wording, laying out and printing the report:
+
+- The report says what was calculated. Generated regattas of up to eleven boats, including ten-boat
+  medal races and ones with given results, are run through the command. The printed names, points,
+  shares, counts, conditions and threats are read back, and checked against a separate, slow scorer
+  over all the orders.
+- The brief report says the same as the full one. Each of those regattas is also run with `--brief`.
+  Its lines are compared with the full report's, and its percents with the counts there.
+- The heading shows every weight and `keep` that can change a score. They're read back from the
+  headings of generated rules and regattas.
+- The report says how many entries don't sail, and `finalists` changes nothing else in it. Generated
+  regattas are run with right, wrong and missing `entries` and `finalists` lines.

@@ -3,6 +3,22 @@ import server/scenarios { run_command, write_file }
 import ../main { expect_report, with_tool }
 import ./samples { two_duels }
 
+const readme: Str = embed "../../README.md"
+const small_example: Str = embed "../../examples/small.txt"
+
+// Returns the text as Markdown shows code, indented and between blank lines.
+fn as_code_block(text: Str) -> Text {
+  lines = text.lines().map(line => if line.is_empty() { "" } else { "    {line}" })
+  "\n\n{lines.join("\n")}\n\n"
+}
+
+test "README.md shows its first example's input and whole report" with scenarios {
+  with_tool(() => {
+    expect readme.contains(as_code_block(small_example))
+    expect readme.contains(as_code_block(run_command("", input: small_example).stdout))
+  })
+}
+
 test "a report that was worked out by hand" with scenarios {
   with_tool(() => {
     expect_report(run_command("in"), "two-duels.txt")

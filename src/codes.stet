@@ -21,11 +21,11 @@ pub table Code | word: Str | kind: Kind | is_discardable: Bool {
   dsq          | "DSQ"     | :unplaced  | true
   dne          | "DNE"     | :unplaced  | false
   dgm          | "DGM"     | :unplaced  | false
+  rdg          | "RDG"     | :redress   | true
   scp          | "SCP"     | :penalty   | true
   zfp          | "ZFP"     | :penalty   | true
   dpi          | "DPI"     | :penalty   | true
   stp          | "STP"     | :penalty   | true
-  rdg          | "RDG"     | :redress   | true
 }
 
 pub type BadCode = not_a_score | needs_points(Code) | needs_fleet_size(Code)
